@@ -1,0 +1,107 @@
+// Matches one student's courses to sections that meet in different periods.
+//
+// With double periods this is no longer a bipartite matching, so it's a search that backtracks. The
+// search remembers its dead ends, so it tries each set of busy periods at most once for a course.
+import ./span { Span }
+
+// A section that's on the board, by its position in the school's list.
+pub data Offer { section: Size, span: Span }
+
+// A schedule has one offer for each of `courses`, and no two of them meet at once. Here and below,
+// `offers` has a list for each of the school's courses, and `courses` has positions in it.
+pub spec fn is_schedule(offers: [List<Offer>], courses: [Size], schedule: [Offer]) -> Bool {
+  schedule.size == courses.size
+    and every i, course in courses { course < offers.size and offers[course].has(schedule[i]) }
+    and every j in 0..schedule.size {
+      every i in 0..j { not schedule[i].span.overlaps(schedule[j].span) }
+    }
+}
+
+pub spec fn has_no_schedule(offers: [List<Offer>], courses: [Size]) -> Bool {
+  every schedule: List<Offer> { not is_schedule(offers, courses, schedule) }
+}
+
+// Returns a schedule if there is one. It prefers each course's earlier offers, and is fastest when
+// the courses with the fewest offers come first.
+pub fn find_schedule(offers: [List<Offer>], courses: [Size]) -> List<Offer>? {
+  claim if result is some(schedule) { is_schedule(offers, courses, schedule) }
+  claim (result is none) == has_no_schedule(offers, courses)
+
+  var dead_ends = Set<Progress>()
+  finish(offers, courses, Progress { matched: 0, busy: [] }, edit dead_ends)
+}
+
+// How many courses have been matched, and the periods that they take. The periods are kept sorted,
+// so that two ways of filling the same ones are equal.
+data Progress { matched: Size, busy: List<Int> }
+
+fn Progress.is_free(self, span: Span) -> Bool {
+  not @busy.has(span.first) and not @busy.has(span.last())
+}
+
+fn Progress.after_taking(self, span: Span) -> Progress {
+  claim result.matched == @matched + 1
+  claim every other: Span {
+    result.is_free(other) == (@is_free(other) and not span.overlaps(other))
+  }
+
+  var busy = copy @busy
+  busy.push(span.first)
+  if span.length == 2 { busy.push(span.last()) }
+  busy.sort()
+  Progress { matched: @matched + 1, busy }
+}
+
+// `rest` is a schedule for the courses that remain, in the periods that remain.
+spec fn finishes(
+  offers: [List<Offer>],
+  courses: [Size],
+  progress: Progress,
+  rest: [Offer],
+) -> Bool {
+  progress.matched <= courses.size
+    and is_schedule(offers, courses[progress.matched..], rest)
+    and every offer in rest { progress.is_free(offer.span) }
+}
+
+spec fn is_dead_end(offers: [List<Offer>], courses: [Size], progress: Progress) -> Bool {
+  every rest: List<Offer> { not finishes(offers, courses, progress, rest) }
+}
+
+fn finish(
+  offers: [List<Offer>],
+  courses: [Size],
+  progress: Progress,
+  edit dead_ends: Set<Progress>,
+) -> List<Offer>? {
+  proved require progress.matched <= courses.size
+  proved require every known in dead_ends { is_dead_end(offers, courses, known) }
+  claim every known in dead_ends { is_dead_end(offers, courses, known) }
+  claim if result is some(rest) { finishes(offers, courses, progress, rest) }
+  claim if result is none { is_dead_end(offers, courses, progress) }
+
+  if progress.matched == courses.size { return List<Offer>() }
+  if dead_ends.has(progress) { return none }
+
+  choices = offers[courses[progress.matched]]
+  for at, offer in choices {
+    invariant every known in dead_ends { is_dead_end(offers, courses, known) }
+    invariant every rest: List<Offer> {
+      if finishes(offers, courses, progress, rest) { not choices[..at].has(rest[0]) }
+    }
+
+    if not progress.is_free(offer.span) { continue }
+    next = progress.after_taking(offer.span)
+    if finish(offers, courses, next, edit dead_ends) is some(rest) { return [offer] + rest }
+
+    // A schedule that began with this offer would have had a tail for that call to find.
+    prove every rest: List<Offer> {
+      if finishes(offers, courses, progress, rest) and rest[0] == offer {
+        finishes(offers, courses, next, rest[1..])
+      }
+    }
+  }
+
+  dead_ends.add(progress)
+  none
+}
