@@ -1,0 +1,145 @@
+// What the scheduler loads: periods, teachers, rooms, sections and requests. The board changes none
+// of it.
+import csv
+import unicode
+import ./sheet { Mistake, Name, Names, read_rows }
+import ./span { Length, Span }
+
+// These are positions in a School's lists.
+pub type TeacherId = Size
+pub type RoomId = Size
+pub type CourseId = Size
+pub type SectionId = Size
+pub type StudentId = Size
+
+type Seats = Int where it >= 1, "must be at least 1"
+
+pub data Room { name: Name, seats: Seats }
+pub data Course { name: Name, sections: List<SectionId> = [] }
+pub data Section { name: Name, course: CourseId, teacher: TeacherId, room: RoomId, length: Length }
+
+// The courses with the fewest sections come first, which shortens the search for a schedule.
+pub data Student { name: Name, courses: List<CourseId> = [] }
+
+pub data School {
+  periods: List<Name>,
+  teachers: List<Name>,
+  rooms: List<Room>,
+  courses: List<Course>,
+  sections: List<Section>,
+  students: List<Student>,
+  period_names: Names,
+  section_names: Names,
+}
+
+// Names a span as in "period 3" or "periods 3-4".
+pub fn School.span_name(self, span: Span) -> Text {
+  if span.length == 1 { return "period {@periods[span.first]}" }
+  "periods {@periods[span.first]}-{@periods[span.last()]}"
+}
+
+// The contents of the files that describe a school.
+pub data Files { periods: Text, teachers: Text, rooms: Text, sections: Text, requests: Text }
+
+data PeriodRow { period: Name }
+data TeacherRow { teacher: Name }
+data RoomRow { room: Name, seats: Seats }
+data SectionRow { section: Name, course: Name, teacher: Name, room: Name, length: Length? }
+data RequestRow { student: Name, course: Name }
+
+PeriodRow is csv.Csv
+TeacherRow is csv.Csv
+RoomRow is csv.Csv
+SectionRow is csv.Csv
+RequestRow is csv.Csv
+
+// Fails at the first mistake.
+pub fn parse(files: Files) -> School {
+  var loader = Loader {}
+  loader.read_periods(files.periods)
+  loader.read_teachers(files.teachers)
+  loader.read_rooms(files.rooms)
+  loader.read_sections(files.sections)
+  loader.read_requests(files.requests)
+  loader.finish()
+}
+
+type Loader {
+  periods: List<Name> = [],
+  teachers: List<Name> = [],
+  rooms: List<Room> = [],
+  courses: List<Course> = [],
+  sections: List<Section> = [],
+  // Courses and students have no sheet of their own, and are defined where they're first named.
+  students: Map<Text, Student> = Map(),
+  course_ids: Map<Text, CourseId> = Map(),
+  period_names: Names = Names.new(:periods),
+  teacher_names: Names = Names.new(:teachers),
+  room_names: Names = Names.new(:rooms),
+  section_names: Names = Names.new(:sections),
+}
+
+fn Loader.read_periods(edit self, text: Str) {
+  for (line, row) in read_rows<PeriodRow>(:periods, text) {
+    @period_names.define(row.period, line)
+    @periods.push(row.period)
+  }
+
+  if @periods.is_empty() {
+    fail Mistake { sheet: :periods, line: 1, message: "it lists no periods" }
+  }
+}
+
+fn Loader.read_teachers(edit self, text: Str) {
+  for (line, row) in read_rows<TeacherRow>(:teachers, text) {
+    @teacher_names.define(row.teacher, line)
+    @teachers.push(row.teacher)
+  }
+
+  if @teachers.is_empty() {
+    fail Mistake { sheet: :teachers, line: 1, message: "it lists no teachers" }
+  }
+}
+
+fn Loader.read_rooms(edit self, text: Str) {
+  for (line, row) in read_rows<RoomRow>(:rooms, text) {
+    @room_names.define(row.room, line)
+    @rooms.push(Room { name: row.room, seats: row.seats })
+  }
+}
+
+fn Loader.read_sections(edit self, text: Str) {
+  for (line, row) in read_rows<SectionRow>(:sections, text) {
+    @section_names.define(row.section, line)
+    teacher = @teacher_names.position(row.teacher, :sections, line)
+    room = @room_names.position(row.room, :sections, line)
+    course = @course_named(row.course)
+    @courses[course].sections.push(@sections.size)
+    @sections.push(Section { name: row.section, course, teacher, room, length: row.length else 1 })
+  }
+}
+
+fn Loader.read_requests(edit self, text: Str) {
+  for (_, row) in read_rows<RequestRow>(:requests, text) {
+    course = @course_named(row.course)
+    key = unicode.name_key(row.student)
+    @students.get_or_insert(key, Student { name: row.student }).courses.push_unique(course)
+  }
+}
+
+fn Loader.course_named(edit self, name: Name) -> CourseId {
+  course = copy @course_ids.get_or_insert(unicode.name_key(name), @courses.size)
+  if course == @courses.size { @courses.push(Course { name }) }
+  course
+}
+
+fn Loader.finish(take self) -> School {
+  var students = @students.values()
+  for edit student in students {
+    student.courses.sort_by(course => (@courses[course].sections.size, course))
+  }
+
+  Loader { periods, teachers, rooms, courses, sections, period_names, section_names, .. } =
+    take self
+  School { periods, teachers, rooms, courses, sections, students, period_names, section_names }
+}

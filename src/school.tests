@@ -1,0 +1,62 @@
+import ./helpers { tiny_files }
+
+fn mistake_in(files: Files) -> Text {
+  _ = parse(files) catch e { return "{e}" }
+  "none"
+}
+
+fn with_sections(rows: Str) -> Files {
+  Files { ..tiny_files(), sections: "section,course,teacher,room,length\n{rows}" }
+}
+
+test "sections are grouped by course, and requests by student, with the scarcest first" {
+  school = parse(tiny_files())
+  expect school.courses[3] == Course { name: "Algebra", sections: [3, 4] }
+  expect school.sections[0] == Section { name: "CHEM", course: 0, teacher: 0, room: 0, length: 2 }
+  expect school.students.map(student => student.courses) == [[0, 1, 3], [1, 3], [2, 3]]
+}
+
+test "a spreadsheet's export is read, whatever its case, spaces, blank rows and other columns" {
+  sections =
+    "\u{feff}Room, Teacher ,Notes,Course,Section,,\r\n lab ,CHEN,\"a, b\",band,B,,\r\n,,,,,,\r\n"
+  school = parse(Files { ..tiny_files(), sections })
+  expect school.sections == [Section { name: "B", course: 0, teacher: 2, room: 0, length: 1 }]
+  expect school.students[1].courses.has(0)
+}
+
+test "a request that's repeated counts once, and one for a course with no section is kept" {
+  school = parse(Files { ..tiny_files(), requests: "student,course\na,Art\nb,Latin\nA,ART\n" })
+  expect school.students
+    == [Student { name: "a", courses: [2] }, Student { name: "b", courses: [4] }]
+  expect school.courses[4] == Course { name: "Latin" }
+}
+
+test "a mistake in a section is reported with its file and line" {
+  expect mistake_in(with_sections("A,Art,Adams,Lab,\nB,Art,Adms,Lab,1"))
+    == `sections.csv, line 3: "Adms" isn't in teachers.csv`
+  expect mistake_in(with_sections("A,Art,Adams,Gym,1"))
+    == `sections.csv, line 2: "Gym" isn't in rooms.csv`
+  expect mistake_in(with_sections("A,Art,Adams,Lab,1\na,Art,Chen,Lab,1"))
+    == `sections.csv, line 3: "a" is listed twice`
+  expect mistake_in(with_sections("A,Art,Adams,Lab,3"))
+    == "sections.csv, line 2: length: must be 1, or 2 for a double period"
+  expect mistake_in(with_sections("{each("", "\x1b[2J")},Art,Adams,Lab,1"))
+    == "sections.csv, line 2: section: can't be blank, or have a line break or a control character"
+}
+
+test "mistakes in the other files are reported" {
+  expect mistake_in(Files { ..tiny_files(), periods: "period\n" })
+    == "periods.csv, line 1: it lists no periods"
+  expect mistake_in(Files { ..tiny_files(), teachers: "teacher\n" })
+    == "teachers.csv, line 1: it lists no teachers"
+  expect mistake_in(Files { ..tiny_files(), rooms: "room,seats\nLab,0" })
+    == "rooms.csv, line 2: seats: must be at least 1"
+  expect mistake_in(Files { ..tiny_files(), requests: each("", "S1,Art") })
+    == `requests.csv, line 1: there's no column called "student"`
+}
+
+test "a damaged file is read or refused, without a panic" (position: u8, inserted: Text) {
+  var files = tiny_files()
+  files.sections.insert(position % files.sections.size, inserted)
+  _ = mistake_in(files)
+}
