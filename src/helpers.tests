@@ -1,5 +1,16 @@
 // A school that's small enough to work out by hand, for the other modules' tests.
+import ./board { Board, Lane }
 import ./school { Files }
+
+// The tiny school's sections.
+pub const chem = 0
+pub const band = 1
+pub const art = 2
+pub const algebra_1 = 3
+pub const algebra_2 = 4
+
+pub type TinySection = Int where 0 <= it < 5
+pub type TinyPeriod = Int where 0 <= it < 4
 
 pub fn tiny_files() -> Files {
   Files {
@@ -25,4 +36,26 @@ pub fn tiny_files() -> Files {
       S3,Algebra
       """,
   }
+}
+
+// Places the first sections in these lanes.
+pub fn board_of(files: Files, lanes: List<Lane>) -> Board {
+  var board = Board.new(school.parse(files))
+  for id, lane in lanes {
+    if lane is some(first) { board.place(id, first) }
+  }
+
+  board
+}
+
+pub fn tiny_board(lanes: List<Lane>) -> Board { board_of(tiny_files(), lanes) }
+
+// Makes a board from generated input, by trying each placement and going on if it's refused.
+pub fn tiny_board_after(attempts: [(TinySection, TinyPeriod)]) -> Board {
+  var board = tiny_board([])
+  for (id, first) in attempts {
+    board.place(id, first) catch _ {}
+  }
+
+  board
 }

@@ -32,6 +32,8 @@ pub data School {
   section_names: Names,
 }
 
+pub fn School.section_ids(self) -> List<SectionId> { List.filled_by(@sections.size, id => id) }
+
 // Names a span as in "period 3" or "periods 3-4".
 pub fn School.span_name(self, span: Span) -> Text {
   if span.length == 1 { return "period {@periods[span.first]}" }

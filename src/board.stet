@@ -1,0 +1,104 @@
+// Where each section is. This is the only module that can change that, so the claims on Board hold
+// for every board that's drawn, saved or printed.
+import ./school { School, Section, SectionId }
+import ./span { Period, Span }
+
+// The period in which a section starts, or none if it's unplaced.
+pub type Lane = Period?
+
+pub type Board { pub readonly school: Frozen<School>, pub readonly lanes: List<Lane> }
+  claim @lanes.size == @school.sections.size
+  // Both halves of a double are inside the day.
+  claim every id, lane in @lanes {
+    if lane is some(first) { first + @school.sections[id].length <= @school.periods.size }
+  }
+  // No teacher or room is booked twice in a period.
+  claim every a, one in @school.sections {
+    every b, other in @school.sections {
+      if a != b { not is_double_booking(one, @lanes[a], other, @lanes[b]) }
+    }
+  }
+
+pub spec fn is_double_booking(
+  one: Section,
+  one_lane: Lane,
+  other: Section,
+  other_lane: Lane,
+) -> Bool {
+  one_first = one_lane else return false
+  other_first = other_lane else return false
+  (one.teacher == other.teacher or one.room == other.room)
+    and one_first < other_first + other.length
+    and other_first < one_first + one.length
+}
+
+pub type Refusal =
+  | past_end_of_day
+  | booked(by: SectionId)  // That section has the teacher or the room.
+
+// Returns a board with every section unplaced.
+pub fn Board.new(take school: School) -> Board {
+  lanes = List<Lane>.filled(school.sections.size, none)
+  Board { school: Frozen.of(school), lanes }
+}
+
+pub fn Board.span_of(self, id: SectionId) -> Span? {
+  Span { first: try @lanes[id], length: @school.sections[id].length }
+}
+
+// Returns the sections that have this one's teacher or room, if it were to start in `first`.
+pub fn Board.blockers(self, id: SectionId, first: Period) -> List<SectionId> {
+  claim every found in result { found < @lanes.size }
+  claim every other_id, other in @school.sections {
+    result.has(other_id)
+      == (other_id != id
+        and is_double_booking(@school.sections[id], first, other, @lanes[other_id]))
+  }
+
+  section = @school.sections[id]
+  wanted = Span { first, length: section.length }
+  @school.section_ids().filter(other_id => {
+    other = @school.sections[other_id]
+    other_id != id
+      and (other.teacher == section.teacher or other.room == section.room)
+      and @span_of(other_id) is some(taken)
+      and taken.overlaps(wanted)
+  })
+}
+
+pub fn Board.place(edit self, id: SectionId, first: Period) {
+  require id < @lanes.size
+  claim identical(@school, old @school)
+  claim @lanes == if succeeds { (old @lanes).with_item_at(id, first) } else { old @lanes }
+
+  // A section is never refused a place that's free.
+  claim if fails {
+    first + @school.sections[id].length > @school.periods.size
+      or any other_id, other in @school.sections {
+        other_id != id and is_double_booking(@school.sections[id], first, other, @lanes[other_id])
+      }
+  }
+
+  if first + @school.sections[id].length > @school.periods.size { fail Refusal.past_end_of_day }
+  if @blockers(id, first).first() is some(blocker) { fail Refusal.booked(blocker) }
+  @lanes[id] = first
+}
+
+pub fn Board.unplace(edit self, id: SectionId) {
+  claim identical(@school, old @school)
+  claim @lanes == (old @lanes).with_item_at(id, none)
+
+  @lanes[id] = none
+}
+
+// Says why section `id` was refused on this board.
+pub fn Board.explain(self, id: SectionId, refusal: Refusal) -> Text {
+  :booked(blocker) = refusal else return "a double period can't start in the last period"
+  other = @school.sections[blocker]
+  when = @school.span_name(@span_of(blocker) else panic("only a placed section is in the way"))
+  if other.teacher == @school.sections[id].teacher {
+    "{@school.teachers[other.teacher]} teaches {other.name} in {when}"
+  } else {
+    "room {@school.rooms[other.room].name} has {other.name} in {when}"
+  }
+}
