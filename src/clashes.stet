@@ -1,0 +1,130 @@
+// Which students can't get every class that they asked for. Class sizes play no part here.
+import ./board { Board }
+import ./matching { Offer, find_schedule, has_no_schedule, is_schedule }
+import ./school { CourseId, SectionId, StudentId }
+import ./span { Span }
+
+part proofs/clashes
+
+// A choice fits if it has a placed section of each course, and no two of them share a period.
+pub spec fn choice_fits(board: Board, courses: [CourseId], choice: [SectionId]) -> Bool {
+  choice.size == courses.size
+    and every i, id in choice { is_placed_section_of(board, id, courses[i]) }
+    and every j in 0..choice.size {
+      every i in 0..j {
+        not placed_span(board, choice[i]).overlaps(placed_span(board, choice[j]))
+      }
+    }
+}
+
+pub spec fn is_placed_section_of(board: Board, id: SectionId, course: CourseId) -> Bool {
+  id < board.lanes.size
+    and board.lanes[id] is not none
+    and board.school.sections[id].course == course
+}
+
+// The periods of a placed section. For any other, the answer doesn't matter.
+pub spec fn placed_span(board: Board, id: SectionId) -> Span {
+  if id >= board.lanes.size { return Span { first: 0, length: 1 } }
+  Span { first: board.lanes[id] else 0, length: board.school.sections[id].length }
+}
+
+pub spec fn no_choice_fits(board: Board, courses: [CourseId]) -> Bool {
+  every choice: List<SectionId> { not choice_fits(board, courses, choice) }
+}
+
+pub spec fn students_with_clashes(board: Board) -> Int {
+  board.school.students.count(student => no_choice_fits(board, student.courses))
+}
+
+// `offers` has each course's placed sections, and nothing else.
+pub spec fn are_offers_on(board: Board, offers: [List<Offer>]) -> Bool {
+  every section in board.school.sections { section.course < offers.size }
+    and every course, listed in offers {
+      every offer: Offer {
+        listed.has(offer)
+          == (is_placed_section_of(board, offer.section, course)
+            and offer.span == placed_span(board, offer.section))
+      }
+    }
+}
+
+pub fn offers_on(board: Board) -> List<List<Offer>> {
+  claim are_offers_on(board, result)
+
+  var offers = List.filled(board.school.courses.size, List<Offer>())
+  for id, section in board.school.sections {
+    invariant every done in board.school.sections[..id] { done.course < offers.size }
+    invariant every course, listed in offers {
+      every offer: Offer {
+        listed.has(offer)
+          == (offer.section < id
+            and is_placed_section_of(board, offer.section, course)
+            and offer.span == placed_span(board, offer.section))
+      }
+    }
+
+    edit of_course = offers[section.course]
+    if board.span_of(id) is some(span) { of_course.push(Offer { section: id, span }) }
+  }
+
+  offers
+}
+
+pub fn clashing_students(board: Board) -> List<StudentId> {
+  // A student is listed if no choice of sections fits their requests, and only then.
+  claim every id, student in board.school.students {
+    result.has(id) == no_choice_fits(board, student.courses)
+  }
+
+  claim result.size == students_with_clashes(board)
+
+  offers = offers_on(board)
+  students = board.school.students
+  var clashing = List<StudentId>()
+  for id, student in students {
+    invariant every listed in clashing { listed < id }
+    invariant every done in 0..id {
+      clashing.has(done) == no_choice_fits(board, students[done].courses)
+    }
+
+    invariant clashing.size == students[..id].count(done => no_choice_fits(board, done.courses))
+
+    proof schedules_are_choices(board, offers, student.courses)
+    if find_schedule(offers, student.courses) is none { clashing.push(id) }
+  }
+
+  clashing
+}
+
+// Courses that can't be taken together, and the students who are listed under them.
+pub data Clash { courses: List<CourseId>, students: List<StudentId> }
+
+// Lists each student who has a clash once. The clashes with the most students come first.
+pub fn find_clashes(board: Board) -> List<Clash> {
+  offers = offers_on(board)
+  var groups = Map<List<CourseId>, List<StudentId>>()
+  for id in clashing_students(board) {
+    courses = courses_at_fault(offers, board.school.students[id].courses)
+    groups.get_or_insert(courses, []).push(id)
+  }
+
+  groups
+    .map((courses, students) => Clash { courses, students })
+    .sorted_by(clash => -clash.students.size)
+}
+
+// Narrows requests that don't fit to some that still don't, but would with any one of them gone.
+fn courses_at_fault(offers: [List<Offer>], requested: [CourseId]) -> List<CourseId> {
+  claim if has_no_schedule(offers, requested) { has_no_schedule(offers, result) }
+
+  var courses = copy requested
+  for course in reverse requested {
+    invariant if has_no_schedule(offers, requested) { has_no_schedule(offers, courses) }
+
+    others = courses.filter(other => other != course)
+    if find_schedule(offers, others) is none { courses = others }
+  }
+
+  courses
+}

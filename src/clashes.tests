@@ -1,0 +1,51 @@
+import ./helpers { TinyPeriod, TinySection, board_of, tiny_board, tiny_board_after, tiny_files }
+import ./school { Files }
+
+// The lanes below are those of CHEM, BAND, ART, ALG-1 and ALG-2.
+fn described(board: Board) -> List<Text> {
+  find_clashes(board).map(clash => {
+    courses = clash.courses.map(id => board.school.courses[id].name).join("+")
+    students = clash.students.map(id => board.school.students[id].name).join(" ")
+    "{courses}: {students}"
+  })
+}
+
+test "another section of the course avoids a clash" {
+  expect described(tiny_board([0, 2, 3, 2, 3])) == []
+}
+
+test "a clash names only the courses that cause it" {
+  expect described(tiny_board([0, 2, 3, 2, none])) == ["Band+Algebra: S1 S2"]
+}
+
+test "the second half of a double can clash" {
+  expect described(tiny_board([0, 1, 3, 2, 3])) == ["Chemistry+Band: S1"]
+}
+
+test "three courses can clash when no two of them do" {
+  expect described(tiny_board([0, 2, 3, 1, 2])) == ["Chemistry+Band+Algebra: S1"]
+}
+
+test "a course with no section on the board is a clash by itself, and the largest comes first" {
+  expect described(tiny_board([none, 2, 3])) == ["Algebra: S2 S3", "Chemistry: S1"]
+}
+
+test "a full room isn't a clash" {
+  requests = "student,course\n" + List.filled_by(50, n => "S{n},Band\n").join("")
+  expect described(board_of(Files { ..tiny_files(), requests }, [none, 0])) == []
+}
+
+test "each clashing student is listed once, under courses that they asked for and that all matter" (
+  attempts: List<(TinySection, TinyPeriod)>,
+) {
+  board = tiny_board_after(attempts)
+  clashes = find_clashes(board)
+  expect clashes.flat_map(clash => clash.students).sorted() == clashing_students(board)
+  for clash in clashes {
+    for course in clash.courses {
+      expect clash.students.all(id => board.school.students[id].courses.has(course))
+      others = clash.courses.filter(other => other != course)
+      expect find_schedule(offers_on(board), others) is not none
+    }
+  }
+}
