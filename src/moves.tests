@@ -1,0 +1,46 @@
+import ./helpers {
+  TinyPeriod, TinySection, algebra_1, algebra_2, art, band, chem, tiny_board, tiny_board_after,
+}
+
+test "a preview gives the gain, and how many students are helped and hurt" {
+  board = tiny_board([0, 2, 3, 2, none])
+  moved = preview(board, algebra_1, 3)
+  expect (moved.gain, moved.helped(), moved.hurt) == (1, 2, 1)
+  added = preview(board, algebra_2, 3)
+  expect (added.gain, added.helped(), added.hurt) == (2, 2, 0)
+}
+
+test "unplacing a section previews the loss" {
+  unplaced = preview(tiny_board([0, 2, 3, 2, 3]), band, none)
+  expect unplaced.gain == -2 and unplaced.after.lanes == [0, none, 3, 2, 3]
+}
+
+test "a section trades places with the one that has its room" {
+  traded = preview(tiny_board([0, 2, 3]), band, 3)
+  expect traded.swapped == [art] and traded.after.lanes == [0, 3, 2, none, none]
+}
+
+test "a double stays whole in a trade, whichever of the two is carried" {
+  board = tiny_board([0, none, 2])
+  expect preview(board, chem, 1).after.lanes == [1, none, 0, none, none]
+  expect preview(board, art, 0).after.lanes == [1, none, 0, none, none]
+  expect preview(board, art, 1).after.lanes == [2, none, 1, none, none]
+}
+
+test "a trade is refused if the other section has nowhere to go" {
+  expect preview(tiny_board([0, 0, 3]), band, 3) fails :booked(2)
+  expect preview(tiny_board([0, none, 3]), band, 3) fails :booked(2)
+  expect preview(tiny_board([0, none, 3]), chem, 3) fails :past_end_of_day
+}
+
+test "a move to a free place is always allowed, and moves nothing else" (
+  attempts: List<(TinySection, TinyPeriod)>,
+  id: TinySection,
+  first: TinyPeriod,
+) {
+  board = tiny_board_after(attempts)
+  var placed = copy board
+  placed.place(id, first) catch _ { return }
+  moved = preview(board, id, first)
+  expect moved.after.lanes == placed.lanes and moved.swapped == []
+}
