@@ -34,6 +34,8 @@ pub data School {
 
 pub fn School.section_ids(self) -> List<SectionId> { List.filled_by(@sections.size, id => id) }
 
+pub fn School.seats(self, id: SectionId) -> Int { @rooms[@sections[id].room].seats }
+
 // Names a span as in "period 3" or "periods 3-4".
 pub fn School.span_name(self, span: Span) -> Text {
   if span.length == 1 { return "period {@periods[span.first]}" }

@@ -1,0 +1,36 @@
+import ./helpers { board_of, tiny_board, tiny_files }
+import ./school { Files }
+
+// Lanes and sizes are those of CHEM, BAND, ART, ALG-1 and ALG-2. All but CHEM have two seats.
+fn board_with(requests: Str, lanes: List<Size?>) -> Board {
+  board_of(
+    Files { ..tiny_files(), requests: "student,course\n" + requests.replace(" ", "\n") },
+    lanes,
+  )
+}
+
+test "students who have a choice make room for those who don't, and a full room isn't crowded" {
+  board = board_with("A,Algebra B,Algebra C,Algebra C,Band D,Algebra D,Band", [none, 0, none, 0, 1])
+  expect likely_sizes(board) == [0, 2, 0, 2, 2]
+  expect crowded_sections(board.school, likely_sizes(board)) == []
+}
+
+test "a section is crowded if the timetable forces students into it, though its course has seats" {
+  requests = "A,Algebra A,Chemistry B,Algebra B,Chemistry C,Algebra C,Chemistry"
+  board = board_with(requests, [0, none, none, 1, 2])
+  expect likely_sizes(board) == [3, 0, 0, 0, 3]
+  expect crowded_sections(board.school, likely_sizes(board)) == [4]
+}
+
+test "an overflow is shared among a course's sections" {
+  requests = List.filled_by(10, n => "S{n},Algebra").join(" ")
+  expect likely_sizes(board_with(requests, [none, none, none, 0, 1])) == [0, 0, 0, 5, 5]
+}
+
+test "a student with a clash is counted in the classes that they can still take" {
+  expect likely_sizes(tiny_board([0, 2, 3, 2, none])) == [1, 2, 1, 1, 0]
+}
+
+test "the most crowded section comes first" {
+  expect crowded_sections(tiny_board([]).school, [25, 2, 7, 0, 4]) == [2, 4, 0]
+}
