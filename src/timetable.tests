@@ -1,0 +1,37 @@
+import ./helpers { TinyPeriod, TinySection, board_of, tiny_board_after, tiny_files }
+import ./school { Files }
+
+fn load(rows: Str) -> Loaded { parse(school.parse(tiny_files()), "section,period\n{rows}") }
+
+fn reads_back(board: Board) -> Bool {
+  loaded = parse(board.school.value, encode(board))
+  loaded.board.lanes == board.lanes and loaded.warnings == []
+}
+
+test "any board reads back as it was saved" (attempts: List<(TinySection, TinyPeriod)>) {
+  expect reads_back(tiny_board_after(attempts))
+}
+
+test "any name reads back, even with quotes, commas or spaces" (name: Name) {
+  cell = "\"{name.replace("\"", "\"\"")}\""
+  periods = "period\n{cell}"
+  sections = "section,course,teacher,room\n{cell},Art,Chen,Lab"
+  expect reads_back(board_of(Files { ..tiny_files(), periods, sections }, [0]))
+}
+
+test "a section with no row or no period is unplaced" {
+  expect load("band,4\nART,\n").board.lanes == [none, 3, none, none, none]
+}
+
+test "a file can't book a room twice, or split a double" {
+  loaded = load("ART,2\nBAND,2\nCHEM,4")
+  expect loaded.board.lanes == [none, none, 1, none, none]
+  expect loaded.warnings.map(warning => "{warning}") == [
+    "timetable.csv, line 3: BAND is left unplaced, as room Hall has ART in period 2",
+    "timetable.csv, line 4: CHEM is left unplaced, as a double period can't start in the last period",
+  ]
+}
+
+test "an unknown or repeated name stops the load, so that a renaming can't wipe the timetable" {
+  expect load("BAND,1\n{each("JAZZ,1", "ART,9", "band,2")}") fails Mistake { line: 3, .. }
+}
