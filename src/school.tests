@@ -40,7 +40,7 @@ test "a mistake in a section is reported with its file and line" {
     == `sections.csv, line 3: "a" is listed twice`
   expect mistake_in(with_sections("A,Art,Adams,Lab,3"))
     == "sections.csv, line 2: length: must be 1, or 2 for a double period"
-  expect mistake_in(with_sections("{each("", "\x1b[2J")},Art,Adams,Lab,1"))
+  expect mistake_in(with_sections("{each("", "\u{200d}", "\x1b[2J")},Art,Adams,Lab,1"))
     == "sections.csv, line 2: section: can't be blank, or have a line break or a control character"
 }
 

@@ -25,7 +25,7 @@ pub type Name = Text
   where is_name(it), "can't be blank, or have a line break or a control character"
 
 fn is_name(text: Str) -> Bool {
-  not unicode.trim(text).is_empty() and not text.chars.any(char => char.is_unsafe_to_print())
+  not text.is_blank() and not text.chars.any(char => char.is_unsafe_to_print())
 }
 
 // Returns each row that isn't blank, with its line number. Other columns than T's are ignored.
