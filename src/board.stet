@@ -91,11 +91,17 @@ pub fn Board.unplace(edit self, id: SectionId) {
   @lanes[id] = none
 }
 
+// Says "period 3", "periods 3-4" or "unplaced".
+pub fn Board.whereabouts(self, id: SectionId) -> Text {
+  span = @span_of(id) else return "unplaced"
+  "{if span.length == 1 { "period" } else { "periods" }} {@school.span_label(span)}"
+}
+
 // Says why section `id` was refused on this board.
 pub fn Board.explain(self, id: SectionId, refusal: Refusal) -> Text {
   :booked(blocker) = refusal else return "a double period can't start in the last period"
   other = @school.sections[blocker]
-  when = @school.span_name(@span_of(blocker) else panic("only a placed section is in the way"))
+  when = @whereabouts(blocker)
   if other.teacher == @school.sections[id].teacher {
     "{@school.teachers[other.teacher]} teaches {other.name} in {when}"
   } else {

@@ -36,11 +36,8 @@ pub fn School.section_ids(self) -> List<SectionId> { List.filled_by(@sections.si
 
 pub fn School.seats(self, id: SectionId) -> Int { @rooms[@sections[id].room].seats }
 
-// Names a span as in "period 3" or "periods 3-4".
-pub fn School.span_name(self, span: Span) -> Text {
-  if span.length == 1 { return "period {@periods[span.first]}" }
-  "periods {@periods[span.first]}-{@periods[span.last()]}"
-}
+// Names a span as in "3" or "3-4".
+pub fn School.span_label(self, span: Span) -> Text { @periods[span.first..=span.last()].join("-") }
 
 // The contents of the files that describe a school.
 pub data Files { periods: Text, teachers: Text, rooms: Text, sections: Text, requests: Text }

@@ -1,0 +1,115 @@
+// What a board means for the students, and the printed report of it.
+import unicode
+import ./board { Board }
+import ./clashes { Clash, find_clashes }
+import ./crowding { crowded_sections, likely_sizes }
+import ./school { CourseId, SectionId }
+
+pub type Report {
+  pub readonly board: Board,
+  pub readonly clashes: List<Clash>,
+  pub readonly likely_sizes: List<Int>,
+  pub readonly crowded: List<SectionId>,
+}
+
+pub fn Report.new(take board: Board) -> Report {
+  clashes = find_clashes(board)
+  sizes = likely_sizes(board)
+  crowded = crowded_sections(board.school, sizes)
+  Report { board, clashes, likely_sizes: sizes, crowded }
+}
+
+// The number of students who can get every class that they asked for.
+pub fn Report.served(self) -> Size {
+  @board.school.students.size - @clashes.sum(clash => clash.students.size)
+}
+
+pub fn Report.headline(self) -> Text {
+  "{@served().with_commas()} of {@board.school.students.size.with_noun("student")} can get every class"
+}
+
+// Names a clash's courses with the periods in which they meet, as in "Band (3) + Latin (3, 5)".
+pub fn Report.clash_title(self, clash: Clash) -> Text {
+  clash.courses.map(course => @course_with_periods(course)).join(" + ")
+}
+
+fn Report.course_with_periods(self, id: CourseId) -> Text {
+  course = @board.school.courses[id]
+  if course.sections.is_empty() { return "{course.name} (no sections)" }
+
+  var spans = course.sections.filter_map(section => @board.span_of(section))
+  if spans.is_empty() { return "{course.name} (unplaced)" }
+
+  spans.sort_by(span => (span.first, span.length))
+  spans.dedup()
+  "{course.name} ({spans.map(span => @board.school.span_label(span)).join(", ")})"
+}
+
+pub fn Report.student_names(self, clash: Clash) -> Text {
+  clash.students.map(id => @board.school.students[id].name).join(", ")
+}
+
+pub fn Report.printout(self) -> Text {
+  ["{@headline()}.\n", @timetable_part(), @clashes_part(), @crowded_part()].join("\n")
+}
+
+fn Report.timetable_part(self) -> Text {
+  ids = @board.school.section_ids()
+  var text = "TIMETABLE\n"
+  for period, name in @board.school.periods {
+    meeting = ids.filter(id => @board.span_of(id) is some(span) and span.covers(period))
+    text.add("\nPeriod {name}\n{@section_table(meeting)}")
+  }
+
+  unplaced = ids.filter(id => @board.lanes[id] is none)
+  if not unplaced.is_empty() { text.add("\nUnplaced\n{@section_table(unplaced)}") }
+  text
+}
+
+fn Report.section_table(self, ids: [SectionId]) -> Text {
+  school = @board.school
+  indented_table(ids.map(id => {
+    section = school.sections[id]
+    var cells: List<Text> = [
+      section.name,
+      school.courses[section.course].name,
+      school.teachers[section.teacher],
+      school.rooms[section.room].name,
+    ]
+    if section.length == 2 { cells.push("double, {@board.whereabouts(id)}") }
+    cells
+  }))
+}
+
+fn Report.clashes_part(self) -> Text {
+  var text = "CLASHES\n\n"
+  if @clashes.is_empty() { text.add("  None\n") }
+  for clash in @clashes {
+    text.add("  {@clash_title(clash)}\n")
+    text.add("    {clash.students.size.with_noun("student")}: {@student_names(clash)}\n")
+  }
+
+  text
+}
+
+fn Report.crowded_part(self) -> Text {
+  "LIKELY TO BE CROWDED\n\n" + indented_table(@crowded.map(id => @crowded_cells(id)))
+}
+
+// The section, its course, its periods, its room and its size.
+pub fn Report.crowded_cells(self, id: SectionId) -> List<Text> {
+  school = @board.school
+  section = school.sections[id]
+  [
+    section.name,
+    school.courses[section.course].name,
+    @board.whereabouts(id),
+    school.rooms[section.room].name,
+    "about {@likely_sizes[id]} for {school.seats(id).with_noun("seat")}",
+  ]
+}
+
+fn indented_table(rows: [List<Text>]) -> Text {
+  if rows.is_empty() { return "  None\n" }
+  unicode.format_table(rows, []).lines().map(line => "  {line}\n").join("")
+}

@@ -1,0 +1,49 @@
+import ./helpers { board_of, tiny_board, tiny_files }
+import ./school { Files }
+
+test "the printout has the timetable, the clashes and the crowded sections" {
+  requests = tiny_files().requests + "\nS4,Band\nS4,Latin"
+  board = board_of(Files { ..tiny_files(), requests }, [0, 2, none, 2, 1])
+  expect Report(board).printout() == """
+    1 of 4 students can get every class.
+
+    TIMETABLE
+
+    Period 1
+      CHEM  Chemistry  Adams  Lab  double, periods 1-2
+
+    Period 2
+      CHEM   Chemistry  Adams  Lab  double, periods 1-2
+      ALG-2  Algebra    Chen   101
+
+    Period 3
+      BAND   Band     Baker  Hall
+      ALG-1  Algebra  Chen   101
+
+    Period 4
+      None
+
+    Unplaced
+      ART  Art  Adams  Hall
+
+    CLASHES
+
+      Chemistry (1-2) + Band (3) + Algebra (2, 3)
+        1 student: S1
+      Art (unplaced)
+        1 student: S3
+      Latin (no sections)
+        1 student: S4
+
+    LIKELY TO BE CROWDED
+
+      BAND  Band  period 3  Hall  about 3 for 2 seats
+
+    """
+}
+
+test "a finished board says that nothing is left" {
+  printout = Report(tiny_board([0, 2, 3, 2, 3])).printout()
+  expect printout.starts_with("3 of 3 students") and not printout.contains("Unplaced")
+  expect printout.ends_with("CLASHES\n\n  None\n\nLIKELY TO BE CROWDED\n\n  None\n")
+}
