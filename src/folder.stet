@@ -1,0 +1,44 @@
+// A school's folder. This is the only module that touches files.
+import io
+import ./board { Board }
+import ./school { Files }
+import ./sheet { Sheet }
+import ./timetable { Loaded }
+
+fn sheet_path(folder: Path, sheet: Sheet) -> Path { "{folder}/{sheet.file}" }
+
+// Until a timetable has been saved, every section is unplaced.
+pub fn load(folder: Path) -> Loaded {
+  loaded = school.parse(Files {
+    periods: io.read_text(sheet_path(folder, :periods)),
+    teachers: io.read_text(sheet_path(folder, :teachers)),
+    rooms: io.read_text(sheet_path(folder, :rooms)),
+    sections: io.read_text(sheet_path(folder, :sections)),
+    requests: io.read_text(sheet_path(folder, :requests)),
+  })
+
+  saved = io.read_text(sheet_path(folder, :timetable)) catch io.Error { reason: :missing, .. } {
+    return Loaded { board: Board.new(loaded) }
+  }
+
+  timetable.parse(loaded, saved)
+}
+
+pub fn save_timetable(folder: Path, board: Board) {
+  io.save(sheet_path(folder, :timetable), timetable.encode(board))
+}
+
+// Writes a new school. It refuses a folder that has any of a school's files.
+pub fn create(folder: Path, files: Files, board: Board) {
+  io.make_folders(folder)
+  for sheet in Sheet.all {
+    if io.exists(sheet_path(folder, sheet)) { fail io.error(sheet_path(folder, sheet), :exists) }
+  }
+
+  io.save_new(sheet_path(folder, :periods), files.periods)
+  io.save_new(sheet_path(folder, :teachers), files.teachers)
+  io.save_new(sheet_path(folder, :rooms), files.rooms)
+  io.save_new(sheet_path(folder, :sections), files.sections)
+  io.save_new(sheet_path(folder, :requests), files.requests)
+  io.save_new(sheet_path(folder, :timetable), timetable.encode(board))
+}
