@@ -35,8 +35,9 @@ const time_to_stop = 5s
 
 // Takes over the terminal, runs the view until it ends, and then puts the terminal back.
 fn run_on_screen(edit app: App) -> ui.Ending {
+  options = ui.Options { uses_mouse: false, uses_alt: false }
   (ending, received) = terminal.full_screen(time_to_stop, screen => with ScreenIo = screen.io() {
-    ui.run(edit app, (edit draft, edit provider) => with ui.View = edit provider {
+    ui.run(edit app, options, (edit draft, edit provider) => with ui.View = edit provider {
       view.show(edit draft)
     })
   })
@@ -46,8 +47,8 @@ fn run_on_screen(edit app: App) -> ui.Ending {
   ending
 }
 
-fn open_board(_path: Path) -> u8 {
-  var app = App.new()
+fn open_board(path: Path) -> u8 {
+  var app = App(folder.load(path).board)
   ending = run_on_screen(edit app) catch e {
     return io.report(1, "period-board: can't use the terminal: {e}")
   }

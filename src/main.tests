@@ -60,7 +60,7 @@ fn screen(process: HostProcess) -> Text {
 
 fn open_tiny_school() -> HostProcess {
   process = start_command("open tiny", has_terminal: true)
-  expect becomes_true(1s, () => screen(process).contains("Count"))
+  expect becomes_true(1s, () => screen(process).contains("can get every class"))
   process
 }
 

@@ -28,6 +28,11 @@ pub fn Report.headline(self) -> Text {
   "{@served().with_commas()} of {@board.school.students.size.with_noun("student")} can get every class"
 }
 
+// The number of students who are listed under a clash that names this course.
+pub fn Report.students_clashing_over(self, course: CourseId) -> Int {
+  @clashes.sum(clash => if clash.courses.has(course) { clash.students.size } else { 0 })
+}
+
 // Names a clash's courses with the periods in which they meet, as in "Band (3) + Latin (3, 5)".
 pub fn Report.clash_title(self, clash: Clash) -> Text {
   clash.courses.map(course => @course_with_periods(course)).join(" + ")

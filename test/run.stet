@@ -1,6 +1,4 @@
 // Types into the built program, PROGRAM, on a terminal of its own, and checks what it draws.
-//
-// Keep this to starting, a key or two and quitting. Test whole screens with a ui.Session.
 import exec
 import net
 import settings
@@ -17,6 +15,9 @@ fn wait_for(terminal: net.Conn, edit screen: tui.Pane, text: Str) {
 
 fn main() {
   program = settings.program("PROGRAM") else panic("PROGRAM isn't set")
+  :started(maker) = exec.start("{program} sample demo", exec.Start {}) else panic("it didn't start")
+  if not exec.wait_for_end(maker) is :exited(0) { panic("it didn't make a school") }
+
   options = exec.Start {
     input: :terminal,
     output: :terminal,
@@ -28,9 +29,7 @@ fn main() {
   :started(child) = exec.start("{program} open demo", options) else panic("it didn't start")
   terminal = Exec.stream(child, :input) else panic("it has no terminal")
   var screen = tui.Pane.new(80, 24, 0)
-  wait_for(terminal, edit screen, "Count: 0")
-  terminal.add("+".bytes)
-  wait_for(terminal, edit screen, "Count: 1")
+  wait_for(terminal, edit screen, "of 400 students")
   terminal.add("q".bytes)
 
   // Read to the end, since it can't end while the terminal's buffer is full.

@@ -1,0 +1,165 @@
+// Paints the lanes and their cards, scrolled so that the cursor is in view.
+import unicode
+import extra/tui { Frame, Style }
+import ./app { App }
+import ./grid { Cell, Grid, lane_at }
+import ./report { Report }
+import ./school { School, SectionId }
+
+const unplaced_title = "Unplaced"
+const header_rows = 2
+const muted = Style { dim: true }
+
+// A longer name is cut short on the board, and shown whole below it.
+const max_name_width = 20
+
+// A lane also holds its border and two marks, and if there's room a size such as " 28/30".
+const card_trim_width = 3
+const size_width = 6
+
+// Which part of the grid is on the screen, and how large its cells are.
+data Viewport {
+  teacher_width: Int,
+  lane_width: Int,
+  shows_sizes: Bool,
+  rows: Window,
+  columns: Window,
+}
+
+data Window { start: Size, end: Size }
+
+fn window_around(focus: Size, room: Int, total: Size) -> Window {
+  count = room.clamp(1, total)
+  start = (focus - (count - 1) / 2).clamp(0, total - count)
+  Window { start, end: start + count }
+}
+
+fn widest(names: [Text]) -> Int {
+  min(names.map(name => tui.display_width(name)).max() else 0, max_name_width)
+}
+
+fn Viewport.new(frame: Frame, school: School, grid: Grid, focus: Cell) -> Viewport {
+  teacher_width = widest(school.teachers) + 1
+  room = frame.columns - teacher_width
+  card_width = widest(school.sections.map(section => section.name)) + card_trim_width
+  title_width = max(widest(school.periods), unplaced_title.size) + 1
+  lane_width = max(max(card_width, title_width), room / grid.columns)
+  Viewport {
+    teacher_width,
+    lane_width,
+    shows_sizes: lane_width >= card_width + size_width,
+    rows: window_around(focus.row, frame.rows - header_rows, grid.rows.size),
+    columns: window_around(focus.column, room / lane_width, grid.columns),
+  }
+}
+
+// Where a lane's content starts, just after its border.
+fn Viewport.x(self, column: Size) -> Int {
+  @teacher_width + (column - @columns.start) * @lane_width + 1
+}
+
+fn Viewport.y(self, row: Size) -> Int { header_rows + row - @rows.start }
+
+fn fitted(text: Str, width: Size) -> Text { unicode.pad_end(tui.truncate(text, width), width) }
+
+pub fn paint(edit frame: Frame, app: App) {
+  grid = Grid(app.board())
+  viewport = Viewport(frame, app.school(), grid, app.cursor)
+  selected = app.selected()
+  paint_header(edit frame, viewport, app.school(), grid)
+  for row in viewport.rows.start..viewport.rows.end {
+    paint_row(edit frame, viewport, app.report, grid, row, selected)
+  }
+
+  if selected is none {
+    blank = fitted("", viewport.lane_width - 1)
+    frame.put(viewport.x(app.cursor.column), viewport.y(app.cursor.row), blank, Style {
+      reverse: true,
+    })
+  }
+}
+
+fn paint_header(edit frame: Frame, viewport: Viewport, school: School, grid: Grid) {
+  frame.put(0, 1, "─".repeat(frame.columns), muted)
+  for column in viewport.columns.start..viewport.columns.end {
+    x = viewport.x(column)
+    frame.put(x - 1, 0, "│", muted)
+    frame.put(x - 1, 1, "┼", muted)
+    frame.put(x, 0, lane_title(school, column, viewport.lane_width - 1), Style { bold: true })
+  }
+
+  // Arrows point to the parts of the board that are off the screen.
+  var arrows = ""
+  if viewport.columns.start > 0 { arrows.add("←") }
+  if viewport.rows.start > 0 { arrows.add("↑") }
+  if viewport.rows.end < grid.rows.size { arrows.add("↓") }
+  if viewport.columns.end < grid.columns { arrows.add("→") }
+  frame.put(0, 0, tui.truncate(arrows, viewport.teacher_width), muted)
+}
+
+fn lane_title(school: School, column: Size, width: Size) -> Text {
+  period = lane_at(column) else return "{unplaced_title}"
+  in_full = "Period {school.periods[period]}"
+  if tui.display_width(in_full) <= width { in_full } else { fitted(school.periods[period], width) }
+}
+
+fn paint_row(
+  edit frame: Frame,
+  viewport: Viewport,
+  report: Report,
+  grid: Grid,
+  row: Size,
+  selected: SectionId?,
+) {
+  y = viewport.y(row)
+  content = grid.rows[row]
+  if row == grid.first_row_of(content.teacher) {
+    name = report.board.school.teachers[content.teacher]
+    frame.put(0, y, fitted(name, viewport.teacher_width - 1), Style { color: :cyan })
+  }
+
+  var column = viewport.columns.start
+  while column < viewport.columns.end {
+    x = viewport.x(column)
+    frame.put(x - 1, y, "│", muted)
+    id = content.cells[column] else {
+      column += 1
+      continue
+    }
+
+    // At the edge of the screen, only half of a double may be in view.
+    lanes = content.cells[column..viewport.columns.end].count(cell => cell == id)
+    frame.put(x, y, card_text(viewport, report, id, lanes), card_style(report, id, selected))
+    column += lanes
+  }
+}
+
+// The marks repeat what the colors say, for a terminal that has none.
+fn card_text(viewport: Viewport, report: Report, id: SectionId, lanes: Int) -> Text {
+  school = report.board.school
+  section = school.sections[id]
+  has_size = viewport.shows_sizes and report.board.lanes[id] is not none
+  size = if has_size { " {report.likely_sizes[id]}/{school.seats(id)}" } else { "" }
+  width = max(lanes * viewport.lane_width - 1 - size.size, 0)
+
+  var marks = ""
+  if report.students_clashing_over(section.course) > 0 { marks.add("!") }
+  if report.crowded.has(id) { marks.add("*") }
+  label = tui.truncate(section.name, max(width - marks.size, 0)) + marks
+  unicode.pad_end(label, width, if section.length == 2 { '═' } else { ' ' }) + size
+}
+
+fn card_style(report: Report, id: SectionId, selected: SectionId?) -> Style {
+  sections = report.board.school.sections
+  course = sections[id].course
+  is_same_course = selected is some(other) and sections[other].course == course
+  var style = Style {
+    reverse: selected == id,
+    bold: is_same_course,
+    underline: is_same_course and selected != id,
+  }
+
+  if report.crowded.has(id) { style.color = :yellow }
+  if report.students_clashing_over(course) > 0 { style.color = :red }
+  style
+}
