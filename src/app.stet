@@ -1,17 +1,25 @@
 // What the scheduler is looking at and doing. This module knows nothing about keys or the screen.
 import ./board { Board }
+import ./carry { Carry }
+import ./folder
 import ./grid { Cell, Grid }
 import ./report { Report }
 import ./school { School, SectionId }
 
+// A message that stays until the next key.
+pub type Notice = done(Text) | problem(Text)
+
 // The App is copied for every key, so its large parts are Frozen.
 pub type App {
+  folder: Path,
   pub readonly report: Frozen<Report>,
   pub readonly cursor: Cell = Cell { row: 0, column: 0 },
+  pub readonly carry: Carry? = none,
+  pub notice: Notice? = none,
 }
 
-pub fn App.new(take board: Board) -> App {
-  var app = App { report: Frozen.of(Report(board)) }
+pub fn App.new(take path: Path, take board: Board) -> App {
+  var app = App { folder: path, report: Frozen.of(Report(board)) }
   if not app.school().sections.is_empty() { app.select(0) }
   app
 }
@@ -25,4 +33,43 @@ pub fn App.select(edit self, id: SectionId) { @cursor = Grid(@board()).cell_of(i
 
 pub fn App.move_cursor(edit self, down: Int, right: Int) {
   @cursor = Grid(@board()).step(@cursor, down, right)
+}
+
+pub fn App.pick_up(edit self) {
+  if @selected() is some(id) { @carry = Carry(@board(), id) }
+}
+
+pub fn App.slide(edit self, right: Int) {
+  if edit @carry is some(held) { held.slide(right) }
+}
+
+pub fn App.put_back(edit self) { @carry = none }
+
+// A section that can't be dropped stays in hand.
+pub fn App.drop_section(edit self) {
+  held = @carry else return
+  name = @school().sections[held.section].name
+  match held.outcome() {
+    :stays => @put_back()
+    :refused(_) => @notice = :problem("{name} can't go there. Esc puts it back.")
+    :allowed(previewed) => {
+      if not @adopt(previewed.after, held.section) { return }
+      @notice = :done(
+        "{name}: now {@board().whereabouts(held.section)} ({previewed.signed_gain()}). Saved."
+      )
+    }
+  }
+}
+
+// Changes to another board, but only once it has been saved. Returns false if it couldn't be.
+fn App.adopt(edit self, board: Board, moved: SectionId) -> Bool {
+  folder.save_timetable(@folder, board) catch e {
+    @notice = :problem("Not moved, as it can't be saved: {e}")
+    return false
+  }
+
+  @report = Frozen.of(Report(board))
+  @carry = none
+  @select(moved)
+  true
 }

@@ -1,10 +1,10 @@
 // Paints the lanes and their cards, scrolled so that the cursor is in view.
 import unicode
 import extra/tui { Frame, Style }
-import ./app { App }
+import ./carry { Carry, Outcome }
 import ./grid { Cell, Grid, lane_at }
 import ./report { Report }
-import ./school { School, SectionId }
+import ./school { School, Section, SectionId }
 
 const unplaced_title = "Unplaced"
 const header_rows = 2
@@ -62,20 +62,81 @@ fn Viewport.y(self, row: Size) -> Int { header_rows + row - @rows.start }
 
 fn fitted(text: Str, width: Size) -> Text { unicode.pad_end(tui.truncate(text, width), width) }
 
-pub fn paint(edit frame: Frame, app: App) {
-  grid = Grid(app.board())
-  viewport = Viewport(frame, app.school(), grid, app.cursor)
-  selected = app.selected()
-  paint_header(edit frame, viewport, app.school(), grid)
-  for row in viewport.rows.start..viewport.rows.end {
-    paint_row(edit frame, viewport, app.report, grid, row, selected)
-  }
-
+pub fn paint(edit frame: Frame, report: Report, cursor: Cell) {
+  grid = Grid(report.board)
+  viewport = Viewport(frame, report.board.school, grid, cursor)
+  selected = grid.section_at(cursor)
+  paint_grid(edit frame, viewport, report, grid, selected)
   if selected is none {
     blank = fitted("", viewport.lane_width - 1)
-    frame.put(viewport.x(app.cursor.column), viewport.y(app.cursor.row), blank, Style {
-      reverse: true,
-    })
+    frame.put(viewport.x(cursor.column), viewport.y(cursor.row), blank, Style { reverse: true })
+  }
+}
+
+// Paints the cards where they would be after the drop, and each lane's gain or loss above it.
+pub fn paint_carrying(edit frame: Frame, report: Report, held: Carry) {
+  school = report.board.school
+  section = school.sections[held.section]
+  grid = if held.outcome() is :allowed(previewed) {
+    Grid(previewed.after)
+  } else {
+    Grid(report.board)
+  }
+
+  row = if held.column == 0 {
+    grid.cell_of(held.section).row
+  } else {
+    grid.first_row_of(section.teacher)
+  }
+
+  // The sizes are those from before the move, so they're left out.
+  var viewport = Viewport(frame, school, grid, Cell { row, column: held.column })
+  viewport.shows_sizes = false
+  paint_grid(edit frame, viewport, report, grid, none)
+  for column in viewport.columns.start..viewport.columns.end {
+    outcome = held.outcomes.value[column]
+    style = Style { ..outcome_style(outcome), reverse: column == held.column }
+    frame.put(viewport.x(column), 1, " {outcome_label(outcome)} ", style)
+  }
+
+  lanes = if held.column == 0 { 1 } else { min(section.length, viewport.columns.end - held.column) }
+  card = card_face(section, "", lanes * viewport.lane_width - 1)
+  frame.put(viewport.x(held.column), viewport.y(row), card, Style {
+    ..outcome_style(held.outcome()),
+    reverse: true,
+  })
+}
+
+fn outcome_label(outcome: Outcome) -> Text {
+  match outcome {
+    :stays => "now"
+    :allowed(previewed) if previewed.swapped.is_empty() => previewed.signed_gain()
+    :allowed(previewed) => "{previewed.signed_gain()} ↔"
+    :refused(_) => "no"
+  }
+}
+
+pub fn outcome_style(outcome: Outcome) -> Style {
+  color: tui.Color = match outcome {
+    :allowed(previewed) if previewed.gain > 0 => :green
+    :allowed(previewed) if previewed.gain < 0 => :red
+    :stays | :allowed(_) => :cyan
+    :refused(_) => :magenta
+  }
+
+  Style { color, bold: true }
+}
+
+fn paint_grid(
+  edit frame: Frame,
+  viewport: Viewport,
+  report: Report,
+  grid: Grid,
+  selected: SectionId?,
+) {
+  paint_header(edit frame, viewport, report.board.school, grid)
+  for row in viewport.rows.start..viewport.rows.end {
+    paint_row(edit frame, viewport, report, grid, row, selected)
   }
 }
 
@@ -145,8 +206,12 @@ fn card_text(viewport: Viewport, report: Report, id: SectionId, lanes: Int) -> T
   var marks = ""
   if report.students_clashing_over(section.course) > 0 { marks.add("!") }
   if report.crowded.has(id) { marks.add("*") }
+  card_face(section, marks, width) + size
+}
+
+fn card_face(section: Section, marks: Str, width: Size) -> Text {
   label = tui.truncate(section.name, max(width - marks.size, 0)) + marks
-  unicode.pad_end(label, width, if section.length == 2 { '═' } else { ' ' }) + size
+  unicode.pad_end(label, width, if section.length == 2 { '═' } else { ' ' })
 }
 
 fn card_style(report: Report, id: SectionId, selected: SectionId?) -> Style {

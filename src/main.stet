@@ -48,7 +48,7 @@ fn run_on_screen(edit app: App) -> ui.Ending {
 }
 
 fn open_board(path: Path) -> u8 {
-  var app = App(folder.load(path).board)
+  var app = App(path, folder.load(path).board)
   ending = run_on_screen(edit app) catch e {
     return io.report(1, "period-board: can't use the terminal: {e}")
   }

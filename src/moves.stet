@@ -18,6 +18,10 @@ pub data Preview {
 // The students who had a clash, and would have none.
 pub fn Preview.helped(self) -> Int { @gain + @hurt }
 
+pub fn Preview.signed_gain(self) -> Text {
+  if @gain > 0 { "+{@gain}" } else { "{@gain}" }
+}
+
 pub fn preview(board: Board, id: SectionId, lane: Lane) -> Preview {
   claim if succeeds {
     identical(result.after.school, board.school)

@@ -2,7 +2,9 @@
 import extra/term_ui as ui
 import extra/tui { Style }
 import ./app { App }
+import ./carry { Carry }
 import ./lanes
+import ./moves { Preview }
 import ./school { SectionId }
 
 const rows_per_page = 10
@@ -10,23 +12,37 @@ const muted = Style { dim: true }
 
 // This runs again after every key, so the state changes only inside a handler.
 pub fn show(edit app: App) {
+  ui.intercept_keys(_ => {
+    app.notice = none
+    false
+  })
+
   ui.label(app.report.headline(), style: Style { bold: true })
   board_page(edit app)
   if ui.is_pressed(:char('q')) { ui.quit() }
 }
 
+// The last row has the latest notice, or else the keys.
+fn status_line(app: App, keys: Str) {
+  match app.notice {
+    some(:done(text)) => ui.label(text, style: Style { color: :green })
+    some(:problem(text)) => ui.text(text, style: Style { color: :red, bold: true })
+    none => ui.label(keys, style: muted)
+  }
+}
+
 fn board_page(edit app: App) {
-  ui.canvas((edit frame) => lanes.paint(edit frame, app))
-  ui.separator()
-  browsing(edit app)
+  if app.carry is some(held) { carrying(edit app, held) } else { browsing(edit app) }
 }
 
 fn browsing(edit app: App) {
+  ui.canvas((edit frame) => lanes.paint(edit frame, app.report, app.cursor))
+  ui.separator()
   ui.column(height: :fixed(3), () => {
     if app.selected() is some(id) { section_details(app, id) }
   })
 
-  ui.label("Arrows move  q quit", style: muted)
+  status_line(app, "Arrows move  Enter pick up  q quit")
 
   if ui.is_pressed(:up) or ui.is_pressed(:char('k')) { app.move_cursor(-1, 0) }
   if ui.is_pressed(:down) or ui.is_pressed(:char('j')) { app.move_cursor(1, 0) }
@@ -34,6 +50,43 @@ fn browsing(edit app: App) {
   if ui.is_pressed(:right) or ui.is_pressed(:char('l')) { app.move_cursor(0, 1) }
   if ui.is_pressed(:page_up) { app.move_cursor(-rows_per_page, 0) }
   if ui.is_pressed(:page_down) { app.move_cursor(rows_per_page, 0) }
+  if ui.is_pressed(:enter) or ui.is_pressed(:char(' ')) { app.pick_up() }
+}
+
+fn carrying(edit app: App, held: Carry) {
+  ui.canvas((edit frame) => lanes.paint_carrying(edit frame, app.report, held))
+  ui.separator()
+  ui.column(height: :fixed(3), () => drop_details(app, held))
+  status_line(app, "←→ choose a lane  Enter drop  Esc put back")
+
+  if ui.is_pressed(:left) or ui.is_pressed(:char('h')) { app.slide(-1) }
+  if ui.is_pressed(:right) or ui.is_pressed(:char('l')) { app.slide(1) }
+  if ui.is_pressed(:enter) or ui.is_pressed(:char(' ')) { app.drop_section() }
+  if ui.is_pressed(:escape) { app.put_back() }
+}
+
+fn drop_details(app: App, held: Carry) {
+  ui.label("Moving {section_summary(app, held.section)}", style: Style { bold: true })
+  style = lanes.outcome_style(held.outcome())
+  match held.outcome() {
+    :stays =>
+      ui.label("Above each lane is how many more students, or fewer, would get every class.")
+    :refused(refusal) =>
+      ui.label("Not here: {app.board().explain(held.section, refusal)}", style: style)
+    :allowed(previewed) => {
+      ui.label(gain_sentence(app, previewed), style: style)
+      trades = previewed.swapped.map(
+        id => "{app.school().sections[id].name} moves to {previewed.after.whereabouts(id)}"
+      )
+      if not trades.is_empty() { ui.label("↔ {trades.join(", ")}") }
+    }
+  }
+}
+
+fn gain_sentence(app: App, previewed: Preview) -> Text {
+  served = (app.report.served() + previewed.gain).with_commas()
+  changes = "{previewed.helped()} helped, {previewed.hurt} hurt"
+  "{previewed.signed_gain()} here: {served} would get every class ({changes})"
 }
 
 fn section_summary(app: App, id: SectionId) -> Text {

@@ -1,16 +1,22 @@
 // A Session runs the view with no terminal.
+import io
+import system { FakeDisk }
 import extra/tui { Frame }
 import ./board { Board }
 import ./helpers { board_of, tiny_board, tiny_files }
 import ./school { Files }
+import ./timetable
+
+with Fs, Disk, FileInfo, FileControl = FakeDisk.new()
 
 const down = "\x1b[B"
 const right = "\x1b[C"
+const escape = "\x1b"
 
 type Screen { app: App, session: ui.Session }
 
 fn Screen.new(take board: Board, size: (Int, Int) = (80, 24)) -> Screen {
-  Screen { app: App(board), session: ui.Session.new(size) }
+  Screen { app: App(".", board), session: ui.Session.new(size) }
 }
 
 fn Screen.press(edit self, keys: Str) -> Frame {
@@ -53,4 +59,59 @@ test "a school with no sections can be shown" {
   var screen =
     Screen(board_of(Files { ..tiny_files(), sections: "section,course,teacher,room" }, []))
   expect screen.press("jl").text().contains("0 of 3 students")
+}
+
+fn saved_lanes() -> List<Size?> {
+  timetable.parse(school.parse(tiny_files()), io.read_text("./timetable.csv")).board.lanes
+}
+
+// From the start, these keys go to ALG-1 and pick it up.
+const pick_up_algebra = "ljj\r"
+
+test "each lane shows its gain or loss before the drop, which then saves the move" {
+  var screen = Screen(clashing_board(), (56, 12))
+  held = screen.press(pick_up_algebra + right).text()
+  expect held.contains("┼ -1 ─────┼ +1 ─────┼ +1 ─────┼ now ────┼ +1 ─────")
+  expect held.contains("+1 here: 2 would get every class (2 helped, 1 hurt)")
+  expect held.contains("1 of 3 students") and Fs.files.is_empty()
+
+  expect screen.press("\r").text().contains("2 of 3 students")
+  expect saved_lanes() == [0, 2, 3, 3, none]
+}
+
+test "Esc puts a section back, and so does dropping it where it was" {
+  var screen = Screen(clashing_board())
+  _ = screen.press(pick_up_algebra + "l" + each(escape, "h\r"))
+  expect screen.app.carry is none and screen.app.board().lanes == clashing_board().lanes
+}
+
+test "a trade is shown before it's made" {
+  var screen = Screen(clashing_board())
+  expect screen.press("\rll").text().contains("↔ ART moves to period 1")
+  _ = screen.press("\r")
+  expect saved_lanes() == [2, 2, 0, 2, none]
+}
+
+test "a drop that would book a teacher twice is refused, with the reason" {
+  var screen = Screen(clashing_board())
+  text = screen.press("hjj\rlll\r").text()
+  expect text.contains("Not here: Chen teaches ALG-1 in period 3")
+  expect text.contains("ALG-2 can't go there") and not screen.press("l").text().contains("can't go")
+  expect screen.app.board().lanes == clashing_board().lanes
+}
+
+test "a move that can't be saved isn't made, and can be tried again" {
+  var screen = Screen(clashing_board())
+  Fs.free_bytes = 0
+  expect screen.press(pick_up_algebra + "l\r").text().contains("Not moved, as it can't be saved")
+  expect screen.app.board().lanes == clashing_board().lanes
+
+  Fs.free_bytes = 1 << 20
+  _ = screen.press("\r")
+  expect saved_lanes() == [0, 2, 3, 3, none]
+}
+
+test "a screen of any size can be drawn" (columns: u8, rows: u8) {
+  var screen = Screen(clashing_board(), (Int(columns), Int(rows)))
+  _ = screen.press("\rlllhhhh\r")
 }

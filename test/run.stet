@@ -30,6 +30,10 @@ fn main() {
   terminal = Exec.stream(child, :input) else panic("it has no terminal")
   var screen = tui.Pane.new(80, 24, 0)
   wait_for(terminal, edit screen, "of 400 students")
+  terminal.add("\r".bytes)
+  wait_for(terminal, edit screen, "Moving EN9-1")
+  terminal.add("hhhhhhh\r".bytes)
+  wait_for(terminal, edit screen, "EN9-1: now unplaced")
   terminal.add("q".bytes)
 
   // Read to the end, since it can't end while the terminal's buffer is full.
