@@ -9,6 +9,9 @@ import ./school { School, SectionId }
 // A message that stays until the next key.
 pub type Notice = done(Text) | problem(Text)
 
+// The board as it was before a section was moved.
+data EarlierBoard { board: Board, moved: SectionId }
+
 // The App is copied for every key, so its large parts are Frozen.
 pub type App {
   folder: Path,
@@ -16,6 +19,7 @@ pub type App {
   pub readonly cursor: Cell = Cell { row: 0, column: 0 },
   pub readonly carry: Carry? = none,
   pub notice: Notice? = none,
+  history: List<Frozen<EarlierBoard>> = [],
 }
 
 pub fn App.new(take path: Path, take board: Board) -> App {
@@ -53,12 +57,26 @@ pub fn App.drop_section(edit self) {
     :stays => @put_back()
     :refused(_) => @notice = :problem("{name} can't go there. Esc puts it back.")
     :allowed(previewed) => {
+      earlier = EarlierBoard { board: @board(), moved: held.section }
       if not @adopt(previewed.after, held.section) { return }
+      @history.push(Frozen.of(earlier))
       @notice = :done(
         "{name}: now {@board().whereabouts(held.section)} ({previewed.signed_gain()}). Saved."
       )
     }
   }
+}
+
+pub fn App.undo(edit self) {
+  earlier = @history.last() else {
+    @notice = :problem("There's no move to undo.")
+    return
+  }
+
+  if not @adopt(earlier.board, earlier.moved) { return }
+  _ = @history.pop()
+  name = @school().sections[earlier.moved].name
+  @notice = :done("{name}: back to {@board().whereabouts(earlier.moved)}. Saved.")
 }
 
 // Changes to another board, but only once it has been saved. Returns false if it couldn't be.

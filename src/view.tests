@@ -115,3 +115,43 @@ test "a screen of any size can be drawn" (columns: u8, rows: u8) {
   var screen = Screen(clashing_board(), (Int(columns), Int(rows)))
   _ = screen.press("\rlllhhhh\r")
 }
+
+test "u undoes each move in turn, with any trade, and saves that" {
+  var screen = Screen(clashing_board())
+  _ = screen.press("\rll\rj\rh\r")
+  expect saved_lanes() == [2, 1, 0, 2, none]
+  expect screen.press("u").text().contains("BAND: back to period 3")
+  expect screen.press("uu").text().contains("no move to undo")
+  expect saved_lanes() == clashing_board().lanes
+}
+
+table Keystrokes | keys: Str {
+  up             | "k"
+  down           | "j"
+  left           | "h"
+  right          | "l"
+  enter          | "\r"
+  escape         | "\x1b"
+  undo           | "u"
+  carry_left     | "\rh"
+  carry_right    | "\rl"
+}
+
+test "whatever is typed, the board is the saved one and each drop gains what it showed" (
+  steps: List<Keystrokes>,
+) {
+  var screen = Screen(clashing_board())
+  io.save("./timetable.csv", timetable.encode(clashing_board()))
+  for step in steps {
+    before = screen.app.report.served()
+    shown = if screen.app.carry is some(held) and held.outcome() is :allowed(previewed) {
+      previewed.gain
+    } else {
+      0
+    }
+
+    _ = screen.press(step.keys)
+    if step.keys.starts_with("\r") { expect screen.app.report.served() == before + shown }
+    expect saved_lanes() == screen.app.board().lanes
+  }
+}
