@@ -5,6 +5,7 @@ import ./folder
 import ./grid { Cell, Grid }
 import ./report { Report }
 import ./school { School, SectionId }
+import ./sheet { Mistake }
 
 // A message that stays until the next key.
 pub type Notice = done(Text) | problem(Text)
@@ -19,6 +20,8 @@ pub type App {
   pub readonly cursor: Cell = Cell { row: 0, column: 0 },
   pub readonly carry: Carry? = none,
   pub notice: Notice? = none,
+  // What the load left unplaced, until the scheduler has read it.
+  pub warnings: List<Mistake> = [],
   history: List<Frozen<EarlierBoard>> = [],
 }
 

@@ -7,6 +7,13 @@ import ./timetable { Loaded }
 
 fn sheet_path(folder: Path, sheet: Sheet) -> Path { "{folder}/{sheet.file}" }
 
+// Each board saves the whole timetable, so two at once would undo each other's moves. Returns none
+// if another board has the folder.
+pub fn reserve(folder: Path) -> io.Lock? {
+  lock = io.lock("{folder}/", wait: 0s) catch io.Error { reason: :busy, .. } { return none }
+  lock
+}
+
 // Until a timetable has been saved, every section is unplaced.
 pub fn load(folder: Path) -> Loaded {
   loaded = school.parse(Files {

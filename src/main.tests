@@ -85,3 +85,43 @@ test "it says so if there's no terminal" with scenarios {
     expect opened.exit_code == 1 and opened.stderr.contains("can't use the terminal")
   })
 }
+
+// Types the keys, and waits for the screen to show the text.
+fn press(process: HostProcess, keys: Str, expected: Str) {
+  process.type_text(keys)
+  expect becomes_true(1s, () => screen(process).contains(expected))
+}
+
+test "a second board is refused while one is open, but the report can be printed" with scenarios {
+  with_tiny_school(() => {
+    first = open_tiny_school()
+    press(first, "\rl\r", "Saved")
+    second = run_command("open tiny")
+    expect second.exit_code == 1 and second.stderr.contains("already open")
+    expect run_command("print tiny").stdout.contains("Period 1\n  CHEM")
+    press(first, "\rl\r", "periods 2-3")
+  })
+}
+
+test "a move is still there after the board is killed" with scenarios {
+  with_tiny_school(() => {
+    first = open_tiny_school()
+    press(first, "\rl\r", "Saved")
+    first.signal(:kill)
+    _ = first.wait_for_exit(1s)
+    expect screen(open_tiny_school()).contains("room Lab, periods 1-2")
+  })
+}
+
+test "a change of teacher that unplaces a section is announced, and isn't saved yet"
+    with scenarios {
+  with_tiny_school(() => {
+    saved = "section,period\nCHEM,1\nBAND,2\n"
+    write_file("tiny/timetable.csv", saved)
+    write_file("tiny/sections.csv", tiny_files().sections.replace("Baker", "Adams"))
+    process = open_tiny_school()
+    expect screen(process).contains("BAND is left unplaced, as Adams teaches CHEM in periods 1-2.")
+    press(process, "\rh", "BAND: Band, Adams, room Hall, unplaced")
+    expect read_file("tiny/timetable.csv") == saved
+  })
+}

@@ -20,6 +20,17 @@ pub fn show(edit app: App) {
   ui.label(app.report.headline(), style: Style { bold: true })
   board_page(edit app)
   if ui.is_pressed(:char('q')) { ui.quit() }
+  if not app.warnings.is_empty() { warnings_dialog(edit app) }
+}
+
+fn warnings_dialog(edit app: App) {
+  ui.dialog("warnings", "Some sections no longer fit", width: :percent(90), () => {
+    for warning in app.warnings { ui.text("{warning.message}.") }
+    ui.text("\nThe saved timetable won't change until your next move.")
+    ui.label("Enter go on  q quit", style: muted)
+    if ui.is_pressed(:enter) or ui.is_pressed(:escape) { app.warnings.clear() }
+    if ui.is_pressed(:char('q')) { ui.quit() }
+  })
 }
 
 // The last row has the latest notice, or else the keys.
