@@ -4,8 +4,10 @@ import ./carry { Carry }
 import ./folder
 import ./grid { Cell, Grid }
 import ./report { Report }
-import ./school { School, SectionId }
+import ./school { CourseId, School, SectionId }
 import ./sheet { Mistake }
+
+pub type Page = board | clashes | crowded
 
 // A message that stays until the next key.
 pub type Notice = done(Text) | problem(Text)
@@ -17,6 +19,10 @@ data EarlierBoard { board: Board, moved: SectionId }
 pub type App {
   folder: Path,
   pub readonly report: Frozen<Report>,
+  pub readonly page: Page = :board,
+  // The selected rows of the two lists.
+  pub clash_row: Size = 0,
+  pub crowded_row: Size = 0,
   pub readonly cursor: Cell = Cell { row: 0, column: 0 },
   pub readonly carry: Carry? = none,
   pub notice: Notice? = none,
@@ -36,7 +42,38 @@ pub fn App.school(self) -> read School { @report.board.school.value }
 
 pub fn App.selected(self) -> SectionId? { Grid(@board()).section_at(@cursor) }
 
-pub fn App.select(edit self, id: SectionId) { @cursor = Grid(@board()).cell_of(id) }
+pub fn App.turn_page(edit self, steps: Int) {
+  @page = Page.all[(Int(@page) + steps).floor_mod(Page.all.size)]
+}
+
+pub fn App.show_board(edit self) { @page = :board }
+
+pub fn App.select(edit self, id: SectionId) {
+  @show_board()
+  @cursor = Grid(@board()).cell_of(id)
+}
+
+pub fn App.select_course(edit self, id: CourseId) {
+  course = @school().courses[id]
+  match course.sections.first() {
+    some(section) => @select(section)
+    none => @notice = :problem("{course.name} has no section in sections.csv.")
+  }
+}
+
+// Goes round the sections of the courses that clash, starting with those that affect the most
+// students.
+pub fn App.select_next_clashing(edit self) {
+  affected = @school().sections.map(section => @report.students_clashing_over(section.course))
+  clashing = @school().section_ids().filter(id => affected[id] > 0).sorted_by(id => -affected[id])
+  if clashing.is_empty() {
+    @notice = :done("No section is part of a clash.")
+    return
+  }
+
+  next = if @selected() is some(id) and clashing.find(id) is some(at) { at + 1 } else { 0 }
+  @select(clashing[next % clashing.size])
+}
 
 pub fn App.move_cursor(edit self, down: Int, right: Int) {
   @cursor = Grid(@board()).step(@cursor, down, right)
@@ -93,4 +130,13 @@ fn App.adopt(edit self, board: Board, moved: SectionId) -> Bool {
   @carry = none
   @select(moved)
   true
+}
+
+pub fn App.print_report(edit self) {
+  path = folder.save_report(@folder, @report.printout()) catch e {
+    @notice = :problem("The report can't be saved: {e}")
+    return
+  }
+
+  @notice = :done("The report is ready to print, in {path.display()}")
 }

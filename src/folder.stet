@@ -35,6 +35,13 @@ pub fn save_timetable(folder: Path, board: Board) {
   io.save(sheet_path(folder, :timetable), timetable.encode(board))
 }
 
+// Returns where it was saved.
+pub fn save_report(folder: Path, printout: Str) -> Path {
+  path: Path = "{folder}/report.txt"
+  io.save(path, printout)
+  path
+}
+
 // Writes a new school. It refuses a folder that has any of a school's files.
 pub fn create(folder: Path, files: Files, board: Board) {
   io.make_folders(folder)

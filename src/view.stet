@@ -1,13 +1,14 @@
 // What the screen shows, and what each key does.
 import extra/term_ui as ui
 import extra/tui { Style }
-import ./app { App }
+import ./app { App, Page }
 import ./carry { Carry }
 import ./lanes
 import ./moves { Preview }
 import ./school { SectionId }
 
 const rows_per_page = 10
+const list_keys = "↑↓ choose  Enter find on the board  p print  Tab next page  Esc board  q quit"
 const muted = Style { dim: true }
 
 // This runs again after every key, so the state changes only inside a handler.
@@ -17,10 +18,37 @@ pub fn show(edit app: App) {
     false
   })
 
-  ui.label(app.report.headline(), style: Style { bold: true })
-  board_page(edit app)
+  top_bar(app)
+  match app.page {
+    :board => board_page(edit app)
+    :clashes => clashes_page(edit app)
+    :crowded => crowded_page(edit app)
+  }
+
+  if app.carry is none {
+    if ui.is_pressed(:tab) { app.turn_page(1) }
+    if ui.is_pressed(:tab, mods: :shift) { app.turn_page(-1) }
+    if ui.is_pressed(:escape) { app.show_board() }
+    if ui.is_pressed(:char('p')) { app.print_report() }
+  }
+
   if ui.is_pressed(:char('q')) { ui.quit() }
   if not app.warnings.is_empty() { warnings_dialog(edit app) }
+}
+
+fn top_bar(app: App) {
+  ui.row(() => {
+    ui.label(app.report.headline(), style: Style { bold: true }, width: :fill)
+    for page in Page.all {
+      title = match page {
+        :board => "Board"
+        :clashes => "Clashes {app.report.clashes.size}"
+        :crowded => "Crowded {app.report.crowded.size}"
+      }
+
+      ui.label(" {title} ", style: Style { reverse: page == app.page })
+    }
+  })
 }
 
 fn warnings_dialog(edit app: App) {
@@ -53,7 +81,7 @@ fn browsing(edit app: App) {
     if app.selected() is some(id) { section_details(app, id) }
   })
 
-  status_line(app, "Arrows move  Enter pick up  u undo  q quit")
+  status_line(app, "Arrows move  Enter pick up  n next clash  u undo  p print  Tab lists  q quit")
 
   if ui.is_pressed(:up) or ui.is_pressed(:char('k')) { app.move_cursor(-1, 0) }
   if ui.is_pressed(:down) or ui.is_pressed(:char('j')) { app.move_cursor(1, 0) }
@@ -63,6 +91,7 @@ fn browsing(edit app: App) {
   if ui.is_pressed(:page_down) { app.move_cursor(rows_per_page, 0) }
   if ui.is_pressed(:enter) or ui.is_pressed(:char(' ')) { app.pick_up() }
   if ui.is_pressed(:char('u')) { app.undo() }
+  if ui.is_pressed(:char('n')) { app.select_next_clashing() }
 }
 
 fn carrying(edit app: App, held: Carry) {
@@ -129,4 +158,68 @@ fn section_details(app: App, id: SectionId) {
       color: :red,
     })
   }
+}
+
+fn clashes_page(edit app: App) {
+  report = app.report
+  columns = [
+    ui.TableColumn { title: "Students", width: :fit, align: :right },
+    ui.TableColumn { title: "Courses that don't fit together, and their periods" },
+  ]
+  ui.separator()
+  app.clash_row = ui.table_list(
+    "clashes",
+    columns,
+    report.clashes.size,
+    app.clash_row,
+    (row, column) => {
+      clash = report.clashes[row]
+      if column == 0 {
+        ui.label("{clash.students.size}", align: :right)
+      } else {
+        ui.text(report.clash_title(clash))
+      }
+    },
+  )
+
+  ui.separator()
+  if report.clashes.get(app.clash_row) is some(clash) {
+    ui.column(height: :fixed(3), () => ui.text(report.student_names(clash)))
+
+    // The first course has the fewest sections, so it's the likeliest to need moving.
+    if ui.is_pressed(:enter) { app.select_course(clash.courses[0]) }
+  } else {
+    ui.label("No student has a clash.")
+  }
+
+  status_line(app, list_keys)
+}
+
+fn crowded_page(edit app: App) {
+  report = app.report
+  columns = ["Section", "Course", "When", "Room", "Students"].map(title => ui.TableColumn {
+    title,
+    width: :fit,
+  })
+
+  ui.separator()
+  app.crowded_row = ui.table_list(
+    "crowded",
+    columns,
+    report.crowded.size,
+    app.crowded_row,
+    (row, column) => {
+      ui.label("{report.crowded_cells(report.crowded[row])[column]} ")
+    },
+  )
+
+  ui.separator()
+  if report.crowded.get(app.crowded_row) is some(id) {
+    ui.label("These sizes are estimates, from a trial seating of every student.")
+    if ui.is_pressed(:enter) { app.select(id) }
+  } else {
+    ui.label("No section is likely to be crowded.")
+  }
+
+  status_line(app, list_keys)
 }

@@ -43,7 +43,7 @@ test "the section under the cursor is described" {
   var screen = Screen(clashing_board())
   frame = screen.press(right + down)
   expect frame.text().contains("1 of 3 students can get every class")
-  expect ui.highlighted_text(frame).words().list() == ["BAND!", "2/2"]
+  expect ui.highlighted_text(frame).words().list() == ["Board", "BAND!", "2/2"]
   expect frame.text().contains("BAND: Band, Baker, room Hall, period 3")
   expect frame.text().contains("About 2 students for 2 seats")
   expect frame.text().contains("Clashes for 2 students, as in Band (3) + Algebra (3)")
@@ -52,7 +52,8 @@ test "the section under the cursor is described" {
 test "a small screen scrolls to the cursor" {
   var screen = Screen(clashing_board(), (26, 9))
   frame = screen.press("ljj")
-  expect ui.highlighted_text(frame).trim() == "ALG-1!" and frame.text().contains("←↑")
+  expect ui.highlighted_text(frame).words().list() == ["Board", "ALG-1!"]
+    and frame.text().contains("←↑")
 }
 
 test "a school with no sections can be shown" {
@@ -113,7 +114,7 @@ test "a move that can't be saved isn't made, and can be tried again" {
 
 test "a screen of any size can be drawn" (columns: u8, rows: u8) {
   var screen = Screen(clashing_board(), (Int(columns), Int(rows)))
-  _ = screen.press("\rlllhhhh\r")
+  _ = screen.press("\rlllhhhh\r\t\t")
 }
 
 test "u undoes each move in turn, with any trade, and saves that" {
@@ -133,6 +134,8 @@ table Keystrokes | keys: Str {
   enter          | "\r"
   escape         | "\x1b"
   undo           | "u"
+  next           | "n"
+  tab            | "\t"
   carry_left     | "\rh"
   carry_right    | "\rl"
 }
@@ -154,4 +157,34 @@ test "whatever is typed, the board is the saved one and each drop gains what it 
     if step.keys.starts_with("\r") { expect screen.app.report.served() == before + shown }
     expect saved_lanes() == screen.app.board().lanes
   }
+}
+
+test "the list of clashes names the students, and leads to the scarcest course" {
+  var screen = Screen(clashing_board())
+  text = screen.press("\t").text()
+  expect text.contains("2 Band (3) + Algebra (3)") and text.contains("S1, S2")
+  expect screen.press("\r").text().contains("BAND: Band, Baker")
+}
+
+test "n goes round the sections that are part of a clash" {
+  var screen = Screen(clashing_board())
+  for name in ["BAND", "ALG-1", "ALG-2", "BAND"] {
+    expect screen.press("n").text().contains("{name}: ")
+  }
+}
+
+test "the list of crowded sections leads to each one" {
+  requests = "student,course\nA,Art\nB,Art\nC,Art"
+  var screen = Screen(board_of(Files { ..tiny_files(), requests }, [0, 2, 3]))
+  expect screen.press("\t").text().contains("No student has a clash.")
+  expect screen.press("\t").text().contains("about 3 for 2 seats")
+  expect screen.press("\r").text().contains("* About 3 students for 2 seats")
+}
+
+test "p saves the report, or says that it can't" {
+  var screen = Screen(clashing_board())
+  expect screen.press("p").text().contains("report.txt")
+  expect io.read_text("./report.txt") == screen.app.report.printout()
+  Fs.free_bytes = 0
+  expect screen.press("p").text().contains("can't be saved")
 }
