@@ -1,6 +1,7 @@
 // What the scheduler is looking at and doing. This module knows nothing about keys or the screen.
 import ./board { Board }
 import ./carry { Carry }
+import ./draft
 import ./folder
 import ./grid { Cell, Grid }
 import ./report { Report }
@@ -12,8 +13,8 @@ pub type Page = board | clashes | crowded
 // A message that stays until the next key.
 pub type Notice = done(Text) | problem(Text)
 
-// The board as it was before a section was moved.
-data EarlierBoard { board: Board, moved: SectionId }
+// The board as it was before a change. Undoing it puts the cursor on `moved`.
+data EarlierBoard { board: Board, moved: SectionId, change: Text }
 
 // The App is copied for every key, so its large parts are Frozen.
 pub type App {
@@ -97,7 +98,7 @@ pub fn App.drop_section(edit self) {
     :stays => @put_back()
     :refused(_) => @notice = :problem("{name} can't go there. Esc puts it back.")
     :allowed(previewed) => {
-      earlier = EarlierBoard { board: @board(), moved: held.section }
+      earlier = EarlierBoard { board: @board(), moved: held.section, change: "the move of {name}" }
       if not @adopt(previewed.after, held.section) { return }
       @history.push(Frozen.of(earlier))
       @notice = :done(
@@ -105,6 +106,21 @@ pub fn App.drop_section(edit self) {
       )
     }
   }
+}
+
+pub fn App.fill(edit self) {
+  filled = draft.fill(@board())
+  placed = @school().section_ids().filter(id => filled.lanes[id] != @board().lanes[id])
+  moved = placed.first() else {
+    @notice = :problem("There's no unplaced section that has a free period.")
+    return
+  }
+
+  count = placed.size.with_noun("section")
+  earlier = EarlierBoard { board: @board(), moved, change: "the placing of {count}" }
+  if not @adopt(filled, moved) { return }
+  @history.push(Frozen.of(earlier))
+  @notice = :done("Placed {count}, as a rough draft. Saved.")
 }
 
 pub fn App.undo(edit self) {
@@ -115,8 +131,7 @@ pub fn App.undo(edit self) {
 
   if not @adopt(earlier.board, earlier.moved) { return }
   _ = @history.pop()
-  name = @school().sections[earlier.moved].name
-  @notice = :done("{name}: back to {@board().whereabouts(earlier.moved)}. Saved.")
+  @notice = :done("Undid {earlier.change}. Saved.")
 }
 
 // Changes to another board, but only once it has been saved. Returns false if it couldn't be.

@@ -72,7 +72,7 @@ fn print_report(path: Path) -> u8 {
 
 fn make_sample(path: Path, options: SampleOptions) -> u8 {
   files = sample.make_files(options.students, options.seed)
-  folder.create(path, files, sample.first_draft(school.parse(files), options.seed))
+  folder.create(path, files, sample.first_draft(school.parse(files)))
   0
 }
 

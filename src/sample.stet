@@ -1,6 +1,7 @@
 // Makes up a school, with a rough first timetable for the scheduler to improve.
 import random { Rng }
 import ./board { Board }
+import ./draft
 import ./school { Files, School }
 
 const period_count = 7
@@ -140,21 +141,4 @@ fn teacher_name(index: Int) -> Text {
   if index < names.size { "{name}" } else { "{name} {index / names.size + 1}" }
 }
 
-// Spreads each course's sections over the day, without looking at the requests. A section with no
-// free period is left unplaced.
-pub fn first_draft(take school: School, seed: Int) -> Board {
-  var rng = random.new(seed), board = Board.new(school)
-  doubles_first = school.section_ids().sorted_by(id => -school.sections[id].length)
-  for id in doubles_first {
-    siblings = school.courses[school.sections[id].course].sections
-    var periods: List<Size> = List.filled_by(school.periods.size, period => period)
-    rng.shuffle(edit periods)
-    periods.sort_by(period => siblings.count(sibling => board.lanes[sibling] == period))
-    for first in periods {
-      board.place(id, first) catch _ { continue }
-      break
-    }
-  }
-
-  board
-}
+pub fn first_draft(take school: School) -> Board { draft.fill(Board.new(school)) }

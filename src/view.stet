@@ -81,7 +81,7 @@ fn browsing(edit app: App) {
     if app.selected() is some(id) { section_details(app, id) }
   })
 
-  status_line(app, "Arrows move  Enter pick up  n next clash  u undo  p print  Tab lists  q quit")
+  status_line(app, "Enter pick up  n next clash  f fill  u undo  p print  Tab lists  q quit")
 
   if ui.is_pressed(:up) or ui.is_pressed(:char('k')) { app.move_cursor(-1, 0) }
   if ui.is_pressed(:down) or ui.is_pressed(:char('j')) { app.move_cursor(1, 0) }
@@ -91,6 +91,7 @@ fn browsing(edit app: App) {
   if ui.is_pressed(:page_down) { app.move_cursor(rows_per_page, 0) }
   if ui.is_pressed(:enter) or ui.is_pressed(:char(' ')) { app.pick_up() }
   if ui.is_pressed(:char('u')) { app.undo() }
+  if ui.is_pressed(:char('f')) { app.fill() }
   if ui.is_pressed(:char('n')) { app.select_next_clashing() }
 }
 

@@ -121,7 +121,7 @@ test "u undoes each move in turn, with any trade, and saves that" {
   var screen = Screen(clashing_board())
   _ = screen.press("\rll\rj\rh\r")
   expect saved_lanes() == [2, 1, 0, 2, none]
-  expect screen.press("u").text().contains("BAND: back to period 3")
+  expect screen.press("u").text().contains("Undid the move of BAND")
   expect screen.press("uu").text().contains("no move to undo")
   expect saved_lanes() == clashing_board().lanes
 }
@@ -135,6 +135,7 @@ table Keystrokes | keys: Str {
   escape         | "\x1b"
   undo           | "u"
   next           | "n"
+  fill           | "f"
   tab            | "\t"
   carry_left     | "\rh"
   carry_right    | "\rl"
@@ -187,4 +188,12 @@ test "p saves the report, or says that it can't" {
   expect io.read_text("./report.txt") == screen.app.report.printout()
   Fs.free_bytes = 0
   expect screen.press("p").text().contains("can't be saved")
+}
+
+test "f places the unplaced sections, and one undo takes them all back" {
+  var screen = Screen(tiny_board([0]))
+  expect screen.press("f").text().contains("Placed 4 sections")
+  expect screen.press("f").text().contains("no unplaced section")
+  _ = screen.press("u")
+  expect saved_lanes() == [0, none, none, none, none]
 }
