@@ -197,3 +197,13 @@ test "f places the unplaced sections, and one undo takes them all back" {
   _ = screen.press("u")
   expect saved_lanes() == [0, none, none, none, none]
 }
+
+test "a power cut leaves the old timetable or the new one, and the new one if it was shown" {
+  io.save("./timetable.csv", timetable.encode(clashing_board()))
+  var screen = Screen(clashing_board())
+  Disk.power_loss_after = each(0..10)
+  was_accepted = screen.press(pick_up_algebra + "l\r").text().contains("Saved.")
+  Disk.restart(each(0..10))
+  expect saved_lanes() == [0, 2, 3, 3, none]
+    or (not was_accepted and saved_lanes() == clashing_board().lanes)
+}
