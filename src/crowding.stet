@@ -52,20 +52,42 @@ fn roomiest_schedule(
   courses: [CourseId],
   spare_seats: [Int],
 ) -> List<Offer> {
-  var choices =
-    courses.map(course => offers[course].sorted_by(offer => -spare_seats[offer.section]))
-  positions: List<Size> = List.filled_by(courses.size, at => at)
-  var schedule = find_schedule(choices, positions) else panic("these courses were found to fit")
-  for at in positions {
+  var choices = courses.map(course => roomiest_at_each_time(offers[course], spare_seats))
+  var schedule = choose_one_of_each(choices) else panic("these courses were found to fit")
+  for at in 0..courses.size {
     with_room = choices[at].filter(offer => spare_seats[offer.section] > 0)
     all_sections = replace(edit choices[at], with_room)
     if spare_seats[schedule[at].section] > 0 { continue }
 
-    match find_schedule(choices, positions) {
+    match choose_one_of_each(choices) {
       some(roomier) => schedule = roomier
       none => choices[at] = all_sections
     }
   }
 
+  schedule
+}
+
+// Of sections that meet at the same time, only the roomiest matters. The roomiest of all is first.
+fn roomiest_at_each_time(offers: [Offer], spare_seats: [Int]) -> List<Offer> {
+  var best = List<Offer>()
+  for offer in offers {
+    match best.find_where(other => other.span == offer.span) {
+      some(at) => if spare_seats[offer.section] > spare_seats[best[at].section] { best[at] = offer }
+      none => best.push(offer)
+    }
+  }
+
+  best.sorted_by(offer => -spare_seats[offer.section])
+}
+
+// A course that's nearly full has few choices left, however many sections it has. The search has to
+// start with those, or it would try every way of seating the other courses before it noticed.
+fn choose_one_of_each(choices: [List<Offer>]) -> List<Offer>? {
+  var order: List<Size> = List.filled_by(choices.size, at => at)
+  order.sort_by(at => choices[at].size)
+  found = try find_schedule(choices, order)
+  var schedule = copy found
+  for turn, at in order { schedule[at] = found[turn] }
   schedule
 }

@@ -1,5 +1,6 @@
 import ./helpers { board_of, tiny_board, tiny_files }
 import ./school { Files }
+import ./span { Span }
 
 // Lanes and sizes are those of CHEM, BAND, ART, ALG-1 and ALG-2. All but CHEM have two seats.
 fn board_with(requests: Str, lanes: List<Size?>) -> Board {
@@ -33,4 +34,14 @@ test "a student with a clash is counted in the classes that they can still take"
 
 test "the most crowded section comes first" {
   expect crowded_sections(tiny_board([]).school, [25, 2, 7, 0, 4]) == [2, 4, 0]
+}
+
+test "a full course is noticed at once, however many ways the others can be seated" {
+  all_day = List.filled_by(40, first => Offer { section: first, span: Span { first, length: 1 } })
+  var choices = List.filled(12, all_day)
+  choices[11] = []
+  expect choose_one_of_each(choices) is none
+
+  choices[11] = [all_day[0]]
+  expect choose_one_of_each(choices) is some(schedule) and schedule[11] == all_day[0]
 }
