@@ -14,3 +14,15 @@
 4. The gain or loss that I'm shown before I drop a section is the one that I get.
 5. A move changes only the sections that I was shown, and a move that's refused changes nothing.
 6. A move that the board has accepted is still there when I next open it.
+
+## Other rules
+- A section that's dropped where its teacher or room is busy trades places with the sections in the way. Each of those takes the earliest free place that uses a period which the carried section left. If one has none, or the carried section was unplaced, the drop is refused.
+- A request for a course with no placed section is a clash, even if sections.csv doesn't have that course at all. A repeated request counts once.
+- A student with a clash is listed once, under some of their courses that can't fit together but would with any one removed. Mending that clash can reveal another.
+- In the trial seating, a student with a clash keeps the courses with the fewest sections, and is counted in those. A room that's exactly full isn't crowded.
+- Names are compared without regard to case or the spaces around them. Blank rows and extra columns are ignored.
+- A mistake in a file stops the program with the file and the line, and exit code 1. That includes a section or a period in timetable.csv that no longer exists.
+- If timetable.csv books a teacher or a room twice, the earlier row wins. The later section is left unplaced with a warning, as is a double that starts in the last period.
+- A move that can't be saved isn't made. Undo goes back as far as the opening of the board.
+- Only one board can have a folder open. It reads the files once, so edit them while it's closed: each move replaces timetable.csv.
+- `sample` refuses a folder that has any of a school's files.
