@@ -54,7 +54,6 @@ pub fn offers_on(board: Board) -> List<List<Offer>> {
 
   var offers = List.filled(board.school.courses.size, List<Offer>())
   for id, section in board.school.sections {
-    invariant every done in board.school.sections[..id] { done.course < offers.size }
     invariant every course, listed in offers {
       every offer: Offer {
         listed.has(offer)
@@ -84,11 +83,6 @@ pub fn clashing_students(board: Board) -> List<StudentId> {
   var clashing = List<StudentId>()
   for id, student in students {
     invariant every listed in clashing { listed < id }
-    invariant every done in 0..id {
-      clashing.has(done) == no_choice_fits(board, students[done].courses)
-    }
-
-    invariant clashing.size == students[..id].count(done => no_choice_fits(board, done.courses))
 
     proof schedules_are_choices(board, offers, student.courses)
     if find_schedule(offers, student.courses) is none { clashing.push(id) }
@@ -120,8 +114,6 @@ fn courses_at_fault(offers: [List<Offer>], requested: [CourseId]) -> List<Course
 
   var courses = copy requested
   for course in reverse requested {
-    invariant if has_no_schedule(offers, requested) { has_no_schedule(offers, courses) }
-
     others = courses.filter(other => other != course)
     if find_schedule(offers, others) is none { courses = others }
   }

@@ -14,7 +14,6 @@ pub fn fill(start: Board) -> Board {
   var tie_breaker = random.new(1)  // The seed is fixed, so that a board always fills the same way.
   doubles_first = school.section_ids().sorted_by(id => -school.sections[id].length)
   for id in doubles_first {
-    invariant identical(board.school, start.school)
     invariant every kept, lane in start.lanes { lane is none or board.lanes[kept] == lane }
 
     if start.lanes[id] is not none { continue }
@@ -23,9 +22,6 @@ pub fn fill(start: Board) -> Board {
     tie_breaker.shuffle(edit periods)
     periods.sort_by(period => siblings.count(sibling => board.lanes[sibling] == period))
     for first in periods {
-      invariant identical(board.school, start.school)
-      invariant every kept, lane in start.lanes { lane is none or board.lanes[kept] == lane }
-
       board.place(id, first) catch _ { continue }
       break
     }

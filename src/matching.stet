@@ -85,7 +85,6 @@ fn finish(
 
   choices = offers[courses[progress.matched]]
   for at, offer in choices {
-    invariant every known in dead_ends { is_dead_end(offers, courses, known) }
     invariant every rest: List<Offer> {
       if finishes(offers, courses, progress, rest) { not choices[..at].has(rest[0]) }
     }

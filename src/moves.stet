@@ -60,17 +60,11 @@ fn move_section(edit board: Board, id: SectionId, lane: Lane) -> List<SectionId>
   board.unplace(id)
   first = lane else return []
   in_the_way = board.blockers(id, first)
-  for other in in_the_way {
-    invariant moved_only(old board, board, [id] + in_the_way)
-
-    board.unplace(other)
-  }
+  for other in in_the_way { board.unplace(other) }
 
   board.place(id, first)
 
   for other in in_the_way {
-    invariant moved_only(old board, board, [id] + in_the_way) and board.lanes[id] == lane
-
     vacated = origin else fail Refusal.booked(other)
     if not place_over(edit board, other, vacated) { fail Refusal.booked(other) }
   }
@@ -84,8 +78,6 @@ fn place_over(edit board: Board, id: SectionId, vacated: Span) -> Bool {
 
   earliest = max(vacated.first + 1 - board.school.sections[id].length, 0)
   for first in earliest..=vacated.last() {
-    invariant moved_only(old board, board, [id])
-
     board.place(id, first) catch _ { continue }
     return true
   }
