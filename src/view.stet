@@ -53,9 +53,10 @@ fn top_bar(app: App) {
 
 fn warnings_dialog(edit app: App) {
   ui.dialog("warnings", "Some sections no longer fit", width: :percent(90), () => {
-    for warning in app.warnings { ui.text("{warning.message}.") }
-    ui.text("\nThe saved timetable won't change until your next move.")
+    ui.text("The saved timetable won't change until your next move.")
     ui.label("Enter go on  q quit", style: muted)
+    ui.separator()
+    for warning in app.warnings { ui.text("{warning.message}.") }
     if ui.is_pressed(:enter) or ui.is_pressed(:escape) { app.warnings.clear() }
     if ui.is_pressed(:char('q')) { ui.quit() }
   })
