@@ -1,4 +1,5 @@
 import ./helpers { TinyPeriod, TinySection, board_of, tiny_board, tiny_board_after, tiny_files }
+import ./model { draw_school }
 import ./school { Files }
 
 // The lanes below are those of CHEM, BAND, ART, ALG-1 and ALG-2.
@@ -46,6 +47,24 @@ test "each clashing student is listed once, under courses that they asked for an
       expect clash.students.all(id => board.school.students[id].courses.has(course))
       others = clash.courses.filter(other => other != course)
       expect find_schedule(offers_on(board), others) is not none
+    }
+  }
+}
+
+test "a drawn school's clashes are those that trying every choice finds" (seed: Int) {
+  model = draw_school(seed)
+  board = model.board()
+  clashes = find_clashes(board)
+  listed = clashes.flat_map(clash => clash.students).map(id => board.school.students[id].name)
+  expect listed.sorted() == model.clashing()
+  expect clashes.map(clash => -clash.students.size).is_sorted()
+  expect Set.of(clashes.map(clash => clash.courses.sorted())).size == clashes.size
+  for clash in clashes {
+    courses: List<Text> = clash.courses.map(id => board.school.courses[id].name)
+    expect not model.fits(courses)
+    for course in courses {
+      expect clash.students.all(id => model.pupils[id].courses.has(course))
+      expect model.fits(courses.filter(other => other != course))
     }
   }
 }

@@ -1,4 +1,5 @@
 import ./helpers { board_of, tiny_board, tiny_files }
+import ./model { draw_school }
 import ./school { Files }
 
 test "the printout has the timetable, the clashes and the crowded sections" {
@@ -46,4 +47,14 @@ test "a finished board says that nothing is left" {
   printout = Report(tiny_board([0, 2, 3, 2, 3])).printout()
   expect printout.starts_with("3 of 3 students") and not printout.contains("Unplaced")
   expect printout.ends_with("CLASHES\n\n  None\n\nLIKELY TO BE CROWDED\n\n  None\n")
+}
+
+test "a drawn school's printout counts and names just the students who have a clash" (seed: Int) {
+  model = draw_school(seed)
+  printout = Report(model.board()).printout()
+  expect printout.starts_with("{model.served()} of {model.pupils.size} student")
+  clashing = model.clashing()
+  for pupil in model.pupils {
+    expect printout.count(pupil.name) == Int(clashing.has(pupil.name))
+  }
 }

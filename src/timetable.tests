@@ -1,4 +1,5 @@
 import ./helpers { TinyPeriod, TinySection, board_of, tiny_board_after, tiny_files }
+import ./model { draw_school }
 import ./school { Files }
 
 fn load(rows: Str) -> Loaded { parse(school.parse(tiny_files()), "section,period\n{rows}") }
@@ -10,6 +11,10 @@ fn reads_back(board: Board) -> Bool {
 
 test "any board reads back as it was saved" (attempts: List<(TinySection, TinyPeriod)>) {
   expect reads_back(tiny_board_after(attempts))
+}
+
+test "a drawn school's board reads back as it was saved" (seed: Int) {
+  expect reads_back(draw_school(seed).board())
 }
 
 test "any name reads back, even with quotes, commas or spaces" (name: Name) {

@@ -1,0 +1,135 @@
+// Schools drawn at random, and a slow, plain version of the rules to hold the program against.
+// The rules here are written from SPEC.md and NOTES.md. They mustn't call the program's code, or
+// one slip would change both.
+import random { Rng }
+import ./board { Board }
+import ./helpers { board_of }
+import ./school { Files }
+
+pub data Class { name: Text, course: Text, teacher: Int, room: Int, length: Int, first: Size? }
+pub data Pupil { name: Text, courses: List<Text> }
+
+// A class's position is its section's id on the board.
+pub data Model {
+  periods: Int,
+  teachers: Int,
+  seats_by_room: List<Int>,
+  classes: List<Class> = [],
+  pupils: List<Pupil> = [],
+}
+
+pub const course_names: List<Text> = ["Art", "Band", "Chem", "Drama", "Econ", "French", "Greek"]
+
+// There are few teachers, rooms and seats, so that sections get in each other's way and fill up.
+pub fn draw_school(seed: Int) -> Model {
+  var rng = random.new(seed)
+  var model = Model {
+    periods: 1 + rng.below(8),
+    teachers: 1 + rng.below(5),
+    seats_by_room: List.filled_by(1 + rng.below(5), _ => 1 + rng.below(4)),
+  }
+
+  courses = course_names[..1 + rng.below(course_names.size)]
+  for _ in 0..1 + rng.below(3 * model.periods) { model.draw_class(edit rng, courses) }
+  for number in 0..rng.below(13) {
+    var wanted = copy courses
+    rng.shuffle(edit wanted)
+    wanted.truncate(1 + rng.below(4))
+    model.pupils.push(Pupil { name: "S{number.zero_pad(2)}", courses: wanted })
+  }
+
+  model
+}
+
+// A class that finds no free place in three tries stays unplaced.
+fn Model.draw_class(edit self, edit rng: Rng, courses: [Text]) {
+  course = courses[rng.below(courses.size)]
+  id = @classes.size
+  @classes.push(Class {
+    name: "{course.upper_ascii()}-{100 + id}",
+    course,
+    teacher: rng.below(@teachers),
+    room: rng.below(@seats_by_room.size),
+    length: if rng.below(4) == 0 { 2 } else { 1 },
+    first: none,
+  })
+
+  for _ in 0..3 {
+    @classes[id].first = rng.below(@periods)
+    if @is_well_placed(id) { return }
+  }
+
+  @classes[id].first = none
+}
+
+pub fn Model.files(self) -> Files {
+  var files = Files {
+    periods: "period\n",
+    teachers: "teacher\n",
+    rooms: "room,seats\n",
+    sections: "section,course,teacher,room,length\n",
+    requests: "student,course\n",
+  }
+
+  for period in 1..=@periods { files.periods.add("{period}\n") }
+  for teacher in 0..@teachers { files.teachers.add("T{teacher}\n") }
+  for room, seats in @seats_by_room { files.rooms.add("R{room},{seats}\n") }
+  for class in @classes {
+    files.sections.add(
+      "{class.name},{class.course},T{class.teacher},R{class.room},{class.length}\n"
+    )
+  }
+
+  for pupil in @pupils {
+    for course in pupil.courses { files.requests.add("{pupil.name},{course}\n") }
+  }
+
+  files
+}
+
+pub fn Model.lanes(self) -> List<Size?> { @classes.map(class => class.first) }
+
+pub fn Model.board(self) -> Board { board_of(@files(), @lanes()) }
+
+pub fn Class.periods(self) -> List<Int> {
+  first = @first else return []
+  List.filled_by(@length, half => first + half)
+}
+
+pub fn Class.meets_in(self, periods: [Int]) -> Bool {
+  @periods().any(period => periods.has(period))
+}
+
+// Returns the other classes that have this one's teacher or room while it meets.
+fn Model.in_the_way_of(self, id: Size) -> List<Size> {
+  class = @classes[id]
+  var found = List<Size>()
+  for other_id, other in @classes {
+    shares = other.teacher == class.teacher or other.room == class.room
+    if other_id != id and shares and other.meets_in(class.periods()) { found.push(other_id) }
+  }
+
+  found
+}
+
+fn Model.is_well_placed(self, id: Size) -> Bool {
+  @classes[id].periods().all(period => period < @periods) and @in_the_way_of(id).is_empty()
+}
+
+// Tries every choice of sections.
+pub fn Model.fits(self, courses: [Text], busy: [Int] = []) -> Bool {
+  course = courses.first() else return true
+  @classes.any(class => {
+    class.course == course
+      and class.first is not none
+      and not class.meets_in(busy)
+      and @fits(courses[1..], busy + class.periods())
+  })
+}
+
+// Returns the names of the pupils who can't get every class, in order.
+pub fn Model.clashing(self) -> List<Text> {
+  @pupils.filter(pupil => not @fits(pupil.courses)).map(pupil => pupil.name)
+}
+
+pub fn Model.served(self) -> Int { @pupils.size - @clashing().size }
