@@ -76,6 +76,7 @@ pub fn clashing_students(board: Board) -> List<StudentId> {
     result.has(id) == no_choice_fits(board, student.courses)
   }
 
+  claim every id in result { id < board.school.students.size and result.count_of(id) == 1 }
   claim result.size == students_with_clashes(board)
 
   offers = offers_on(board)
@@ -94,12 +95,58 @@ pub fn clashing_students(board: Board) -> List<StudentId> {
 // Courses that can't be taken together, and the students who are listed under them.
 pub data Clash { courses: List<CourseId>, students: List<StudentId> }
 
-// Lists each student who has a clash once. The clashes with the most students come first.
+pub spec fn times_listed(clashes: [Clash], id: StudentId) -> Int {
+  clashes.sum(clash => clash.students.count_of(id))
+}
+
+pub spec fn are_clashes_on(board: Board, clashes: [Clash]) -> Bool {
+  students = board.school.students
+
+  // A student is listed once if no choice of sections fits their requests, and otherwise never.
+  lists_the_right_students = every id, student in students {
+    times_listed(clashes, id) == Int(no_choice_fits(board, student.courses))
+  }
+
+  // They're listed under courses that they asked for, and that really don't fit together.
+  blames_the_right_courses = every clash in clashes {
+    no_choice_fits(board, clash.courses)
+      and clash.students.size > 0
+      and every id in clash.students { has_requested(board, id, clash.courses) }
+  }
+
+  lists_the_right_students
+    and blames_the_right_courses
+    and clashes.sum(clash => clash.students.size) == students_with_clashes(board)
+}
+
+pub spec fn has_requested(board: Board, id: StudentId, courses: [CourseId]) -> Bool {
+  id < board.school.students.size
+    and every course in courses { board.school.students[id].courses.has(course) }
+}
+
+// The clashes with the most students come first.
 pub fn find_clashes(board: Board) -> List<Clash> {
+  claim are_clashes_on(board, result)
+
   offers = offers_on(board)
+  clashing = clashing_students(board)
   var groups = Map<List<CourseId>, List<StudentId>>()
-  for id in clashing_students(board) {
+  for at, id in clashing {
+    invariant groups.entry_list().sum(group => group.value.size) == at
+    invariant every student: StudentId {
+      groups.entry_list().sum(group => group.value.count_of(student))
+        == clashing[..at].count_of(student)
+    }
+
+    invariant every courses, students in groups {
+      no_choice_fits(board, courses)
+        and students.size > 0
+        and every student in students { has_requested(board, student, courses) }
+    }
+
     courses = courses_at_fault(offers, board.school.students[id].courses)
+    proof schedules_are_choices(board, offers, board.school.students[id].courses)
+    proof schedules_are_choices(board, offers, courses)
     groups.get_or_insert(courses, []).push(id)
   }
 
@@ -111,6 +158,7 @@ pub fn find_clashes(board: Board) -> List<Clash> {
 // Narrows requests that don't fit to some that still don't, but would with any one of them gone.
 fn courses_at_fault(offers: [List<Offer>], requested: [CourseId]) -> List<CourseId> {
   claim if has_no_schedule(offers, requested) { has_no_schedule(offers, result) }
+  claim every course in result { requested.has(course) }
 
   var courses = copy requested
   for course in reverse requested {

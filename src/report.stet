@@ -1,7 +1,7 @@
 // What a board means for the students, and the printed report of it.
 import unicode
 import ./board { Board }
-import ./clashes { Clash, find_clashes }
+import ./clashes { Clash, are_clashes_on, find_clashes, no_choice_fits, students_with_clashes }
 import ./crowding { crowded_sections, likely_sizes }
 import ./school { CourseId, SectionId }
 
@@ -11,8 +11,11 @@ pub type Report {
   pub readonly likely_sizes: List<Int>,
   pub readonly crowded: List<SectionId>,
 }
+  claim are_clashes_on(@board, @clashes)
 
 pub fn Report.new(take board: Board) -> Report {
+  claim identical(result.board, old board)
+
   clashes = find_clashes(board)
   sizes = likely_sizes(board)
   crowded = crowded_sections(board.school, sizes)
@@ -21,10 +24,18 @@ pub fn Report.new(take board: Board) -> Report {
 
 // The number of students who can get every class that they asked for.
 pub fn Report.served(self) -> Size {
+  claim result
+    == @board.school.students.count(student => not no_choice_fits(@board, student.courses))
+  claim result == @board.school.students.size - students_with_clashes(@board)
+
   @board.school.students.size - @clashes.sum(clash => clash.students.size)
 }
 
 pub fn Report.headline(self) -> Text {
+  claim (
+    decimal_with_commas(@board.school.students.size - students_with_clashes(@board)) + " of "
+  ).is_prefix_of(result)
+
   "{@served().with_commas()} of {@board.school.students.size.with_noun("student")} can get every class"
 }
 
