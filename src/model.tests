@@ -133,3 +133,38 @@ pub fn Model.clashing(self) -> List<Text> {
 }
 
 pub fn Model.served(self) -> Int { @pupils.size - @clashing().size }
+
+// Returns the school after a class is dropped in a lane, or none if that's refused.
+pub fn Model.after_drop(self, id: Size, lane: Size?) -> Model? {
+  var after = copy self
+  after.classes[id].first = lane
+  left = @classes[id].periods().filter(period => not after.classes[id].meets_in([period]))
+  in_the_way = after.in_the_way_of(id)
+  for other in in_the_way { after.classes[other].first = none }
+  if not after.is_well_placed(id) { return none }
+
+  for other in in_the_way { after = try after.with_class_in(other, left) }
+  after
+}
+
+// Gives a class the earliest free place that uses one of these periods.
+fn Model.with_class_in(self, id: Size, periods: [Int]) -> Model? {
+  var after = copy self
+  for first in 0..@periods {
+    after.classes[id].first = first
+    if after.classes[id].meets_in(periods) and after.is_well_placed(id) { return after }
+  }
+
+  none
+}
+
+// Returns the classes, other than the carried one, that are somewhere else in `after`.
+pub fn Model.traded(self, after: Model, carried: Size) -> List<Size> {
+  ids: List<Size> = List.filled_by(@classes.size, id => id)
+  ids.filter(id => id != carried and after.classes[id].first != @classes[id].first)
+}
+
+// Counts the pupils who have a clash here, and none in `other`.
+pub fn Model.better_off_in(self, other: Model) -> Int {
+  @pupils.count(pupil => not @fits(pupil.courses) and other.fits(pupil.courses))
+}

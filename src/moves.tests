@@ -1,6 +1,7 @@
 import ./helpers {
   TinyPeriod, TinySection, algebra_1, algebra_2, art, band, chem, tiny_board, tiny_board_after,
 }
+import ./model { draw_school }
 
 test "a preview gives the gain, and how many students are helped and hurt" {
   board = tiny_board([0, 2, 3, 2, none])
@@ -43,4 +44,24 @@ test "a move to a free place is always allowed, and moves nothing else" (
   placed.place(id, first) catch _ { return }
   moved = preview(board, id, first)
   expect moved.after.lanes == placed.lanes and moved.swapped == []
+}
+
+test "every move in a drawn school is previewed as the plain rules say" (seed: Int) {
+  model = draw_school(seed)
+  board = model.board()
+  for id in 0..model.classes.size {
+    for first in -1..model.periods {
+      lane = Size.of(first)  // -1 stands for the Unplaced lane.
+      after = model.after_drop(id, lane) else {
+        expect preview(board, id, lane) fails :booked(_) | :past_end_of_day
+        continue
+      }
+
+      moved = preview(board, id, lane)
+      expect moved.after.lanes == after.lanes() and moved.swapped == model.traded(after, id)
+      expect moved.gain == after.served() - model.served()
+      expect moved.helped() == model.better_off_in(after)
+      expect moved.hurt == after.better_off_in(model)
+    }
+  }
 }
