@@ -11,6 +11,7 @@ pub type Report {
   pub readonly likely_sizes: List<Int>,
   pub readonly crowded: List<SectionId>,
 }
+  // The list that's shown and printed is always this board's.
   claim are_clashes_on(@board, @clashes)
 
 pub fn Report.new(take board: Board) -> Report {
@@ -32,9 +33,10 @@ pub fn Report.served(self) -> Size {
 }
 
 pub fn Report.headline(self) -> Text {
-  claim (
-    decimal_with_commas(@board.school.students.size - students_with_clashes(@board)) + " of "
-  ).is_prefix_of(result)
+  spec students = @board.school.students.size
+  spec served = students - students_with_clashes(@board)
+  spec opening = decimal_with_commas(served) + " of " + decimal_with_commas(students) + " student"
+  claim opening.is_prefix_of(result)
 
   "{@served().with_commas()} of {@board.school.students.size.with_noun("student")} can get every class"
 }
