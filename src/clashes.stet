@@ -33,6 +33,14 @@ pub spec fn no_choice_fits(board: Board, courses: [CourseId]) -> Bool {
   every choice: List<SectionId> { not choice_fits(board, courses, choice) }
 }
 
+pub spec fn has_clash(board: Board, id: Int) -> Bool {
+  board.school.students.get(id) is some(student) and no_choice_fits(board, student.courses)
+}
+
+pub spec fn ids_with_clashes(board: Board) -> [Int] {
+  range_list(0, board.school.students.size).filter(id => has_clash(board, id))
+}
+
 pub spec fn students_with_clashes(board: Board) -> Int {
   board.school.students.count(student => no_choice_fits(board, student.courses))
 }
@@ -78,12 +86,15 @@ pub fn clashing_students(board: Board) -> List<StudentId> {
 
   claim every id in result { id < board.school.students.size and result.count_of(id) == 1 }
   claim result.size == students_with_clashes(board)
+  claim result.map(id => Int(id)) == ids_with_clashes(board)
 
   offers = offers_on(board)
   students = board.school.students
   var clashing = List<StudentId>()
   for id, student in students {
     invariant every listed in clashing { listed < id }
+    invariant clashing.map(listed => Int(listed))
+      == range_list(0, id).filter(earlier => has_clash(board, earlier))
 
     proof schedules_are_choices(board, offers, student.courses)
     if find_schedule(offers, student.courses) is none { clashing.push(id) }

@@ -1,8 +1,12 @@
 // What dropping a section in a lane would do.
-import ./board { Board, Lane, Refusal }
-import ./clashes { clashing_students, students_with_clashes }
+import ./board { Board, Lane, Refusal, is_double_booking }
+import ./clashes {
+  clashing_students, has_clash, ids_with_clashes, placed_span, students_with_clashes,
+}
 import ./school { SectionId }
 import ./span { Span }
+
+part proofs/moves
 
 // A preview holds the board that it describes, and making the move means adopting that board. So
 // the two can't disagree.
@@ -23,25 +27,60 @@ pub fn Preview.signed_gain(self) -> Text {
 }
 
 pub fn preview(board: Board, id: SectionId, lane: Lane) -> Preview {
-  claim if succeeds {
-    identical(result.after.school, board.school)
-      and result.gain == students_with_clashes(board) - students_with_clashes(result.after)
-  }
-
-  claim if succeeds { result.after.lanes[id] == lane }
-  claim if succeeds { moved_only(board, result.after, [id] + result.swapped) }
+  require id < board.lanes.size
+  claim if succeeds { is_move(board, id, lane, result.swapped, result.after) }
+  claim if succeeds { has_exact_numbers(board, result) }
 
   var after = copy board
   swapped = move_section(edit after, id, lane)
   clashing_before = clashing_students(board)
   clashing_after = clashing_students(after)
   had_clash = Set.of(clashing_before)
+  proof count_helped_and_hurt(board, after, clashing_before, clashing_after)
+  prove every student in clashing_after { had_clash.has(student) == has_clash(board, student) }
   Preview {
     after,
     swapped,
     gain: clashing_before.size - clashing_after.size,
     hurt: clashing_after.count(student => not had_clash.has(student)),
   }
+}
+
+pub spec fn has_exact_numbers(before: Board, previewed: Preview) -> Bool {
+  previewed.gain == students_with_clashes(before) - students_with_clashes(previewed.after)
+    and previewed.helped() == clashing_only_on(before, previewed.after)
+    and previewed.hurt == clashing_only_on(previewed.after, before)
+}
+
+// The number of students who have a clash on `board`, and none on `other`.
+pub spec fn clashing_only_on(board: Board, other: Board) -> Int {
+  students = range_list(0, board.school.students.size)
+  students.count(id => has_clash(board, id) and not has_clash(other, id))
+}
+
+// Section `id` is in its new lane. `swapped` has just the sections that were in its way, and each
+// of those is still on the board, in a period that it had. Nothing else has moved.
+pub spec fn is_move(
+  before: Board,
+  id: SectionId,
+  lane: Lane,
+  swapped: [SectionId],
+  after: Board,
+) -> Bool {
+  sections = before.school.sections
+  id < sections.size
+    and moved_only(before, after, [id] + swapped)
+    and after.lanes[id] == lane
+    and every other, section in sections {
+      swapped.has(other)
+        == (other != id and is_double_booking(sections[id], lane, section, before.lanes[other]))
+    }
+    and every other in swapped {
+      other < sections.size
+        and after.lanes[other] is not none
+        and before.lanes[id] is not none
+        and placed_span(after, other).overlaps(placed_span(before, id))
+    }
 }
 
 pub spec fn moved_only(before: Board, after: Board, moved: [SectionId]) -> Bool {
@@ -52,9 +91,8 @@ pub spec fn moved_only(before: Board, after: Board, moved: [SectionId]) -> Bool 
 // A teacher's day is nearly full, so most lanes are taken. The sections that are in the way
 // therefore trade places with this one, if they can. Returns those sections.
 fn move_section(edit board: Board, id: SectionId, lane: Lane) -> List<SectionId> {
-  claim if succeeds {
-    moved_only(old board, board, [id] + result) and board.lanes[id] == lane
-  }
+  require id < board.lanes.size
+  claim if succeeds { is_move(old board, id, lane, result, board) }
 
   origin = board.span_of(id)
   board.unplace(id)
@@ -64,7 +102,13 @@ fn move_section(edit board: Board, id: SectionId, lane: Lane) -> List<SectionId>
 
   board.place(id, first)
 
-  for other in in_the_way {
+  for at, other in in_the_way {
+    invariant every traded in in_the_way[..at] {
+      board.lanes[traded] is not none
+        and origin is some(span)
+        and placed_span(board, traded).overlaps(span)
+    }
+
     vacated = origin else fail Refusal.booked(other)
     if not place_over(edit board, other, vacated) { fail Refusal.booked(other) }
   }
@@ -75,6 +119,9 @@ fn move_section(edit board: Board, id: SectionId, lane: Lane) -> List<SectionId>
 // Puts a section in the earliest free place that uses one of the vacated periods, if there is one.
 fn place_over(edit board: Board, id: SectionId, vacated: Span) -> Bool {
   claim moved_only(old board, board, [id])
+  claim if result {
+    board.lanes[id] is not none and placed_span(board, id).overlaps(vacated)
+  }
 
   earliest = max(vacated.first + 1 - board.school.sections[id].length, 0)
   for first in earliest..=vacated.last() {
