@@ -16,7 +16,7 @@
 6. A move that the board has accepted is still there when I next open it.
 
 ## Other rules
-- A section that's dropped where its teacher or room is busy trades places with the sections in the way. Each of those takes the earliest free place that uses a period which the carried section left. If one has none, or the carried section was unplaced, the drop is refused.
+- A section that's dropped where its teacher or room is busy trades places with the sections in the way. Each of those, in the order of sections.csv, takes the earliest free place that uses a period which the carried section left. If one has none, or the carried section was unplaced, the drop is refused.
 - A request for a course with no placed section is a clash, even if sections.csv doesn't have that course at all. A repeated request counts once.
 - A student with a clash is listed once, under some of their courses that can't fit together but would with any one removed. Mending that clash can reveal another.
 - In the trial seating, a student with a clash keeps the courses with the fewest sections, and is counted in those. A room that's exactly full isn't crowded.

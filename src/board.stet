@@ -32,6 +32,19 @@ pub spec fn is_double_booking(
     and other_first < one_first + one.length
 }
 
+// Section `other` has section `id`'s teacher or room, if that were in `lane`.
+pub spec fn is_in_the_way(board: Board, id: Int, lane: Lane, other: Int) -> Bool {
+  sections = board.school.sections
+  0 <= id < sections.size
+    and 0 <= other < sections.size
+    and other != id
+    and is_double_booking(sections[id], lane, sections[other], board.lanes[other])
+}
+
+pub spec fn sections_in_the_way(board: Board, id: Int, lane: Lane) -> [Int] {
+  range_list(0, board.lanes.size).filter(other => is_in_the_way(board, id, lane, other))
+}
+
 pub type Refusal =
   | past_end_of_day
   | booked(by: SectionId)  // That section has the teacher or the room.
@@ -48,6 +61,7 @@ pub fn Board.span_of(self, id: SectionId) -> Span? {
 
 // Returns the sections that have this one's teacher or room, if it were to start in `first`.
 pub fn Board.blockers(self, id: SectionId, first: Period) -> List<SectionId> {
+  claim result.map(found => Int(found)) == sections_in_the_way(self, id, first)
   claim every found in result { found < @lanes.size }
   claim every other_id, other in @school.sections {
     result.has(other_id)

@@ -1,7 +1,11 @@
 // What dropping a section in a lane would do.
-import ./board { Board, Lane, Refusal, is_double_booking }
+import ./board { Board, Lane, Refusal, is_double_booking, sections_in_the_way }
 import ./clashes {
   clashing_students, has_clash, ids_with_clashes, placed_span, students_with_clashes,
+}
+import ./drop_rule {
+  can_trade_into, earliest_place, lanes_after_drop, lanes_after_trades, lanes_before_trades,
+  origin_of,
 }
 import ./school { SectionId }
 import ./span { Span }
@@ -28,8 +32,17 @@ pub fn Preview.signed_gain(self) -> Text {
 
 pub fn preview(board: Board, id: SectionId, lane: Lane) -> Preview {
   require id < board.lanes.size
+  claim if fails { lanes_after_drop(board, id, lane) is none }
+  claim if succeeds { lanes_after_drop(board, id, lane) == result.after.lanes }
   claim if succeeds { is_move(board, id, lane, result.swapped, result.after) }
   claim if succeeds { has_exact_numbers(board, result) }
+
+  // The Unplaced lane is never refused, and nor is one that's free.
+  claim if fails {
+    lane is some(first)
+      and (first + board.school.sections[id].length > board.school.periods.size
+        or sections_in_the_way(board, id, lane).size > 0)
+  }
 
   var after = copy board
   swapped = move_section(edit after, id, lane)
@@ -92,17 +105,37 @@ pub spec fn moved_only(before: Board, after: Board, moved: [SectionId]) -> Bool 
 // therefore trade places with this one, if they can. Returns those sections.
 fn move_section(edit board: Board, id: SectionId, lane: Lane) -> List<SectionId> {
   require id < board.lanes.size
+  claim if fails { lanes_after_drop(old board, id, lane) is none }
+  claim if succeeds { lanes_after_drop(old board, id, lane) == board.lanes }
   claim if succeeds { is_move(old board, id, lane, result, board) }
 
   origin = board.span_of(id)
   board.unplace(id)
+  prove origin == origin_of(old board, id)
+  prove if lane is none {
+    board.lanes == lanes_before_trades(old board, id, lane)
+      and sections_in_the_way(old board, id, lane).size == 0
+  }
+
   first = lane else return []
   in_the_way = board.blockers(id, first)
-  for other in in_the_way { board.unplace(other) }
+  spec waiting = sections_in_the_way(old board, id, lane)
+  prove in_the_way.map(other => Int(other)) == waiting
+  for at, other in in_the_way {
+    invariant every each, was in (old board).lanes {
+      board.lanes[each] == if each == id or in_the_way[..at].has(each) { none } else { was }
+    }
+
+    board.unplace(other)
+  }
 
   board.place(id, first)
+  prove board.lanes == lanes_before_trades(old board, id, lane)
 
   for at, other in in_the_way {
+    invariant moved_only(old board, board, [id] + in_the_way) and board.lanes[id] == lane
+    invariant lanes_after_drop(old board, id, lane)
+      == lanes_after_trades(board.school, board.lanes, waiting[at..], origin)
     invariant every traded in in_the_way[..at] {
       board.lanes[traded] is not none
         and origin is some(span)
@@ -119,12 +152,25 @@ fn move_section(edit board: Board, id: SectionId, lane: Lane) -> List<SectionId>
 // Puts a section in the earliest free place that uses one of the vacated periods, if there is one.
 fn place_over(edit board: Board, id: SectionId, vacated: Span) -> Bool {
   claim moved_only(old board, board, [id])
+  claim result == (earliest_place(board.school, (old board).lanes, id, vacated) is not none)
+  claim if result {
+    board.lanes == (old board).lanes.with_item_at(
+      id,
+      earliest_place(board.school, (old board).lanes, id, vacated),
+    )
+  }
+
   claim if result {
     board.lanes[id] is not none and placed_span(board, id).overlaps(vacated)
   }
 
   earliest = max(vacated.first + 1 - board.school.sections[id].length, 0)
   for first in earliest..=vacated.last() {
+    invariant identical(board, old board)
+    invariant every tried in 0..first {
+      not can_trade_into(board.school, board.lanes, id, vacated, tried)
+    }
+
     board.place(id, first) catch _ { continue }
     return true
   }
