@@ -17,6 +17,7 @@
 
 ## Other rules
 - A section that's dropped where its teacher or room is busy trades places with the sections in the way. Each of those, in the order of sections.csv, takes the earliest free place that uses a period which the carried section left. If one has none, or the carried section was unplaced, the drop is refused.
+- Every section in a trade is named in full below the board, with where it would go. If the window is too small for that, it says so, and Enter does nothing until it's larger.
 - A request for a course with no placed section is a clash, even if sections.csv doesn't have that course at all. A repeated request counts once.
 - A student with a clash is listed once, under some of their courses that can't fit together but would with any one removed. Mending that clash can reveal another.
 - In the trial seating, a student with a clash keeps the courses with the fewest sections, and is counted in those. A room that's exactly full isn't crowded.

@@ -113,6 +113,18 @@ test "a move is still there after the board is killed" with scenarios {
   })
 }
 
+test "a trade that's typed ahead of the screen is made, and is there at the next opening"
+    with scenarios {
+  with_tiny_school(() => {
+    write_file("tiny/timetable.csv", "section,period\nCHEM,1\nART,3\n")
+    first = open_tiny_school()
+    press(first, "\rl\r", "CHEM: now periods 2-3")
+    first.signal(:kill)
+    _ = first.wait_for_exit(1s)
+    press(open_tiny_school(), "h", "ART: Art, Adams, room Hall, period 1")
+  })
+}
+
 test "a change of teacher that unplaces a section is announced, and isn't saved yet"
     with scenarios {
   with_tiny_school(() => {

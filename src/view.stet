@@ -2,14 +2,19 @@
 import extra/term_ui as ui
 import extra/tui { Style }
 import ./app { App, Page }
-import ./carry { Carry }
+import ./carry { Carry, Outcome }
 import ./lanes
 import ./moves { Preview }
 import ./school { SectionId }
 
 const rows_per_page = 10
 const list_keys = "↑↓ choose  Enter find on the board  p print  Tab next page  Esc board  q quit"
+const carry_keys = "←→ choose a lane  Enter drop  Esc put back"
+const cramped_keys = "Enlarge the window to see the whole trade  ←→ choose a lane  Esc put back"
 const muted = Style { dim: true }
+
+// The separator, the two rows of `drop_details`, and the keys.
+const rows_around_trades = 4
 
 // This runs again after every key, so the state changes only inside a handler.
 pub fn show(edit app: App) {
@@ -72,7 +77,10 @@ fn status_line(app: App, keys: Str) {
 }
 
 fn board_page(edit app: App) {
-  if app.carry is some(held) { carrying(edit app, held) } else { browsing(edit app) }
+  match copy app.carry {
+    some(held) => ui.with_size((columns, rows) => carrying(edit app, held, columns, rows))
+    none => browsing(edit app)
+  }
 }
 
 fn browsing(edit app: App) {
@@ -96,16 +104,50 @@ fn browsing(edit app: App) {
   if ui.is_pressed(:char('n')) { app.select_next_clashing() }
 }
 
-fn carrying(edit app: App, held: Carry) {
+fn carrying(edit app: App, held: Carry, columns: Size, rows: Size) {
+  room = room_for_trades(held, columns, rows)
+  trades = trade_rows(held.outcome(), columns)
+  shows_every_trade = trades.size <= room and trades.all(row => tui.display_width(row) <= columns)
+
   ui.canvas((edit frame) => lanes.paint_carrying(edit frame, app.report, held))
   ui.separator()
-  ui.column(height: :fixed(3), () => drop_details(app, held))
-  status_line(app, "←→ choose a lane  Enter drop  Esc put back")
+  drop_details(app, held)
+  ui.column(height: :fixed(room), () => {
+    for row in trades { ui.label(row) }
+  })
+
+  status_line(app, if shows_every_trade { carry_keys } else { cramped_keys })
 
   if ui.is_pressed(:left) or ui.is_pressed(:char('h')) { app.slide(-1) }
   if ui.is_pressed(:right) or ui.is_pressed(:char('l')) { app.slide(1) }
-  if ui.is_pressed(:enter) or ui.is_pressed(:char(' ')) { app.drop_section() }
   if ui.is_pressed(:escape) { app.put_back() }
+
+  // A drop may move only the sections that the scheduler was shown.
+  if shows_every_trade and (ui.is_pressed(:enter) or ui.is_pressed(:char(' '))) {
+    app.drop_section()
+  }
+}
+
+// Every lane gets the rows that the largest trade needs, so that the board doesn't jump about. But
+// only the trade that's being shown may take more than a quarter of the page.
+fn room_for_trades(held: Carry, columns: Size, rows: Size) -> Size {
+  needed = held.outcomes.value.map(outcome => max(trade_rows(outcome, columns).size, 1))
+  steady = min(needed.max() else 1, rows / 4)
+  min(max(needed[held.column], steady), max(rows - rows_around_trades, 0))
+}
+
+// Says where each traded section would go, wrapped so that no name is cut short.
+fn trade_rows(outcome: Outcome, columns: Size) -> List<Text> {
+  :allowed(previewed) = outcome else return []
+  after = previewed.after
+  previewed.swapped.flat_map(id => {
+    wrapped("↔ {after.school.sections[id].name} moves to {after.whereabouts(id)}", columns)
+  })
+}
+
+fn wrapped(text: Str, columns: Size) -> List<Text> {
+  rows = tui.wrap([tui.Run { text }], columns)
+  rows.map(runs => "{runs.map(run => run.text).join("").trim_end()}")
 }
 
 fn drop_details(app: App, held: Carry) {
@@ -116,13 +158,7 @@ fn drop_details(app: App, held: Carry) {
       ui.label("Above each lane is how many more students, or fewer, would get every class.")
     :refused(refusal) =>
       ui.label("Not here: {app.board().explain(held.section, refusal)}", style: style)
-    :allowed(previewed) => {
-      ui.label(gain_sentence(app, previewed), style: style)
-      trades = previewed.swapped.map(
-        id => "{app.school().sections[id].name} moves to {previewed.after.whereabouts(id)}"
-      )
-      if not trades.is_empty() { ui.label("↔ {trades.join(", ")}") }
-    }
+    :allowed(previewed) => ui.label(gain_sentence(app, previewed), style: style)
   }
 }
 
