@@ -24,6 +24,6 @@
 - Names are compared without regard to case or the spaces around them. Blank rows and extra columns are ignored.
 - A mistake in a file stops the program with the file and the line, and exit code 1. That includes a section or a period in timetable.csv that no longer exists.
 - If timetable.csv books a teacher or a room twice, the earlier row wins. The later section is left unplaced with a warning, as is a double that starts in the last period.
-- A move that can't be saved isn't made. Undo goes back as far as the opening of the board.
+- A move that can't be saved isn't made, and timetable.csv is put back as it was. If that fails too, the board says that the file may have the move. Undo goes back as far as the opening of the board.
 - Only one board can have a folder open. It reads the files once, so edit them while it's closed: each move replaces timetable.csv.
 - `sample` refuses a folder that has any of a school's files.

@@ -31,8 +31,32 @@ pub fn load(folder: Path) -> Loaded {
   timetable.parse(loaded, saved)
 }
 
+// A save failed, and so did putting the earlier file back.
+pub type NotRestored { cause: io.Error }
+
+pub NotRestored is Shown {
+  fn text(self) -> LogLine { "{@cause}. The file may have the move all the same." }
+}
+
+// A save can fail at its last sync, when it has already replaced the file. The board then refuses
+// the move, so the earlier file has to be put back.
 pub fn save_timetable(folder: Path, board: Board) {
-  io.save(sheet_path(folder, :timetable), timetable.encode(board))
+  path = sheet_path(folder, :timetable)
+  earlier = read_if_there(path)
+  io.save(path, timetable.encode(board)) catch cause {
+    restore(path, earlier) catch _ { fail NotRestored { cause } }
+    fail cause
+  }
+}
+
+fn read_if_there(path: Path) -> List<u8>? {
+  contents = io.read(path) catch io.Error { reason: :missing, .. } { return none }
+  contents
+}
+
+fn restore(path: Path, earlier: List<u8>?) {
+  if read_if_there(path) == earlier { return }
+  if earlier is some(contents) { io.save(path, contents) } else { io.remove(path) }
 }
 
 // Returns where it was saved.

@@ -255,3 +255,37 @@ test "a power cut leaves the old timetable or the new one, and the new one if it
   expect saved_lanes() == [0, 2, 3, 3, none]
     or (not was_accepted and saved_lanes() == clashing_board().lanes)
 }
+
+test "whichever step of a save fails, the board on the screen is the one in the file" {
+  io.save("./timetable.csv", timetable.encode(clashing_board()))
+  var screen = Screen(clashing_board())
+  _ = screen.press(pick_up_algebra + "l\r")
+  Disk.failing_calls = [each(0..40)]
+  was_accepted = screen.press(each("\rh\r", "u", "f")).text().contains("Saved.")
+  Disk.failing_calls = []
+  expect was_accepted == (screen.app.board().lanes != [0, 2, 3, 3, none])
+  expect saved_lanes() == screen.app.board().lanes
+  Disk.restart(0)
+  expect saved_lanes() == screen.app.board().lanes
+}
+
+test "a refused move leaves a timetable that was written by hand as it was, and makes none" {
+  if each(true, false) {
+    io.save("./timetable.csv", "section,period,note\nCHEM,1,ask Adams\n")
+  }
+
+  earlier = copy Fs.files.get("timetable.csv")
+  var screen = Screen(tiny_board([0]))
+  Disk.failing_calls = [each(0..40)]
+  was_accepted = screen.press("\rl\r").text().contains("Saved.")
+  expect was_accepted == (Fs.files.get("timetable.csv") != earlier)
+}
+
+test "if a refused move can't be taken out of the file again, the board says so" {
+  io.save("./timetable.csv", timetable.encode(clashing_board()))
+  var screen = Screen(clashing_board(), (160, 24))
+  Disk.failing_calls = [each(0..40), each(0..40)]
+  text = screen.press(pick_up_algebra + "l\r").text()
+  Disk.failing_calls = []
+  expect saved_lanes() == screen.app.board().lanes or text.contains("The file may have the move")
+}
