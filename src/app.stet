@@ -1,9 +1,11 @@
 // What the scheduler is looking at and doing. This module knows nothing about keys or the screen.
 import ./board { Board }
 import ./carry { Carry }
+import ./clashes { students_with_clashes }
 import ./draft
 import ./folder
-import ./grid { Cell, Grid }
+import ./grid { Cell, Grid, lane_at }
+import ./moves { is_move }
 import ./report { Report }
 import ./school { CourseId, School, SectionId }
 import ./sheet { Mistake }
@@ -31,6 +33,18 @@ pub type App {
   pub warnings: List<Mistake> = [],
   history: List<Frozen<EarlierBoard>> = [],
 }
+  // The previews in hand are never out of date.
+  claim if @carry is some(held) { held.is_true_of(@report.board) }
+  // Only a drop, a fill or an undo changes the board.
+  claim every method except [drop_section, fill, undo, adopt] { identical(@report, old @report) }
+  // The board changes only by being saved, and to the one that was saved.
+  claim every method {
+    if last folder.save_timetable(path, saved) returned _ {
+      path == @folder and identical(@report.board, saved)
+    } else {
+      identical(@report, old @report)
+    }
+  }
 
 pub fn App.new(take path: Path, take board: Board) -> App {
   var app = App { folder: path, report: Frozen.of(Report(board)) }
@@ -92,6 +106,27 @@ pub fn App.put_back(edit self) { @carry = none }
 
 // A section that can't be dropped stays in hand.
 pub fn App.drop_section(edit self) {
+  // A saved drop gives the board and the gain that were previewed. Any other changes nothing.
+  claim if old @carry is some(held) and held.outcome() is :allowed(previewed) {
+    folder.save_timetable called
+      and if folder.save_timetable returned _ {
+        identical(@report.board, previewed.after)
+          and is_move(
+            old @report.board,
+            held.section,
+            lane_at(held.column),
+            previewed.swapped,
+            @report.board,
+          )
+          and students_with_clashes(old @report.board) - students_with_clashes(@report.board)
+            == previewed.gain
+      } else {
+        identical(@report, old @report)
+      }
+  } else {
+    identical(@report, old @report) and folder.save_timetable never called
+  }
+
   held = @carry else return
   name = @school().sections[held.section].name
   match held.outcome() {
@@ -136,12 +171,14 @@ pub fn App.undo(edit self) {
 
 // Changes to another board, but only once it has been saved. Returns false if it couldn't be.
 fn App.adopt(edit self, board: Board, moved: SectionId) -> Bool {
+  // A panic puts the App back as it was, but not the file. So the report is worked out first.
+  report = Report(board)
   folder.save_timetable(@folder, board) catch e {
     @notice = :problem("Not moved, as it can't be saved: {e}")
     return false
   }
 
-  @report = Frozen.of(Report(board))
+  @report = Frozen.of(report)
   @carry = none
   @select(moved)
   true

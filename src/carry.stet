@@ -1,7 +1,8 @@
 // A section that has been picked up, and what dropping it in each lane would do.
 import ./board { Board, Refusal }
+import ./drop_rule { lanes_after_drop }
 import ./grid { column_of, lane_at }
-import ./moves { Preview, preview }
+import ./moves { Preview, has_exact_numbers, is_move, preview }
 import ./school { SectionId }
 
 pub type Outcome = stays | allowed(Preview) | refused(Refusal)
@@ -13,14 +14,36 @@ pub type Carry {
   // One for each of the grid's columns.
   pub readonly outcomes: Frozen<List<Outcome>>,
 }
+  claim @column < @outcomes.value.size
+
+// Each lane's outcome is what dropping the section there would do to this board.
+pub spec fn Carry.is_true_of(self, board: Board) -> Bool {
+  @outcomes.value.size == board.school.periods.size + 1
+    and every column, outcome in @outcomes.value { is_outcome(board, @section, column, outcome) }
+}
+
+pub spec fn is_outcome(board: Board, section: SectionId, column: Size, outcome: Outcome) -> Bool {
+  lane = lane_at(column)
+  match outcome {
+    :stays => section < board.lanes.size and board.lanes[section] == lane
+    :refused(_) => lanes_after_drop(board, section, lane) is none
+    :allowed(previewed) => is_move(board, section, lane, previewed.swapped, previewed.after)
+      and lanes_after_drop(board, section, lane) == previewed.after.lanes
+      and has_exact_numbers(board, previewed)
+  }
+}
 
 pub fn Carry.new(board: Board, section: SectionId) -> Carry {
+  claim result.section == section and result.is_true_of(board)
+
   outcomes =
     List.filled_by(board.school.periods.size + 1, column => outcome_of(board, section, column))
   Carry { section, column: column_of(board.lanes[section]), outcomes: Frozen.of(outcomes) }
 }
 
 fn outcome_of(board: Board, section: SectionId, column: Size) -> Outcome {
+  claim is_outcome(board, section, column, result)
+
   if lane_at(column) == board.lanes[section] { return :stays }
   previewed = preview(board, section, lane_at(column)) catch refusal { return :refused(refusal) }
   :allowed(previewed)
@@ -30,5 +53,7 @@ pub fn Carry.outcome(self) -> read Outcome { @outcomes.value[@column] }
 
 // Stops at the first and last lanes.
 pub fn Carry.slide(edit self, right: Int) {
+  claim @section == old @section and identical(@outcomes, old @outcomes)
+
   @column = (@column + right).clamp(0, @outcomes.value.size - 1)
 }

@@ -41,6 +41,13 @@ pub NotRestored is Shown {
 // A save can fail at its last sync, when it has already replaced the file. The board then refuses
 // the move, so the earlier file has to be put back.
 pub fn save_timetable(folder: Path, board: Board) {
+  claim if succeeds {
+    last io.save(to, contents, is_durable) returned _
+      and to == sheet_path(folder, :timetable)
+      and contents == timetable.encode(board).bytes
+      and is_durable
+  }
+
   path = sheet_path(folder, :timetable)
   earlier = read_if_there(path)
   io.save(path, timetable.encode(board)) catch cause {

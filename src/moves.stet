@@ -36,6 +36,7 @@ pub fn preview(board: Board, id: SectionId, lane: Lane) -> Preview {
   claim if succeeds { lanes_after_drop(board, id, lane) == result.after.lanes }
   claim if succeeds { is_move(board, id, lane, result.swapped, result.after) }
   claim if succeeds { has_exact_numbers(board, result) }
+  claim if succeeds { result.helped() == clashing_only_on(board, result.after) }
 
   // The Unplaced lane is never refused, and nor is one that's free.
   claim if fails {
@@ -61,7 +62,7 @@ pub fn preview(board: Board, id: SectionId, lane: Lane) -> Preview {
 
 pub spec fn has_exact_numbers(before: Board, previewed: Preview) -> Bool {
   previewed.gain == students_with_clashes(before) - students_with_clashes(previewed.after)
-    and previewed.helped() == clashing_only_on(before, previewed.after)
+    and previewed.gain + previewed.hurt == clashing_only_on(before, previewed.after)
     and previewed.hurt == clashing_only_on(previewed.after, before)
 }
 
