@@ -1,10 +1,10 @@
-// A Session runs the view with no terminal.
 import io
 import system { FakeDisk }
 import extra/tui { Frame }
 import ./board { Board }
 import ./helpers { board_of, tiny_board, tiny_files }
 import ./school { Files }
+import ./screen { Screen }
 import ./timetable
 
 with Fs, Disk, FileInfo, FileControl = FakeDisk.new()
@@ -12,17 +12,6 @@ with Fs, Disk, FileInfo, FileControl = FakeDisk.new()
 const down = "\x1b[B"
 const right = "\x1b[C"
 const escape = "\x1b"
-
-type Screen { app: App, session: ui.Session }
-
-fn Screen.new(take board: Board, size: (Int, Int) = (80, 24)) -> Screen {
-  Screen { app: App(".", board), session: ui.Session.new(size) }
-}
-
-fn Screen.press(edit self, keys: Str) -> Frame {
-  @session.send_keys(keys, uses_alt: false)
-  @session.render((edit provider) => with ui.View = edit provider { show(edit @app) })
-}
 
 // Band and the only placed section of Algebra are both in period 3.
 fn clashing_board() -> Board { tiny_board([0, 2, 3, 2, none]) }

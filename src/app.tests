@@ -1,0 +1,178 @@
+// Plays whole sessions on drawn schools, beside the plain model. Like the scheduler, these tests
+// see only the screen and the files.
+import io
+import random { Rng }
+import system { FakeDisk }
+import ./model { Class, Model, draw_school }
+import ./screen { Screen }
+
+with Fs, Disk, FileInfo, FileControl = FakeDisk.new()
+
+// `undoable` has the model as it was before each change since the board was opened.
+type Sitting { screen: Screen, model: Model, undoable: List<Model> = [] }
+
+test "in a drawn school, what's shown before a drop is what happens and what's saved" (seed: Int) {
+  var rng = random.new(seed +% 1)
+  model = draw_school(seed)
+  folder.create(".", model.files(), model.board())
+  var sitting = Sitting.open(model, edit rng)
+  for _ in 0..25 {
+    match rng.below(12) {
+      0 => sitting = Sitting.open(sitting.model, edit rng)
+      1 => sitting.fill()
+      2 | 3 => sitting.undo()
+      else => sitting.carry_a_section(edit rng)
+    }
+
+    sitting.expect_model_is_shown_and_saved()
+  }
+}
+
+// The narrower and shorter windows have to scroll.
+fn Sitting.open(model: Model, edit rng: Rng) -> Sitting {
+  loaded = folder.load(".")
+  expect loaded.warnings == []
+  Sitting { screen: Screen(loaded.board, (70 + rng.below(70), 14 + rng.below(16))), model }
+}
+
+fn Sitting.press(edit self, keys: Str) -> Text { @screen.press(keys).text() }
+
+fn Sitting.expect_model_is_shown_and_saved(edit self) {
+  shown = @press("")
+  expect shown.starts_with("{@model.served()} of {@model.pupils.size} student")
+  expect_cards(shown, @model)
+  rows = @model.classes.filter_map(class => "{class.name},{(try class.first) + 1}")
+  expect io.read_text("./timetable.csv").lines()[1..].join(" ") == rows.join(" ")
+}
+
+fn Sitting.undo(edit self) {
+  expect @press("u").contains("Undid") == not @undoable.is_empty()
+  if @undoable.pop() is some(earlier) { @model = earlier }
+}
+
+// A draft may go anywhere, so the model takes it from the file, and checks it.
+fn Sitting.fill(edit self) {
+  _ = @press("f")
+  var filled = copy @model
+  for id, lane in folder.load(".").board.lanes {
+    expect @model.classes[id].first is none or @model.classes[id].first == lane
+    filled.classes[id].first = lane
+  }
+
+  for id, class in filled.classes {
+    if class.first is not none { continue }
+    for first in 0..filled.periods { expect filled.after_drop(id, first) is none }
+  }
+
+  if filled != @model { @undoable.push(replace(edit @model, filled)) }
+}
+
+fn Sitting.carry_a_section(edit self, edit rng: Rng) {
+  id = @wander_to_a_section(edit rng) else return
+  from = if @model.classes[id].first is some(first) { first } else { -1 }
+  to = rng.below(@model.periods + 1) - 1  // -1 stands for the Unplaced lane.
+  shown = @press("\r" + (if to < from { "h" } else { "l" }).repeat((to - from).abs()))
+  expect_lane_labels(shown, @model, id)
+  after = @model.after_drop(id, Size.of(to)) else {
+    expect shown.contains("Not here: ") and @press("\r").contains("can't go there")
+    _ = @press("\x1b")
+    return
+  }
+
+  if to == from {
+    expect not @press("\r").contains("Moving")
+    return
+  }
+
+  expect_drop_details(shown, @model, after, id)
+  match rng.below(8) {
+    0 => _ = @press("\x1b")
+    1 => {
+      Fs.free_bytes = 0
+      expect @press("\r").contains("Not moved")
+      Fs.free_bytes = 1 << 20
+      _ = @press("\x1b")
+    }
+    else => {
+      expect @press("\r")
+        .contains("now {place_of(after.classes[id])} ({gain(@model, after)}). Saved.")
+      @undoable.push(replace(edit @model, after))
+    }
+  }
+}
+
+// Moves the cursor at random, until a section is described below the board.
+fn Sitting.wander_to_a_section(edit self, edit rng: Rng) -> Size? {
+  for _ in 0..6 {
+    shown = @press(["h", "j", "k", "l", "n"][rng.below(5)].repeat(1 + rng.below(2)))
+    if @model.classes.find_where(class => shown.contains("\n{class.name}: {class.course}"))
+        is some(id) {
+      return id
+    }
+  }
+
+  none
+}
+
+fn gain(before: Model, after: Model) -> Text {
+  change = after.served() - before.served()
+  if change > 0 { "+{change}" } else { "{change}" }
+}
+
+fn place_of(class: Class) -> Text {
+  match class.periods() {
+    [only] => "period {only + 1}"
+    [first, second] => "periods {first + 1}-{second + 1}"
+    else => "unplaced"
+  }
+}
+
+// Returns the lane whose title is above this column of the screen.
+fn lane_under_title(shown: Str, x: Int) -> Size? {
+  titles = shown.lines()[1]
+  borders = titles.char_list().first_items(x).count(char => char == '│')
+  title = titles.split_text("│").list()[borders].trim()
+  if title == "Unplaced" { return none }
+  (title.trim_prefix("Period ").to_int() else panic("a lane has no title")) - 1
+}
+
+fn expect_lane_labels(shown: Str, model: Model, id: Size) {
+  parts = shown.lines()[2].split_text("┼").list()
+  expect parts.size > min(model.periods + 1, 5)
+  var x = parts[0].char_count() + 1
+  for label in parts[1..] {
+    lane = lane_under_title(shown, x)
+    expect label.replace("─", "").trim() == match model.after_drop(id, lane) {
+      none => "no"
+      some(after) if after == model => "now"
+      some(after) if model.traded(after, id).is_empty() => gain(model, after)
+      some(after) => "{gain(model, after)} ↔"
+    }
+
+    x += label.char_count() + 1
+  }
+}
+
+fn expect_drop_details(shown: Str, before: Model, after: Model, id: Size) {
+  changes = "{before.better_off_in(after)} helped, {after.better_off_in(before)} hurt"
+  expect shown.contains(
+    "\n{gain(before, after)} here: {after.served()} would get every class ({changes})"
+  )
+  traded = before.traded(after, id).map(other => after.classes[other])
+  expect shown.lines().filter(line => line.starts_with("↔")).map(line => "{line.trim()}")
+    == traded.map(class => "↔ {class.name} moves to {place_of(class)}")
+  expect_cards(shown, after)
+}
+
+// Each card that's in view is in a lane that the model has it in.
+fn expect_cards(shown: Str, model: Model) {
+  for line in shown.lines().filter(line => line.contains("│")) {
+    for class in model.classes {
+      (left, some(_)) = line.cut_text(class.name) else continue
+      match lane_under_title(shown, left.char_count()) {
+        some(period) => expect class.meets_in([period])
+        none => expect class.first is none
+      }
+    }
+  }
+}
