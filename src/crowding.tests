@@ -1,4 +1,5 @@
 import ./helpers { board_of, tiny_board, tiny_files }
+import ./model { course_names, draw_school }
 import ./school { Files }
 import ./span { Span }
 
@@ -44,4 +45,29 @@ test "a full course is noticed at once, however many ways the others can be seat
 
   choices[11] = [all_day[0]]
   expect choose_one_of_each(choices) is some(schedule) and schedule[11] == all_day[0]
+}
+
+test "in a drawn school, each student sits once in each course that they keep, and never in two at once" (
+  seed: Int,
+) {
+  model = draw_school(seed)
+  seating = trial_seating(model.board())
+  expect seating.size == model.pupils.size
+  for student, pupil in model.pupils {
+    classes = seating[student].map(id => model.classes[id])
+    expect classes.map(class => class.course).sorted() == model.kept_courses(pupil).sorted()
+    periods = classes.flat_map(class => class.periods())
+    expect Set.of(periods).size == classes.sum(class => class.length)
+  }
+}
+
+test "in a drawn school, a course's sizes add up to the students who are seated in it" (seed: Int) {
+  model = draw_school(seed)
+  board = model.board()
+  sizes = likely_sizes(board)
+  for course in course_names {
+    sections = board.school.section_ids().filter(id => model.classes[id].course == course)
+    seated = model.pupils.count(pupil => model.kept_courses(pupil).has(course))
+    expect sections.sum(id => sizes[id]) == seated
+  }
 }

@@ -168,3 +168,21 @@ pub fn Model.traded(self, after: Model, carried: Size) -> List<Size> {
 pub fn Model.better_off_in(self, other: Model) -> Int {
   @pupils.count(pupil => not @fits(pupil.courses) and other.fits(pupil.courses))
 }
+
+// Returns the courses that a pupil is seated in: each that still fits, from the scarcest on. Of two
+// with as many sections, the one that sections.csv names first goes first.
+pub fn Model.kept_courses(self, pupil: Pupil) -> List<Text> {
+  scarcest_first = pupil.courses.sorted_by(
+    course => (
+      @classes.count(class => class.course == course),
+      @classes.find_where(class => class.course == course) else @classes.size,
+    )
+  )
+
+  var kept = List<Text>()
+  for course in scarcest_first {
+    if @fits(kept + [course]) { kept.push(course) }
+  }
+
+  kept
+}

@@ -58,3 +58,24 @@ test "a drawn school's printout counts and names just the students who have a cl
     expect printout.count(pupil.name) == Int(clashing.has(pupil.name))
   }
 }
+
+test "a drawn school's crowded sections are those with more students than seats, worst first" (
+  seed: Int,
+) {
+  model = draw_school(seed)
+  report = Report(model.board())
+  seating = crowding.trial_seating(report.board)
+  (_, some(printed)) =
+    report.printout().cut_text("LIKELY TO BE CROWDED") else panic("a part is missing")
+  var spare_seats = List<Int>()
+  for id, class in model.classes {
+    size = seating.count(classes => classes.has(id))
+    seats = model.seats_by_room[class.room]
+    lines = printed.lines().filter(line => line.contains(class.name))
+    expect lines.size == Int(size > seats)
+    expect lines.all(line => line.contains("about {size} for {seats} seat"))
+    spare_seats.push(seats - size)
+  }
+
+  expect report.crowded.map(id => spare_seats[id]).is_sorted()
+}

@@ -2,7 +2,7 @@
 // schedule of one kind into the other.
 part of clashes
 
-proof fn schedules_are_choices(board: Board, offers: [List<Offer>], courses: [CourseId]) {
+pub proof fn schedules_are_choices(board: Board, offers: [List<Offer>], courses: [CourseId]) {
   require are_offers_on(board, offers)
   claim has_no_schedule(offers, courses) == no_choice_fits(board, courses)
 
@@ -19,7 +19,7 @@ proof fn schedules_are_choices(board: Board, offers: [List<Offer>], courses: [Co
   }
 }
 
-proof fn schedule_gives_choice(
+pub proof fn schedule_gives_choice(
   board: Board,
   offers: [List<Offer>],
   courses: [CourseId],
