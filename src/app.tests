@@ -28,6 +28,15 @@ test "in a drawn school, what's shown before a drop is what happens and what's s
   }
 }
 
+test "a window that's large enough shows each section once, in its lane" (seed: Int) {
+  model = draw_school(seed)
+  var screen = Screen(model.board(), (160, 40))
+  shown = screen.press("").text()
+  cards = shown.lines().filter(line => line.contains("│")).join("\n")
+  expect model.classes.all(class => cards.count(class.name) == 1)
+  expect_cards(shown, model)
+}
+
 // The narrower and shorter windows have to scroll.
 fn Sitting.open(model: Model, edit rng: Rng) -> Sitting {
   loaded = folder.load(".")

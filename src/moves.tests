@@ -65,3 +65,27 @@ test "every move in a drawn school is previewed as the plain rules say" (seed: I
     }
   }
 }
+
+// The test above shows little unless the drawn schools have the hard cases.
+test "the drawn schools have gains, losses, refusals and trades of up to four sections" {
+  var kinds = Set<Text>()
+  for seed in 0..100 {
+    model = draw_school(seed)
+    for id in 0..model.classes.size {
+      for first in 0..model.periods {
+        after = model.after_drop(id, first) else {
+          kinds.add("refused")
+          continue
+        }
+
+        kinds.add("{model.traded(after, id).size} traded")
+        if model.better_off_in(after) > 0 and after.better_off_in(model) > 0 {
+          kinds.add("helps and hurts")
+        }
+      }
+    }
+  }
+
+  expect kinds.keys().sorted()
+    == ["0 traded", "1 traded", "2 traded", "3 traded", "4 traded", "helps and hurts", "refused"]
+}
