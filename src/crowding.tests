@@ -71,3 +71,43 @@ test "in a drawn school, a course's sizes add up to the students who are seated 
     expect sections.sum(id => sizes[id]) == seated
   }
 }
+
+// Nobody moves after the last student is seated, so that choice can be judged from the result.
+test "in a drawn school, the last student takes the roomiest sections, and avoids full ones" (
+  seed: Int,
+) {
+  model = draw_school(seed)
+  var others = trial_seating(model.board())
+  taken = others.pop() else return
+  var spare_seats = List<Int>(), with_room = copy model
+  for id, class in model.classes {
+    spare_seats.push(model.seats_by_room[class.room] - others.count(classes => classes.has(id)))
+    if spare_seats[id] <= 0 { with_room.classes[id].first = none }
+  }
+
+  courses = taken.map(id => model.classes[id].course)
+  expect taken.all(id => spare_seats[id] > 0) == with_room.fits(courses)
+  for id in taken {
+    busy = taken.filter(kept => kept != id).flat_map(kept => model.classes[kept].periods())
+    for other, class in model.classes {
+      could_switch = class.course == model.classes[id].course
+        and class.first is not none
+        and not class.meets_in(busy)
+      if could_switch { expect spare_seats[other] <= spare_seats[id] }
+    }
+  }
+}
+
+test "a student gives up their roomiest section of one course to get a seat in another" {
+  sections = """
+    section,course,teacher,room
+    ART-1,Art,Adams,Lab
+    ART-2,Art,Adams,Hall
+    ALG-1,Algebra,Chen,101
+    ALG-2,Algebra,Chen,101
+    BAND,Band,Baker,Hall
+    """
+  requests = "student,course A,Band A,Algebra B,Band B,Algebra C,Art C,Algebra".replace(" ", "\n")
+  board = board_of(Files { ..tiny_files(), sections, requests }, [0, 1, 0, 1, 0])
+  expect likely_sizes(board) == [0, 1, 1, 2, 2]
+}
