@@ -161,9 +161,15 @@ pub fn find_clashes(board: Board) -> List<Clash> {
     groups.get_or_insert(courses, []).push(id)
   }
 
-  groups
-    .map((courses, students) => Clash { courses, students })
-    .sorted_by(clash => -clash.students.size)
+  var clashes = groups.map((courses, students) => Clash { courses, students })
+  spec unsorted = clashes
+  prove every id: StudentId { times_listed(unsorted, id) == clashing.count_of(id) }
+  clashes.sort_by(clash => -clash.students.size)
+  prove every id: StudentId { times_listed(clashes, id) == times_listed(unsorted, id) } by {
+    permutation_sum(clashes, unsorted, clash => clash.students.count_of(id))
+  }
+
+  clashes
 }
 
 // Narrows requests that don't fit to some that still don't, but would with any one of them gone.
