@@ -3,7 +3,7 @@
 import ./board { Board }
 import ./clashes {
   are_offers_on, choice_fits, is_placed_section_of, no_choice_fits, offers_on, placed_span,
-  schedule_gives_choice, schedules_are_choices,
+  schedules_are_choices,
 }
 import ./matching { Offer, find_schedule, has_no_schedule, is_schedule }
 import ./school { CourseId, School, SectionId }
@@ -67,12 +67,10 @@ pub fn trial_seating(board: Board) -> List<List<SectionId>> {
   var spare_seats = school.section_ids().map(id => school.seats(id))
   var schedules = List.filled(wanted.size, List<Offer>())
   for round in 0..rounds {
-    invariant schedules.size == wanted.size
     invariant round == 0
       or every id, courses in wanted { is_schedule(offers, courses, schedules[id]) }
 
     for student, courses in wanted {
-      invariant schedules.size == wanted.size
       invariant every id in 0..student { is_schedule(offers, wanted[id], schedules[id]) }
 
       for offer in schedules[student] { spare_seats[offer.section] += 1 }
@@ -123,12 +121,9 @@ fn roomiest_schedule(
   var choices = courses.map(course => roomiest_at_each_time(offers[course], spare_seats))
   var schedule = choose_one_of_each(choices) else panic("these courses were found to fit")
   for at in 0..courses.size {
-    invariant choices.size == courses.size
     invariant every i, course in courses {
       course < offers.size and every offer in choices[i] { offers[course].has(offer) }
     }
-
-    invariant is_schedule(offers, courses, schedule)
 
     with_room = choices[at].filter(offer => spare_seats[offer.section] > 0)
     all_sections = replace(edit choices[at], with_room)
@@ -149,8 +144,6 @@ fn roomiest_at_each_time(offers: [Offer], spare_seats: [Int]) -> List<Offer> {
 
   var best = List<Offer>()
   for offer in offers {
-    invariant every kept in best { offers.has(kept) }
-
     match best.find_where(other => other.span == offer.span) {
       some(at) => if spare_seats[offer.section] > spare_seats[best[at].section] { best[at] = offer }
       none => best.push(offer)
@@ -172,10 +165,7 @@ fn choose_one_of_each(choices: [List<Offer>]) -> List<Offer>? {
   }
 
   var order: List<Size> = List.filled_by(choices.size, at => at)
-  spec unsorted = order
-  prove every at in 0..choices.size { unsorted[at] == at and unsorted.has(at) }
   order.sort_by(at => choices[at].size)
-  prove every at in 0..choices.size { order.has(at) }
   prove every j in 0..order.size {
     every i in 0..j { order[i] != order[j] }
   }
@@ -183,7 +173,6 @@ fn choose_one_of_each(choices: [List<Offer>]) -> List<Offer>? {
   found = try find_schedule(choices, order)
   var schedule = copy found
   for turn, at in order {
-    invariant schedule.size == found.size
     invariant every done in 0..turn { schedule[order[done]] == found[done] }
 
     schedule[at] = found[turn]

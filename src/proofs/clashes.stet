@@ -19,7 +19,7 @@ pub proof fn schedules_are_choices(board: Board, offers: [List<Offer>], courses:
   }
 }
 
-pub proof fn schedule_gives_choice(
+proof fn schedule_gives_choice(
   board: Board,
   offers: [List<Offer>],
   courses: [CourseId],

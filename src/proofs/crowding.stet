@@ -14,5 +14,4 @@ proof fn schedule_gives_seating(
   claim is_valid_seating(board, requested, schedule.map(offer => offer.section))
 
   schedules_are_choices(board, offers, requested)
-  schedule_gives_choice(board, offers, kept, schedule)
 }

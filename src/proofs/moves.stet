@@ -17,10 +17,10 @@ proof fn count_helped_and_hurt(
   prove clashing_after.count(id => not has_clash(before, id))
     == clashing_after.map(id => Int(id)).count(id => not has_clash(before, id))
 
+  // Those who have a clash on both boards cancel out, which leaves the helped less the hurt.
   gain_is_helped_less_hurt(before, after, range_list(0, before.school.students.size))
 }
 
-// Those who have a clash on both boards cancel out, which leaves the helped less the hurt.
 proof fn gain_is_helped_less_hurt(before: Board, after: Board, students: [Int]) {
   claim students.count(id => has_clash(before, id)) - students.count(id => has_clash(after, id))
     == students.count(id => has_clash(before, id) and not has_clash(after, id))
