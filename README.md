@@ -50,9 +50,24 @@ With 8,000 students, picking a section up or dropping it takes a few tenths of a
 
 ## What's proved
 
-- No board has a teacher or a room booked twice in a period.
-- A placed double takes two periods in a row, both inside the day.
-- A student is found to have a clash if no choice of placed sections fits their requests, and only then. Class sizes play no part. Grouping those students by course, for the list and its total, is only tested.
-- A preview's gain is exactly the fall in the number of students with a clash, from this board to the previewed one. That board has the section in the chosen lane, and no other section moved but those that the preview names. That the drop then adopts that board, and that a free lane is always offered, are only tested.
+The proofs start from the school as it was loaded. They stop short of what's drawn on the screen, printed, or spelled out in a file.
 
-Everything else is only tested: reading the files, saving (including a kill, a power cut and a full disk), undo, the screen and the printout. The printout of an 8,000-student school is checked against a brute-force search. Class sizes are an estimate, so a better seating may exist. Lookups by position are checked at run time.
+- **Bookings.** No board has a teacher or a room booked twice in a period. A placed double takes two periods in a row, both inside the day.
+- **Clashes.** The list has a student once if no choice of placed sections fits their requests, and otherwise not at all. Class sizes play no part. Each is listed under courses that they asked for, and that don't fit together. The headline's two numbers are the other students, and all students. That no course is blamed needlessly, and the order of the list, are only tested.
+- **Moves.** A previewed board has the section in the chosen lane. The sections that it trades with are exactly those that were in its way. Each in turn gets the earliest free place that uses a period which it left, and nothing else moves. A lane is refused only if the section would run past the end of the day, or one in its way has no such place. So a free lane is always offered. The reason that's given for a refusal is only tested.
+- **Previews.** For every lane, the gain, the number helped and the number hurt are exact, and are about the board as it is now.
+- **Drops.** A drop in a lane that's offered is saved, and then gives just the previewed board, with its gain. If the save fails or the lane is refused, the board stays as it was. Only a drop, a fill or an undo changes the board, and only to one that has just been saved to timetable.csv. Which key does which, that the file reads back as the same board, and that a failed save leaves the file as it was, are only tested.
+- **Filling** moves no section that's already placed. That it places all that it can is only tested.
+- **Class sizes.** The trial seating puts a student only in placed sections of courses that they asked for, and never in two at once. A student with no clash gets one section of each request. A section's size is the number seated in it. Which courses a student with a clash keeps, that they sit once in each, the preference for roomier sections and the list of crowded ones are only tested. Sizes are an estimate, so a better seating may exist.
+
+Nothing proves that the program can't stop on a bug. Lookups by position are checked at run time, and so is the trial seating's finding a schedule for courses that were found to fit.
+
+## What's only tested
+
+Everything else, including reading the files, undo, the screen and the printout.
+
+- Schools are drawn at random, with up to 8 periods, 24 sections and 12 students, and are compared with a slow, plain version of the rules in src/model.tests: their clashes, every possible move, and their class sizes.
+- Whole sessions are typed into those schools, with undo, fill, a full disk and reopening. They check the number above each lane, each trade that's named, the cards, the headline and timetable.csv.
+- The largest trade, of four sections, is tried in windows of many sizes. It's made only if all of it is on the screen.
+- Saving is tried with a kill, a power cut, a full disk, and a failure at each step.
+- The printout of an 8,000-student school is checked against a brute-force search.
