@@ -1,5 +1,5 @@
 import ./helpers { TinyPeriod, TinySection, board_of, tiny_board, tiny_board_after, tiny_files }
-import ./model { Class, Model, Pupil, draw_school }
+import ./model { Model, Pupil, draw_school }
 import ./school { Files }
 
 // The lanes below are those of CHEM, BAND, ART, ALG-1 and ALG-2.
@@ -70,20 +70,14 @@ test "a drawn school's clashes are those that trying every choice finds" (seed: 
 }
 
 test "in a day of 24 periods, an unplaced course is found at once, however many sections it has" {
-  var model = Model { periods: 24, teachers: 14 * 24, seats_by_room: List.filled(14 * 24, 30) }
-  for id in 0..14 * 24 {
-    course = "C{id / 24}"
-    first: Size? = if course == "C13" { none } else { id % 24 }
-    model.classes.push(Class {
-      name: "{course}-{id}",
-      course,
-      teacher: id,
-      room: id,
-      length: 1,
-      first,
-    })
+  var model = Model { periods: 24, teachers: 0, seats_by_room: [] }
+  courses = List.filled_by(14, course => "C{course}")
+  for course in courses {
+    for period in 0..24 {
+      model.add_single(course, if course == "C13" { none } else { period })
+    }
   }
 
-  model.pupils.push(Pupil { name: "S1", courses: List.filled_by(14, course => "C{course}") })
+  model.pupils.push(Pupil { name: "S1", courses })
   expect described(model.board()) == ["C13: S1"]
 }

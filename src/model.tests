@@ -62,6 +62,46 @@ fn Model.draw_class(edit self, edit rng: Rng, courses: [Text]) {
   @classes[id].first = none
 }
 
+// Returns a day that's too long to try every choice in, with one pupil and no doubles. Each course
+// has a period of its own among others, so they all fit. Some of them meet only in each other's
+// periods, and if `has_clash` they lose one of those, which leaves them too few.
+pub fn draw_long_day(seed: Int, has_clash: Bool) -> Model {
+  var rng = random.new(seed)
+  var model = Model { periods: 20 + rng.below(11), teachers: 0, seats_by_room: [] }
+  var own_periods: List<Size> = List.filled_by(model.periods, period => period)
+  rng.shuffle(edit own_periods)
+  course_count = model.periods - rng.below(4)
+  hemmed_in = 1 + rng.below(course_count)
+  var pupil = Pupil { name: "S00", courses: List.filled_by(course_count, course => "C{course}") }
+  for at, course in pupil.courses {
+    allowed = if at < hemmed_in { own_periods[..hemmed_in] } else { own_periods[..] }
+    periods = List.filled_by(4 + rng.below(8), _ => allowed[rng.below(allowed.size)])
+    for period in periods + [own_periods[at]] {
+      is_lost = has_clash and at < hemmed_in and period == own_periods[0]
+      model.add_single(course, if is_lost { none } else { period })
+    }
+  }
+
+  rng.shuffle(edit model.classes)
+  model.pupils.push(pupil)
+  model
+}
+
+// The class has a teacher and a room to itself.
+pub fn Model.add_single(edit self, course: Str, first: Size?) {
+  @classes.push(Class {
+    name: "{course}-{@classes.size}",
+    course,
+    teacher: @teachers,
+    room: @seats_by_room.size,
+    length: 1,
+    first,
+  })
+
+  @teachers += 1
+  @seats_by_room.push(30)
+}
+
 pub fn Model.files(self) -> Files {
   var files = Files {
     periods: "period\n",

@@ -1,5 +1,5 @@
 import ./helpers { board_of, tiny_board, tiny_files }
-import ./model { draw_school }
+import ./model { draw_long_day, draw_school }
 import ./school { Files }
 
 test "the printout has the timetable, the clashes and the crowded sections" {
@@ -78,4 +78,11 @@ test "a drawn school's crowded sections are those with more students than seats,
   }
 
   expect report.crowded.map(id => spare_seats[id]).is_sorted()
+}
+
+test "a long day of single periods is reported in good time, whether or not its courses fit" (
+  seed: Int,
+  has_clash: Bool,
+) {
+  expect Report(draw_long_day(seed, has_clash).board()).served() == Int(not has_clash)
 }
