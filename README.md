@@ -46,7 +46,7 @@ Put these CSV files in a folder, in UTF-8, each with its column names in the fir
 | requests.csv | student, course | One row for each request. Give each student a made-up or anonymous id. |
 | timetable.csv | section, period | The board writes this one. A double is listed by its first period. |
 
-With 8,000 students, picking a section up or dropping it takes a few tenths of a second. The search is exact, so it can be slow for a student who asks for 20 or more courses in a day of as many periods.
+With 8,000 students, picking a section up or dropping it takes a few tenths of a second. The search is exact, so it can be slow where students fill a day of 16 or more periods with doubles that start at any period. The board takes no keys while it searches, not even Ctrl-C.
 
 ## What's proved
 
@@ -70,4 +70,5 @@ Everything else, including reading the files, undo, the screen and the printout.
 - Whole sessions are typed into those schools, with undo, fill, a full disk and reopening. They check the number above each lane, each trade that's named, the cards, the headline and timetable.csv.
 - The largest trade, of four sections, is tried in windows of many sizes. It's made only if all of it is on the screen.
 - Saving is tried with a kill, a power cut, a full disk, and a failure at each step.
+- Days of 20 to 30 single periods are drawn with a known answer, and have to be reported in good time.
 - The printout of an 8,000-student school is checked against a brute-force search.

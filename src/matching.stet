@@ -2,6 +2,8 @@
 //
 // With double periods this is no longer a bipartite matching, so it's a search that backtracks. The
 // search remembers its dead ends, so it tries each set of busy periods at most once for a course.
+// It also gives up wherever the courses that remain have a bottleneck.
+import ./bottleneck { has_bottleneck, is_one_of_each }
 import ./span { Span }
 
 // A section that's on the board, by its position in the school's list.
@@ -68,6 +70,26 @@ spec fn is_dead_end(offers: [List<Offer>], courses: [Size], progress: Progress) 
   every rest: List<Offer> { not finishes(offers, courses, progress, rest) }
 }
 
+// The number of dead ends after which a search starts to look for bottlenecks.
+const patience = 20
+
+fn is_hemmed_in(offers: [List<Offer>], courses: [Size], progress: Progress) -> Bool {
+  proved require progress.matched <= courses.size
+  claim if result { is_dead_end(offers, courses, progress) }
+
+  free_spans = courses[progress.matched..].map(course => {
+    offers[course].map(offer => offer.span).filter(span => progress.is_free(span))
+  })
+
+  prove every rest: List<Offer> {
+    if finishes(offers, courses, progress, rest) {
+      is_one_of_each(free_spans, rest.map(offer => offer.span))
+    }
+  }
+
+  has_bottleneck(free_spans)
+}
+
 fn finish(
   offers: [List<Offer>],
   courses: [Size],
@@ -82,6 +104,9 @@ fn finish(
 
   if progress.matched == courses.size { return List<Offer>() }
   if dead_ends.has(progress) { return none }
+
+  // Most searches need little backtracking, and would only be slowed by this test.
+  if dead_ends.size > patience and is_hemmed_in(offers, courses, progress) { return none }
 
   choices = offers[courses[progress.matched]]
   for at, offer in choices {

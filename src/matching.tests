@@ -46,3 +46,13 @@ test "a schedule is found just when trying every choice finds one" (courses: Few
 
   expect (match_all(offers) is not none) == model_fits(offers)
 }
+
+test "21 doubles in 41 periods are refused at once" {
+  expect match_all(List.filled(21, List.filled_by(40, period => double(period)))) is none
+}
+
+test "single periods have a bottleneck just when no choice fits" (courses: FewCourses) {
+  offers = courses.map(sections => sections.map(((first, _)) => single(first)))
+  spans = offers.map(sections => sections.map(offer => offer.span))
+  expect has_bottleneck(spans) == not model_fits(offers)
+}
