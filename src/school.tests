@@ -60,3 +60,20 @@ test "a damaged file is read or refused, without a panic" (position: u8, inserte
   files.sections.insert(position % files.sections.size, inserted)
   _ = mistake_in(files)
 }
+
+test "a blank row is ignored above the column names, and however many cells it has" {
+  requests = each(",\nstudent,course\nS1,Art", "student,course\n \nS1,Art\n,,,")
+  expect parse(Files { ..tiny_files(), requests }).students
+    == [Student { name: "S1", courses: [2] }]
+}
+
+test "extra columns are ignored even if two have the same name" {
+  requests = "note,student,course,Note\nnew,S1,Art,keen"
+  expect parse(Files { ..tiny_files(), requests }).students
+    == [Student { name: "S1", courses: [2] }]
+}
+
+test "a missing column is reported on the line that has the column names" {
+  expect mistake_in(Files { ..tiny_files(), requests: "\n\npupil,course\n" })
+    == `requests.csv, line 3: there's no column called "student"`
+}
