@@ -1,4 +1,6 @@
+import random { Rng }
 import ./helpers { tiny_files }
+import ./model { draw_school }
 
 fn mistake_in(files: Files) -> Text {
   _ = parse(files) catch e { return "{e}" }
@@ -76,4 +78,47 @@ test "extra columns are ignored even if two have the same name" {
 test "a missing column is reported on the line that has the column names" {
   expect mistake_in(Files { ..tiny_files(), requests: "\n\npupil,course\n" })
     == `requests.csv, line 3: there's no column called "student"`
+}
+
+// Shuffles a file's columns, adds others, and puts blank rows anywhere.
+fn untidy(edit rng: Rng, text: Str) -> Text {
+  lines = text.lines()
+  extra_headings = List.filled_by(rng.below(4), _ => ["", "note", " Note"][rng.below(3)])
+  var order: List<Size> = List.filled_by(lines[0].count(",") + 1 + extra_headings.size, at => at)
+  rng.shuffle(edit order)
+
+  var untidied = blank_rows(edit rng)
+  for at, line in lines {
+    extras = if at == 0 { copy extra_headings } else { extra_headings.map(_ => `"a, b"`) }
+    cells = line.split(',').list() + extras
+    untidied.add(order.map(column => cells[column]).join(",") + "\n" + blank_rows(edit rng))
+  }
+
+  untidied
+}
+
+fn blank_rows(edit rng: Rng) -> Text {
+  rows = ["\n", " \n", ",\r\n", ", ,,,,,,,,,\n", "\"\"\n"]
+  List.filled_by(rng.below(3), _ => rows[rng.below(rows.size)]).join("")
+}
+
+test "blank rows, extra columns and the order of the columns never change a school" (seed: Int) {
+  var rng = random.new(seed)
+  files = draw_school(seed).files()
+  expect parse(files) == parse(Files {
+    periods: untidy(edit rng, files.periods),
+    teachers: untidy(edit rng, files.teachers),
+    rooms: untidy(edit rng, files.rooms),
+    sections: untidy(edit rng, files.sections),
+    requests: untidy(edit rng, files.requests),
+  })
+}
+
+test "however untidy a file is, a mistake in any row is reported on that row's line" (seed: Int) {
+  var rng = random.new(seed)
+  word = ["teacher", "Adams", "Baker", "Chen"][rng.below(4)]
+  teachers = untidy(edit rng, tiny_files().teachers)
+  line = (teachers.lines().find_where(row => row.contains(word)) else panic("it's there")) + 1
+  expect mistake_in(Files { ..tiny_files(), teachers: teachers.replace(word, "\x07") })
+    .starts_with("teachers.csv, line {line}: ")
 }
