@@ -122,3 +122,12 @@ test "however untidy a file is, a mistake in any row is reported on that row's l
   expect mistake_in(Files { ..tiny_files(), teachers: teachers.replace(word, "\x07") })
     .starts_with("teachers.csv, line {line}: ")
 }
+
+test "a row of the wrong length, a repeated column and a note with no name are still mistakes" {
+  expect mistake_in(Files { ..tiny_files(), requests: "student,course\nS1{each("", ",Art,Band")}" })
+    == "requests.csv, line 2: a row has a different number of cells than the header"
+  expect mistake_in(Files { ..tiny_files(), requests: "student,course,Course\nS1,Art,Band" })
+    == "requests.csv, line 1: two columns have the same name"
+  expect mistake_in(Files { ..tiny_files(), periods: "period,note\n1,\n,lunch\n2," })
+    .starts_with("periods.csv, line 3: period: ")
+}

@@ -37,31 +37,69 @@ pub fn read_rows<T: csv.Csv + Owned>(sheet: Sheet, text: Str) -> List<(Int, T)> 
         line: error.line,
         message: "{error.kind.message()}",
       }
-      csv.RecordError(error) => {
-        Mistake { sheet, line: error.line, message: "{error.column}: {error.message}" }
-      }
       Mistake(mistake) => mistake
     }
   }
 }
 
 fn decode_rows<T: csv.Csv + Owned>(sheet: Sheet, text: Str) -> List<(Int, T)> {
-  var reader = csv.named_reader(text, ',')
-  reader.rename_columns(name => unicode.name_key(name))
-  for column in sheet.required_columns.split(',') {
-    if not reader.names.has(column) {
-      fail Mistake { sheet, line: 1, message: "there's no column called \"{column}\"" }
-    }
-  }
-
+  (tidied, lines) = tidy(sheet, text, csv.column_names<T>())
+  var reader = csv.named_reader(tidied, ',')
   options = csv.RecordOptions { allow_missing: ["length"], trim_cells: true }
   var rows = List<(Int, T)>()
   while reader.next() {
-    if reader.row.all(cell => cell.is_blank()) { continue }
-    rows.push((reader.line, reader.decode<T>(options)))
+    line = lines[rows.size]
+    row = reader.decode<T>(options) catch e {
+      fail Mistake { sheet, line, message: "{e.column}: {e.message}" }
+    }
+
+    rows.push((line, row))
   }
 
   rows
+}
+
+// Returns the file without its blank rows or its other columns, since a reader of records would
+// refuse some of those. It also returns the line that each row below the column names came from.
+fn tidy(sheet: Sheet, text: Str, wanted: [Text]) -> (Text, List<Int>) {
+  var reader = csv.reader(text, ',')
+  has_header = next_filled_row(edit reader)
+  names = if has_header { reader.row.map(name => unicode.name_key(name)) } else { [] }
+  check_columns(sheet, if has_header { reader.line } else { 1 }, names, wanted)
+
+  kept = wanted.filter_map(name => names.find(name))
+  var writer = csv.Writer.for_programs(','), lines = List<Int>()
+  writer.write_row(kept.map(column => names[column]))
+  while next_filled_row(edit reader) {
+    if reader.row.size != names.size {
+      fail csv.ParseError { line: reader.line, kind: :wrong_cell_count }
+    }
+
+    writer.write_row(kept.map(column => reader.row[column]))
+    lines.push(reader.line)
+  }
+
+  (writer.take_text(), lines)
+}
+
+fn next_filled_row(edit reader: csv.Reader) -> Bool {
+  while reader.next() {
+    if not reader.row.all(cell => cell.is_blank()) { return true }
+  }
+
+  false
+}
+
+fn check_columns(sheet: Sheet, line: Size, names: [Text], wanted: [Text]) {
+  if wanted.any(column => names.count(name => name == column) > 1) {
+    fail csv.ParseError { line, kind: :duplicate_column }
+  }
+
+  for column in sheet.required_columns.split(',') {
+    if not names.has(column) {
+      fail Mistake { sheet, line, message: "there's no column called \"{column}\"" }
+    }
+  }
 }
 
 // The names that one sheet defines, with their positions. Case doesn't count, so that a teacher
