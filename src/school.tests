@@ -131,3 +131,9 @@ test "a row of the wrong length, a repeated column and a note with no name are s
   expect mistake_in(Files { ..tiny_files(), periods: "period,note\n1,\n,lunch\n2," })
     .starts_with("periods.csv, line 3: period: ")
 }
+
+test "doubles aren't read as singles when their column has another heading" {
+  sections = tiny_files().sections.replace("length", each("lenght", "Length (periods)", ""))
+  expect mistake_in(Files { ..tiny_files(), sections })
+    == `sections.csv, line 1: there's no column called "length"`
+}
