@@ -137,3 +137,20 @@ test "doubles aren't read as singles when their column has another heading" {
   expect mistake_in(Files { ..tiny_files(), sections })
     == `sections.csv, line 1: there's no column called "length"`
 }
+
+test "whichever column is misnamed, the school is refused or is read as it was meant" (seed: Int) {
+  meant = draw_school(seed).files()
+  var files = copy meant
+  edit text = match each(0..5) {
+    0 => files.periods
+    1 => files.teachers
+    2 => files.rooms
+    3 => files.sections
+    else => files.requests
+  }
+
+  heading = text.lines()[0].split(',').get(each(0..5)) else return
+  text = "{text.cut_text(heading).0}other{text.cut_text(heading).1 else ""}"
+  school = parse(files) catch _ { return }
+  expect school == parse(meant)
+}
