@@ -22,6 +22,7 @@
 - A student with a clash is listed once, under some of their courses that can't fit together but would with any one removed. Mending that clash can reveal another.
 - In the trial seating, a student with a clash keeps the courses with the fewest sections, and is counted in those. A room that's exactly full isn't crowded.
 - Names are compared without regard to case or the spaces around them. Blank rows and extra columns are ignored.
+- sections.csv may leave out the length column only if it has no extra one, which could be the length under another name.
 - A mistake in a file stops the program with the file and the line, and exit code 1. That includes a section or a period in timetable.csv that no longer exists.
 - If timetable.csv books a teacher or a room twice, the earlier row wins. The later section is left unplaced with a warning, as is a double that starts in the last period.
 - A move that can't be saved isn't made, and timetable.csv is put back as it was. If that fails too, the board says that the file may have the move. Undo goes back as far as the opening of the board.

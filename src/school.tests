@@ -19,8 +19,7 @@ test "sections are grouped by course, and requests by student, with the scarcest
 }
 
 test "a spreadsheet's export is read, whatever its case, spaces, blank rows and other columns" {
-  sections =
-    "\u{feff}Room, Teacher ,Notes,Course,Section,,\r\n lab ,CHEN,\"a, b\",band,B,,\r\n,,,,,,\r\n"
+  sections = "\u{feff}Room, Teacher ,Notes,Course,Section,LENGTH,\r\n lab ,CHEN,\"a, b\",band,B,,\r\n,,,,,,\r\n"
   school = parse(Files { ..tiny_files(), sections })
   expect school.sections == [Section { name: "B", course: 0, teacher: 2, room: 0, length: 1 }]
   expect school.students[1].courses.has(0)
@@ -138,9 +137,8 @@ test "doubles aren't read as singles when their column has another heading" {
     == `sections.csv, line 1: there's no column called "length"`
 }
 
-test "whichever column is misnamed, the school is refused or is read as it was meant" (seed: Int) {
-  meant = draw_school(seed).files()
-  var files = copy meant
+test "whichever column is misnamed, the school is refused" (seed: Int) {
+  var files = draw_school(seed).files()
   edit text = match each(0..5) {
     0 => files.periods
     1 => files.teachers
@@ -149,8 +147,7 @@ test "whichever column is misnamed, the school is refused or is read as it was m
     else => files.requests
   }
 
-  heading = text.lines()[0].split(',').get(each(0..5)) else return
+  heading: Text = text.lines()[0].split(',').get(each(0..5)) else return
   text = "{text.cut_text(heading).0}other{text.cut_text(heading).1 else ""}"
-  school = parse(files) catch _ { return }
-  expect school == parse(meant)
+  expect mistake_in(files).ends_with("line 1: there's no column called \"{heading}\"")
 }

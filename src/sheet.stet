@@ -3,14 +3,16 @@ import csv
 import system
 import unicode
 
-pub table Sheet | file: Str       | required_columns: Str {
-  periods       | "periods.csv"   | "period"
-  teachers      | "teachers.csv"  | "teacher"
-  rooms         | "rooms.csv"     | "room,seats"
-  sections      | "sections.csv"  | "section,course,teacher,room"
-  requests      | "requests.csv"  | "student,course"
-  timetable     | "timetable.csv" | "section,period"
+pub table Sheet | file: Str {
+  periods       | "periods.csv"
+  teachers      | "teachers.csv"
+  rooms         | "rooms.csv"
+  sections      | "sections.csv"
+  requests      | "requests.csv"
+  timetable     | "timetable.csv"
 }
+
+const optional_columns: [Str] = ["length"]
 
 // Something that's wrong in a file, in words that the scheduler can act on.
 pub data Mistake { sheet: Sheet, line: Int, message: Text }
@@ -45,7 +47,7 @@ pub fn read_rows<T: csv.Csv + Owned>(sheet: Sheet, text: Str) -> List<(Int, T)> 
 fn decode_rows<T: csv.Csv + Owned>(sheet: Sheet, text: Str) -> List<(Int, T)> {
   (tidied, lines) = tidy(sheet, text, csv.column_names<T>())
   var reader = csv.named_reader(tidied, ',')
-  options = csv.RecordOptions { allow_missing: ["length"], trim_cells: true }
+  options = csv.RecordOptions { allow_missing: optional_columns, trim_cells: true }
   var rows = List<(Int, T)>()
   while reader.next() {
     line = lines[rows.size]
@@ -95,8 +97,10 @@ fn check_columns(sheet: Sheet, line: Size, names: [Text], wanted: [Text]) {
     fail csv.ParseError { line, kind: :duplicate_column }
   }
 
-  for column in sheet.required_columns.split(',') {
-    if not names.has(column) {
+  // Where a column is left out, an extra one may be the same column under another name.
+  has_extra_column = names.any(name => not wanted.has(name))
+  for column in wanted {
+    if not names.has(column) and (has_extra_column or not optional_columns.has(column)) {
       fail Mistake { sheet, line, message: "there's no column called \"{column}\"" }
     }
   }
