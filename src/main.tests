@@ -43,6 +43,15 @@ test "a mistake in a file stops the command" with scenarios {
   })
 }
 
+test "a file that isn't UTF-8 is reported with the line that's at fault" with scenarios {
+  name = each("periods", "teachers", "rooms", "sections", "requests", "timetable")
+  with_tiny_school(() => {
+    write_file("tiny/{name}.csv", concat(["a\r\nb\r\nFran", [0xe7], "ais\r\n"]))
+    stderr = "period-board: {name}.csv, line 3: this isn't UTF-8, so save the file as CSV UTF-8\n"
+    expect run_command("print tiny") == CommandResult { exit_code: 1, stderr }
+  })
+}
+
 test "a double booking in the file is reported, and isn't printed" with scenarios {
   with_tiny_school(() => {
     write_file("tiny/timetable.csv", "section,period\nBAND,1\nART,1\n")
