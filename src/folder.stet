@@ -2,7 +2,7 @@
 import io
 import ./board { Board }
 import ./school { Files }
-import ./sheet { Sheet }
+import ./sheet { Sheet, text_of }
 import ./timetable { Loaded }
 
 fn sheet_path(folder: Path, sheet: Sheet) -> Path { "{folder}/{sheet.file}" }
@@ -17,18 +17,22 @@ pub fn reserve(folder: Path) -> io.Lock? {
 // Until a timetable has been saved, every section is unplaced.
 pub fn load(folder: Path) -> Loaded {
   loaded = school.parse(Files {
-    periods: io.read_text(sheet_path(folder, :periods)),
-    teachers: io.read_text(sheet_path(folder, :teachers)),
-    rooms: io.read_text(sheet_path(folder, :rooms)),
-    sections: io.read_text(sheet_path(folder, :sections)),
-    requests: io.read_text(sheet_path(folder, :requests)),
+    periods: read_sheet(folder, :periods),
+    teachers: read_sheet(folder, :teachers),
+    rooms: read_sheet(folder, :rooms),
+    sections: read_sheet(folder, :sections),
+    requests: read_sheet(folder, :requests),
   })
 
-  saved = io.read_text(sheet_path(folder, :timetable)) catch io.Error { reason: :missing, .. } {
+  saved = read_sheet(folder, :timetable) catch io.Error { reason: :missing, .. } {
     return Loaded { board: Board.new(loaded) }
   }
 
   timetable.parse(loaded, saved)
+}
+
+fn read_sheet(folder: Path, sheet: Sheet) -> Text {
+  text_of(sheet, io.read(sheet_path(folder, sheet)))
 }
 
 // A save failed, and so did putting the earlier file back.

@@ -30,6 +30,15 @@ fn is_name(text: Str) -> Bool {
   not text.is_blank() and not text.chars.any(char => char.is_unsafe_to_print())
 }
 
+pub fn text_of(sheet: Sheet, contents: [u8]) -> Text {
+  if contents.find_invalid_utf8() is some(at) {
+    line = contents[..at].count(byte => byte == '\n') + 1
+    fail Mistake { sheet, line, message: "this isn't UTF-8, so save the file as CSV UTF-8" }
+  }
+
+  contents.utf8() else panic("it has no invalid byte")
+}
+
 // Returns each row that isn't blank, with its line number. Other columns than T's are ignored.
 pub fn read_rows<T: csv.Csv + Owned>(sheet: Sheet, text: Str) -> List<(Int, T)> {
   decode_rows<T>(sheet, text) catch e {
