@@ -278,3 +278,12 @@ test "if a refused move can't be taken out of the file again, the board says so"
   Disk.failing_calls = []
   expect saved_lanes() == screen.app.board().lanes or text.contains("The file may have the move")
 }
+
+test "a large class's size doesn't cut its section's name short" {
+  rooms = "room,seats\nLab,24\nHall,2\n101,120\n"
+  requests = "student,course\n" + List.filled_by(300, n => "S{n},Algebra\n").join("")
+  board = board_of(Files { ..tiny_files(), rooms, requests }, [none, none, none, 0, 1])
+  var screen = Screen(board, (76, 12))
+  cards = screen.press("").text()
+  expect cards.contains("│ALG-1*") and cards.contains("│ALG-2*")
+}
