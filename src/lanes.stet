@@ -15,7 +15,6 @@ const max_name_width = 20
 
 // A lane also holds its border and two marks, and if there's room a size such as " 28/30".
 const card_trim_width = 3
-const size_width = 6
 
 // Which part of the grid is on the screen, and how large its cells are.
 data Viewport {
@@ -38,10 +37,12 @@ fn widest(names: [Text]) -> Int {
   min(names.map(name => tui.display_width(name)).max() else 0, max_name_width)
 }
 
-fn Viewport.new(frame: Frame, school: School, grid: Grid, focus: Cell) -> Viewport {
+fn Viewport.new(frame: Frame, report: Report, grid: Grid, focus: Cell) -> Viewport {
+  school = report.board.school
   teacher_width = widest(school.teachers) + 1
   room = frame.columns - teacher_width
   card_width = widest(school.sections.map(section => section.name)) + card_trim_width
+  size_width = school.section_ids().map(id => size_label(report, id).size).max() else 0
   title_width = max(widest(school.periods), unplaced_title.size) + 1
   lane_width = max(max(card_width, title_width), room / grid.columns)
   Viewport {
@@ -64,7 +65,7 @@ fn fitted(text: Str, width: Size) -> Text { unicode.pad_end(tui.truncate(text, w
 
 pub fn paint(edit frame: Frame, report: Report, cursor: Cell) {
   grid = Grid(report.board)
-  viewport = Viewport(frame, report.board.school, grid, cursor)
+  viewport = Viewport(frame, report, grid, cursor)
   selected = grid.section_at(cursor)
   paint_grid(edit frame, viewport, report, grid, selected)
   if selected is none {
@@ -90,7 +91,7 @@ pub fn paint_carrying(edit frame: Frame, report: Report, held: Carry) {
   }
 
   // The sizes are those from before the move, so they're left out.
-  var viewport = Viewport(frame, school, grid, Cell { row, column: held.column })
+  var viewport = Viewport(frame, report, grid, Cell { row, column: held.column })
   viewport.shows_sizes = false
   paint_grid(edit frame, viewport, report, grid, none)
   for column in viewport.columns.start..viewport.columns.end {
@@ -197,16 +198,19 @@ fn paint_row(
 
 // The marks repeat what the colors say, for a terminal that has none.
 fn card_text(viewport: Viewport, report: Report, id: SectionId, lanes: Int) -> Text {
-  school = report.board.school
-  section = school.sections[id]
+  section = report.board.school.sections[id]
   has_size = viewport.shows_sizes and report.board.lanes[id] is not none
-  size = if has_size { " {report.likely_sizes[id]}/{school.seats(id)}" } else { "" }
+  size = if has_size { size_label(report, id) } else { "" }
   width = max(lanes * viewport.lane_width - 1 - size.size, 0)
 
   var marks = ""
   if report.students_clashing_over(section.course) > 0 { marks.add("!") }
   if report.crowded.has(id) { marks.add("*") }
   card_face(section, marks, width) + size
+}
+
+fn size_label(report: Report, id: SectionId) -> Text {
+  " {report.likely_sizes[id]}/{report.board.school.seats(id)}"
 }
 
 fn card_face(section: Section, marks: Str, width: Size) -> Text {
