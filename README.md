@@ -58,7 +58,7 @@ The proofs start from the school as it was loaded. They stop short of what's dra
 - **Previews.** For every lane, the gain, the number helped and the number hurt are exact, and are about the board as it is now.
 - **Drops.** A drop in a lane that's offered is saved, and then gives just the previewed board, with its gain. If the save fails or the lane is refused, the board stays as it was. Only a drop, a fill or an undo changes the board, and only to one that has just been saved to timetable.csv. Which key does which, that the file reads back as the same board, and that a failed save leaves the file as it was, are only tested.
 - **Filling** moves no section that's already placed. That it places all that it can is only tested.
-- **Class sizes.** The trial seating puts a student only in placed sections of courses that they asked for, and never in two at once. A student with no clash gets one section of each request. A section's size is the number seated in it. Which courses a student with a clash keeps, that they sit once in each, the preference for roomier sections and the list of crowded ones are only tested. Sizes are an estimate, so a better seating may exist.
+- **Class sizes.** The trial seating puts a student only in placed sections of courses that they asked for, and never in two at once. A student with no clash gets one section of each request. A section's size is the number seated in it, and it's listed as crowded just when that's more than its room's seats. Which courses a student with a clash keeps, that they sit once in each, the preference for roomier sections and the order of the crowded list are only tested. Sizes are an estimate, so a better seating may exist.
 
 Nothing proves that the program can't stop on a bug. Lookups by position are checked at run time, and so is the trial seating's finding a schedule for courses that were found to fit.
 

@@ -144,6 +144,12 @@ pub fn App.drop_section(edit self) {
 }
 
 pub fn App.fill(edit self) {
+  // No section that's already placed is moved.
+  claim identical(@report.board.school, old @report.board.school)
+  claim every id, lane in old @report.board.lanes {
+    lane is none or @report.board.lanes[id] == lane
+  }
+
   filled = draft.fill(@board())
   placed = @school().section_ids().filter(id => filled.lanes[id] != @board().lanes[id])
   moved = placed.first() else {

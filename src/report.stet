@@ -13,9 +13,16 @@ pub type Report {
 }
   // The list that's shown and printed is always this board's.
   claim are_clashes_on(@board, @clashes)
+  claim @likely_sizes.size == @board.lanes.size
+  // A section is listed as crowded if it has more students than its room has seats, and only then.
+  claim every id, section in @board.school.sections {
+    @board.school.rooms.get(section.room) is some(room)
+      and @crowded.has(id) == (@likely_sizes[id] > room.seats)
+  }
 
 pub fn Report.new(take board: Board) -> Report {
   claim identical(result.board, old board)
+  claim result.likely_sizes == likely_sizes(result.board)
 
   clashes = find_clashes(board)
   sizes = likely_sizes(board)
