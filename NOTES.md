@@ -5,7 +5,12 @@
 - **Is every day the same?** The program assumes so: there is one list of periods.
 - **May a double period run across lunch?** It may take any two periods that are next to each other in the list.
 - **Who picks a section's teacher and room?** The scheduler does, in the files. The board only changes periods.
-- **What is "likely to be crowded"?** More students than the room has seats, in a trial seating that spreads students over the sections that they can take.
+- **What is "likely to be crowded"?** More students than the room has seats, in a trial seating that spreads students over the sections that they can take. It can list a section that a better seating would spare: ten sample schools had 21 listed, where 16 was possible. A longer search would list fewer, and slow every drop.
+- **Should a move be refused if timetable.csv was edited while the board was open?** Today the move replaces the file and the edit is lost, with no warning. The board could refuse until it's reopened.
+- **Should timetable.csv keep a column of notes?** Today the first move drops any extra column, and undo doesn't bring it back. The board could change just the periods.
+- **Can two students' ids differ only in case?** Today aB3 and Ab3 are one student, so their merged requests can show a clash that neither has. Comparing ids exactly would instead split a student who's typed as both S1 and s1.
+- **Should a trade try every order?** Today a double is refused a lane if the first section in its way takes the only place that the second could have. That never happened in 6,270 moves in ten sample schools. Trying every order would allow those trades.
+- **Should filling find room for every section when there is room?** Today it never moves what it has placed, so it can leave out one of a teacher's four doubles in a day of eight periods. A search would place more, and could be slow.
 
 ## Rules that must always hold
 1. No teacher is booked twice in a period, and no room is.
@@ -27,4 +32,4 @@
 - If timetable.csv books a teacher or a room twice, the earlier row wins. The later section is left unplaced with a warning, as is a double that starts in the last period.
 - A move that can't be saved isn't made, and timetable.csv is put back as it was. If that fails too, the board says that the file may have the move. Undo goes back as far as the opening of the board.
 - Only one board can have a folder open. It reads the files once, so edit them while it's closed: each move replaces timetable.csv.
-- `sample` refuses a folder that has any of a school's files.
+- `sample` refuses a folder that has any of a school's files, even those that it left itself when a disk filled up.

@@ -21,7 +21,7 @@ Here EN11-1 has been picked up. In period 5 it would trade places (↔) with EN1
 
 | Key | What it does |
 |-|-|
-| Arrows or h j k l, Page Up, Page Down | Move the cursor. Left and Right carry a section that's picked up. |
+| Arrows or h j k l, Page Up, Page Down | Move the cursor. Left and Right carry a section that's picked up. The letters work only on the board. |
 | Enter or Space | Pick a section up, or drop it. Every drop is saved at once. |
 | Esc | Put the section back, or return to the board. |
 | n | Go to the next section that's part of a clash. |
@@ -57,7 +57,7 @@ The proofs start from the school as it was loaded. They stop short of what's dra
 - **Moves.** A previewed board has the section in the chosen lane. The sections that it trades with are exactly those that were in its way. Each in turn gets the earliest free place that uses a period which it left, and nothing else moves. A lane is refused only if the section would run past the end of the day, or one in its way has no such place. So a free lane is always offered. The reason that's given for a refusal is only tested.
 - **Previews.** For every lane, the gain, the number helped and the number hurt are exact, and are about the board as it is now.
 - **Drops.** A drop in a lane that's offered is saved, and then gives just the previewed board, with its gain. If the save fails or the lane is refused, the board stays as it was. Only a drop, a fill or an undo changes the board, and only to one that has just been saved to timetable.csv. Which key does which, that the file reads back as the same board, and that a failed save leaves the file as it was, are only tested.
-- **Filling** moves no section that's already placed. That it places all that it can is only tested.
+- **Filling** moves no section that's already placed. That no section is left unplaced while it has a free period is only tested. Another draft may have had room for more.
 - **Class sizes.** The trial seating puts a student only in placed sections of courses that they asked for, and never in two at once. A student with no clash gets one section of each request. A section's size is the number seated in it, and it's listed as crowded just when that's more than its room's seats. Which courses a student with a clash keeps, that they sit once in each, the preference for roomier sections and the order of the crowded list are only tested. Sizes are an estimate, so a better seating may exist.
 
 Nothing proves that the program can't stop on a bug. Lookups by position are checked at run time, and so is the trial seating's finding a schedule for courses that were found to fit.
@@ -67,6 +67,7 @@ Nothing proves that the program can't stop on a bug. Lookups by position are che
 Everything else, including reading the files, undo, the screen and the printout.
 
 - Schools are drawn at random, with up to 8 periods, 24 sections and 12 students, and are compared with a slow, plain version of the rules in src/model.tests: their clashes, every possible move, and their class sizes.
+- Their files are also read with blank rows, extra columns and misnamed columns.
 - Whole sessions are typed into those schools, with undo, fill, a full disk and reopening. They check the number above each lane, each trade that's named, the cards, the headline and timetable.csv.
 - The largest trade, of four sections, is tried in windows of many sizes. It's made only if all of it is on the screen.
 - Saving is tried with a kill, a power cut, a full disk, and a failure at each step.
