@@ -166,6 +166,8 @@ fn choose_one_of_each(choices: [List<Offer>]) -> List<Offer>? {
 
   var order: List<Size> = List.filled_by(choices.size, at => at)
   order.sort_by(at => choices[at].size)
+
+  // Each course has one turn, so putting its offer back in place overwrites no other.
   prove every j in 0..order.size {
     every i in 0..j { order[i] != order[j] }
   }

@@ -17,9 +17,7 @@ proof fn no_period_is_used_twice(taken: [Span], periods: [Int]) {
   require are_apart(taken)
   claim taken.sum(span => periods_used(span, periods)) <= periods.size
 
-  prove every period in periods { taken.sum(span => Int(span.covers(period))) <= 1 } by {
-    one_span_at_a_time(taken, period)
-  }
+  prove every period in periods { taken.sum(span => Int(span.covers(period))) <= 1 }
 
   sum_by_rows_or_columns(
     taken,
@@ -28,9 +26,4 @@ proof fn no_period_is_used_twice(taken: [Span], periods: [Int]) {
     span => periods_used(span, periods),
     period => taken.sum(span => Int(span.covers(period))),
   )
-}
-
-proof fn one_span_at_a_time(taken: [Span], period: Int) {
-  require are_apart(taken)
-  claim taken.sum(span => Int(span.covers(period))) <= 1
 }
