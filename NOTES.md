@@ -1,16 +1,9 @@
 # Notes
 
 ## Open questions
-- **What does "dropped" mean?** It's read as "put down in a lane". A section can also be put down in the Unplaced lane, so the cost of canceling it can be previewed too.
-- **Is every day the same?** The program assumes so: there is one list of periods.
-- **May a double period run across lunch?** It may take any two periods that are next to each other in the list.
-- **Who picks a section's teacher and room?** The scheduler does, in the files. The board only changes periods.
-- **What is "likely to be crowded"?** More students than the room has seats, in a trial seating that spreads students over the sections that they can take. It can list a section that a better seating would spare: ten sample schools had 21 listed, where 16 was possible. A longer search would list fewer, and slow every drop.
 - **Should a move be refused if timetable.csv was edited while the board was open?** Today the move replaces the file and the edit is lost, with no warning. The board could refuse until it's reopened.
 - **Should timetable.csv keep a column of notes?** Today the first move drops any extra column, and undo doesn't bring it back. The board could change just the periods.
 - **Can two students' ids differ only in case?** Today aB3 and Ab3 are one student, so their merged requests can show a clash that neither has. Comparing ids exactly would instead split a student who's typed as both S1 and s1.
-- **Should a trade try every order?** Today a double is refused a lane if the first section in its way takes the only place that the second could have. That never happened in 6,270 moves in ten sample schools. Trying every order would allow those trades.
-- **Should filling find room for every section when there is room?** Today it never moves what it has placed, so it can leave out one of a teacher's four doubles in a day of eight periods. A search would place more, and could be slow.
 
 ## Rules that must always hold
 1. No teacher is booked twice in a period, and no room is.
@@ -21,10 +14,14 @@
 6. A move that the board has accepted is still there when I next open it.
 
 ## Other rules
-- A section that's dropped where its teacher or room is busy trades places with the sections in the way. Each of those, in the order of sections.csv, takes the earliest free place that uses a period which the carried section left. If one has none, or the carried section was unplaced, the drop is refused.
+- To drop a section is to put it down in a lane. That may be the Unplaced lane, so the cost of canceling it can be previewed too.
+- Every day is the same: there is one list of periods. A double takes any two that are next to each other in it, even across lunch.
+- Teachers and rooms are chosen in the files. The board only changes periods.
+- A section that's dropped where its teacher or room is busy trades places with the sections in the way. Each of those, in the order of sections.csv, takes the earliest free place that uses a period which the carried section left. If one has none, or the carried section was unplaced, the drop is refused, even where another order would have found room.
 - Every section in a trade is named in full below the board, with where it would go. If the window is too small for that, it says so, and Enter does nothing until it's larger.
 - A request for a course with no placed section is a clash, even if sections.csv doesn't have that course at all. A repeated request counts once.
 - A student with a clash is listed once, under some of their courses that can't fit together but would with any one removed. Mending that clash can reveal another.
+- A section is likely to be crowded if it has more students than its room has seats, in a trial seating that spreads students over the sections that they can take.
 - In the trial seating, a student with a clash keeps the courses with the fewest sections, and is counted in those. A room that's exactly full isn't crowded.
 - Names are compared without regard to case or the spaces around them. Blank rows and extra columns are ignored.
 - sections.csv may leave out the length column only if it has no extra one, which could be the length under another name.
@@ -32,4 +29,11 @@
 - If timetable.csv books a teacher or a room twice, the earlier row wins. The later section is left unplaced with a warning, as is a double that starts in the last period.
 - A move that can't be saved isn't made, and timetable.csv is put back as it was. If that fails too, the board says that the file may have the move. Undo goes back as far as the opening of the board.
 - Only one board can have a folder open. It reads the files once, so edit them while it's closed: each move replaces timetable.csv.
-- `sample` refuses a folder that has any of a school's files, even those that it left itself when a disk filled up.
+- `sample` refuses a folder that has any of a school's files.
+
+### Accepted limits
+- Crowding is an estimate. It can list a section that a better seating would spare.
+- Filling is a rough draft. It never moves what it has placed, so it can leave out a section that another draft would fit.
+- The board can be slow in days of 16 or more periods that are packed with doubles.
+- A `sample` that fails leaves the files that it wrote, and they have to be removed before another try.
+- `print` into a closed pipe reports an error, and exits with 1.
