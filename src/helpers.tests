@@ -1,4 +1,4 @@
-// A school that's small enough to work out by hand, for the other modules' tests.
+// Schools that are small enough to work out by hand, for the other modules' tests.
 import ./board { Board, Lane }
 import ./school { Files }
 
@@ -35,6 +35,21 @@ pub fn tiny_files() -> Files {
       S3,Art
       S3,Algebra
       """,
+  }
+}
+
+// Two singles with their own teachers and rooms, and one student who asks for both.
+pub fn pair_files() -> Files {
+  Files {
+    periods: "period\n1\n2\n3\n",
+    teachers: "teacher\nAmes\nBell\n",
+    rooms: "room,seats\nR1,30\nR2,30\n",
+    sections: """
+      section,course,teacher,room,length
+      ALG-1,Algebra,Ames,R1,1
+      BIO-1,Biology,Bell,R2,1
+      """,
+    requests: "student,course\ns1,Algebra\ns1,Biology\n",
   }
 }
 

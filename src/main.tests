@@ -3,11 +3,11 @@ import extra/tui
 import server/scenarios {
   CommandResult, HostProcess, becomes_true, read_file, run_command, start_command, write_file,
 }
-import ./helpers { tiny_files }
+import ./helpers { pair_files, tiny_files }
+import ./school { Files }
 
-// Runs a test's commands on a machine that has the tiny school in tiny/.
-fn with_tiny_school(scene: fn()) {
-  tiny = tiny_files()
+// Runs a test's commands on a machine that has this school in tiny/.
+fn with_school(tiny: Files, scene: fn()) {
   files: [(Str, [u8])] = [
     ("tiny/periods.csv", tiny.periods),
     ("tiny/teachers.csv", tiny.teachers),
@@ -17,6 +17,8 @@ fn with_tiny_school(scene: fn()) {
   ]
   scenarios.run(main, autostart: false, files: files, scene)
 }
+
+fn with_tiny_school(scene: fn()) { with_school(tiny_files(), scene) }
 
 test "a made-up school can be printed" with scenarios {
   with_tiny_school(() => {
@@ -144,5 +146,65 @@ test "a change of teacher that unplaces a section is announced, and isn't saved 
     expect screen(process).contains("BAND is left unplaced, as Adams teaches CHEM in periods 1-2.")
     press(process, "\rh", "BAND: Band, Adams, room Hall, unplaced")
     expect read_file("tiny/timetable.csv") == saved
+  })
+}
+
+const timetable_file = "tiny/timetable.csv"
+const changed_message = "Not moved, as timetable.csv has changed. Quit and reopen the board."
+
+test "a drop and an undo are refused while timetable.csv has an edit" with scenarios {
+  with_school(pair_files(), () => {
+    write_file(timetable_file, "section,period\nALG-1,1\nBIO-1,1\n")
+    process = open_tiny_school()
+    press(process, "\rl\r", "Saved.")
+    saved = read_file(timetable_file) else panic("it was just saved")
+    edited = saved.replace("BIO-1,1", "BIO-1,3")
+    write_file(timetable_file, edited)
+
+    press(process, "\rl", "0 here: 1 would get every class")
+    press(process, "\r", changed_message)
+    press(process, "\x1b", "u undo")
+    press(process, "u", changed_message)
+    expect screen(process).contains("ALG-1: Algebra, Ames, room R1, period 2")
+    press(process, "jh", "BIO-1: Biology, Bell, room R2, period 1")
+    press(process, "p", "The report is ready")
+    expect read_file(timetable_file) == edited
+
+    write_file(timetable_file, saved)
+    press(process, "u", "Undid the move of ALG-1. Saved.")
+    expect read_file(timetable_file) == "section,period\r\nALG-1,1\r\nBIO-1,1\r\n"
+  })
+}
+
+test "a timetable.csv that has appeared or vanished counts as changed" with scenarios {
+  with_school(pair_files(), () => {
+    first = open_tiny_school()
+    write_file(timetable_file, "section,period\nBIO-1,3\n")
+    press(first, "f", changed_message)
+    expect read_file(timetable_file) == "section,period\nBIO-1,3\n"
+
+    second = reopen(first)
+    press(second, "f", "Placed 1 section")
+    press(second, "jlll", "BIO-1: Biology, Bell, room R2, period 3")
+    scenarios.main_host().edit_disk(disk => { _ = disk.files.swap_remove(timetable_file) })
+    press(second, "u", changed_message)
+    expect read_file(timetable_file) is none
+  })
+}
+
+fn reopen(process: HostProcess) -> HostProcess {
+  process.type_text("q")
+  expect process.wait_for_exit(1s) == 0
+  open_tiny_school()
+}
+
+test "an edit to one of the other files doesn't stop a move" with scenarios {
+  with_school(pair_files(), () => {
+    process = open_tiny_school()
+    for name in ["periods", "teachers", "rooms", "sections", "requests"] {
+      write_file("tiny/{name}.csv", "")
+    }
+
+    press(process, "\rl\r", "ALG-1: now period 1 (0). Saved.")
   })
 }
