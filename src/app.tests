@@ -24,6 +24,7 @@ test "in a drawn school, what's shown before a drop is what happens and what's s
       else => sitting.carry_a_section(edit rng)
     }
 
+    if rng.below(8) == 0 { sitting.type_while_the_file_differs(edit rng) }
     sitting.expect_model_is_shown_and_saved()
   }
 }
@@ -108,6 +109,40 @@ fn Sitting.carry_a_section(edit self, edit rng: Rng) {
       @undoable.push(replace(edit @model, after))
     }
   }
+}
+
+// No key may write over the change. Once the bytes are put back, the session goes on from the same
+// model, which shows that the board and its undo history were left alone too.
+fn Sitting.type_while_the_file_differs(edit self, edit rng: Rng) {
+  saved = io.read("./timetable.csv")
+  edited = draw_edit(edit rng, saved)
+  if edited is some(contents) {
+    io.save("./timetable.csv", contents)
+  } else {
+    io.remove("./timetable.csv")
+  }
+
+  keys = ["u", "f", "p", "n", "j", "k", "\rl\r", " h ", "\t\r"]
+  for _ in 0..4 {
+    expect not @press(keys[rng.below(keys.size)]).contains("Saved.")
+    expect Fs.files.get("timetable.csv") == edited
+    _ = @press("\x1b")
+  }
+
+  io.save("./timetable.csv", saved)
+}
+
+// Returns other contents for a file, or none to remove it.
+fn draw_edit(edit rng: Rng, take contents: List<u8>) -> List<u8>? {
+  at = rng.below(contents.size)
+  match rng.below(4) {
+    0 => return none
+    1 => contents.truncate(at * rng.below(2))
+    2 => contents.push('\n')
+    else => contents[at] ^= u8(1 + rng.below(255))
+  }
+
+  contents
 }
 
 // Moves the cursor at random, until a section is described below the board.
