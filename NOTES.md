@@ -1,7 +1,6 @@
 # Notes
 
 ## Open questions
-- **Should a move be refused if timetable.csv was edited while the board was open?** Today the move replaces the file and the edit is lost, with no warning. The board could refuse until it's reopened.
 - **Should timetable.csv keep a column of notes?** Today the first move drops any extra column, and undo doesn't bring it back. The board could change just the periods.
 - **Can two students' ids differ only in case?** Today aB3 and Ab3 are one student, so their merged requests can show a clash that neither has. Comparing ids exactly would instead split a student who's typed as both S1 and s1.
 
@@ -12,6 +11,7 @@
 4. The gain or loss that I'm shown before I drop a section is the one that I get.
 5. A move changes only the sections that I was shown, and a move that's refused changes nothing.
 6. A move that the board has accepted is still there when I next open it.
+7. The board never saves over a change that was made to timetable.csv before I pressed the key.
 
 ## Other rules
 - To drop a section is to put it down in a lane. That may be the Unplaced lane, so the cost of canceling it can be previewed too.
@@ -27,8 +27,9 @@
 - sections.csv may leave out the length column only if it has no extra one, which could be the length under another name.
 - A mistake in a file stops the program with the file and the line, and exit code 1. That includes a section or a period in timetable.csv that no longer exists.
 - If timetable.csv books a teacher or a room twice, the earlier row wins. The later section is left unplaced with a warning, as is a double that starts in the last period.
-- A move that can't be saved isn't made, and timetable.csv is put back as it was. If that fails too, the board says that the file may have the move. Undo goes back as far as the opening of the board.
-- Only one board can have a folder open. It reads the files once, so edit them while it's closed: each move replaces timetable.csv.
+- A move that can't be saved isn't made, and timetable.csv is put back as it was. If that fails too, the board says that the file may have the move, and a file that does have it counts as changed. Undo goes back as far as the opening of the board.
+- Only one board can have a folder open. It sees an edit to any of the files only when it's next opened.
+- A drop, a fill or an undo that would save is refused while timetable.csv's bytes differ from those that the board last read or saved, or if the file has appeared or vanished. The board, its undo history and the file stay as they are, and the message says to reopen the board. Browsing, previews and `p` still work.
 - `sample` refuses a folder that has any of a school's files.
 
 ### Accepted limits

@@ -3,7 +3,7 @@ import ./board { Board }
 import ./carry { Carry }
 import ./clashes { students_with_clashes }
 import ./draft
-import ./folder
+import ./folder { Changed, Opened, Snapshot }
 import ./grid { Cell, Grid, lane_at }
 import ./moves { is_move }
 import ./report { Report }
@@ -21,6 +21,7 @@ data EarlierBoard { board: Board, moved: SectionId, change: Text }
 // The App is copied for every key, so its large parts are Frozen.
 pub type App {
   folder: Path,
+  snapshot: Snapshot,
   pub readonly report: Frozen<Report>,
   pub readonly page: Page = :board,
   // The selected rows of the two lists.
@@ -30,7 +31,7 @@ pub type App {
   pub readonly carry: Carry? = none,
   pub notice: Notice? = none,
   // What the load left unplaced, until the scheduler has read it.
-  pub warnings: List<Mistake> = [],
+  pub warnings: List<Mistake>,
   history: List<Frozen<EarlierBoard>> = [],
 }
   // The previews in hand are never out of date.
@@ -39,15 +40,16 @@ pub type App {
   claim every method except [drop_section, fill, undo, adopt] { identical(@report, old @report) }
   // The board changes only by being saved, and to the one that was saved.
   claim every method {
-    if last folder.save_timetable(path, saved) returned _ {
+    if last folder.save_timetable(path, saved, _) returned _ {
       path == @folder and identical(@report.board, saved)
     } else {
       identical(@report, old @report)
     }
   }
 
-pub fn App.new(take path: Path, take board: Board) -> App {
-  var app = App { folder: path, report: Frozen.of(Report(board)) }
+pub fn App.new(take path: Path, take opened: Opened) -> App {
+  Opened { board, warnings, snapshot } = take opened
+  var app = App { folder: path, snapshot, report: Frozen.of(Report(board)), warnings }
   if not app.school().sections.is_empty() { app.select(0) }
   app
 }
@@ -179,8 +181,12 @@ pub fn App.undo(edit self) {
 fn App.adopt(edit self, board: Board, moved: SectionId) -> Bool {
   // A panic puts the App back as it was, but not the file. So the report is worked out first.
   report = Report(board)
-  folder.save_timetable(@folder, board) catch e {
-    @notice = :problem("Not moved, as it can't be saved: {e}")
+  folder.save_timetable(@folder, board, edit @snapshot) catch e {
+    @notice = :problem(match e {
+      Changed(_) => "Not moved, as {e}. Quit and reopen the board."
+      else => "Not moved, as it can't be saved: {e}"
+    })
+
     return false
   }
 

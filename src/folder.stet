@@ -1,8 +1,8 @@
 // A school's folder. This is the only module that touches files.
 import io
 import ./board { Board }
-import ./school { Files }
-import ./sheet { Sheet, text_of }
+import ./school { Files, School }
+import ./sheet { Mistake, Sheet, text_of }
 import ./timetable { Loaded }
 
 fn sheet_path(folder: Path, sheet: Sheet) -> Path { "{folder}/{sheet.file}" }
@@ -14,21 +14,31 @@ pub fn reserve(folder: Path) -> io.Lock? {
   lock
 }
 
-// Until a timetable has been saved, every section is unplaced.
-pub fn load(folder: Path) -> Loaded {
-  loaded = school.parse(Files {
+// timetable.csv as the board last read or saved it. Its contents are none if there was no file.
+pub type Snapshot { contents: Frozen<List<u8>?> }
+
+pub data Opened { board: Board, warnings: List<Mistake>, snapshot: Snapshot }
+
+pub fn load(folder: Path) -> Opened {
+  load_timetable(folder, school.parse(Files {
     periods: read_sheet(folder, :periods),
     teachers: read_sheet(folder, :teachers),
     rooms: read_sheet(folder, :rooms),
     sections: read_sheet(folder, :sections),
     requests: read_sheet(folder, :requests),
-  })
+  }))
+}
 
-  saved = read_sheet(folder, :timetable) catch io.Error { reason: :missing, .. } {
-    return Loaded { board: Board.new(loaded) }
+// Until a timetable has been saved, every section is unplaced.
+pub fn load_timetable(folder: Path, take school: School) -> Opened {
+  // The board and the snapshot come from one read, so that no edit can fall between them.
+  contents = read_if_there(sheet_path(folder, :timetable))
+  Loaded { board, warnings } = match contents {
+    some(saved) => timetable.parse(school, text_of(:timetable, saved))
+    none => Loaded { board: Board.new(school) }
   }
 
-  timetable.parse(loaded, saved)
+  Opened { board, warnings, snapshot: Snapshot { contents: Frozen.of(contents) } }
 }
 
 fn read_sheet(folder: Path, sheet: Sheet) -> Text {
@@ -42,22 +52,52 @@ pub NotRestored is Shown {
   fn text(self) -> LogLine { "{@cause}. The file may have the move all the same." }
 }
 
+// Something other than this board has changed timetable.csv.
+pub type Changed {}
+
+pub Changed is Shown {
+  fn text(self) -> LogLine { "timetable.csv has changed" }
+}
+
+spec fn was_read_as(path: Path, contents: List<u8>?) -> Bool {
+  match contents {
+    some(expected) => any io.read(from, _) returned found { from == path and found == expected }
+    none => any io.read(from, _) failed problem { from == path and problem.reason is :missing }
+  }
+}
+
 // A save can fail at its last sync, when it has already replaced the file. The board then refuses
 // the move, so the earlier file has to be put back.
-pub fn save_timetable(folder: Path, board: Board) {
+pub fn save_timetable(folder: Path, board: Board, edit snapshot: Snapshot) {
   claim if succeeds {
     last io.save(to, contents, is_durable) returned _
       and to == sheet_path(folder, :timetable)
       and contents == timetable.encode(board).bytes
       and is_durable
+      and snapshot.contents.value is some(remembered)
+      and remembered == contents
   }
 
+  claim if fails { identical(snapshot, old snapshot) }
+
+  // Nothing is written or removed until the file has been read again, and found unchanged.
+  claim never uses files except [io.read, io.save, io.remove]
+  claim before io.save(_, _, _) {
+    was_read_as(sheet_path(folder, :timetable), (old snapshot).contents.value)
+  }
+
+  claim before io.remove(_, _) { io.save called }
+
   path = sheet_path(folder, :timetable)
+  encoded = timetable.encode(board).into_bytes()
   earlier = read_if_there(path)
-  io.save(path, timetable.encode(board)) catch cause {
-    restore(path, earlier) catch _ { fail NotRestored { cause } }
+  if earlier != snapshot.contents.value { fail Changed {} }
+  io.save(path, encoded) catch cause {
+    restore(path, earlier, encoded) catch _ { fail NotRestored { cause } }
     fail cause
   }
+
+  snapshot.contents = Frozen.of(encoded)
 }
 
 fn read_if_there(path: Path) -> List<u8>? {
@@ -65,8 +105,9 @@ fn read_if_there(path: Path) -> List<u8>? {
   contents
 }
 
-fn restore(path: Path, earlier: List<u8>?) {
-  if read_if_there(path) == earlier { return }
+// Takes back only what the board wrote, since anything else in the file is someone's edit.
+fn restore(path: Path, earlier: List<u8>?, written: List<u8>) {
+  if read_if_there(path) != written { return }
   if earlier is some(contents) { io.save(path, contents) } else { io.remove(path) }
 }
 

@@ -50,9 +50,7 @@ fn run_on_screen(edit app: App) -> ui.Ending {
 fn open_board(path: Path) -> u8 {
   _lock = folder.reserve(path)
     else return io.report(1, "period-board: this school is already open on another board")
-  loaded = folder.load(path)
-  var app = App(path, loaded.board)
-  app.warnings = loaded.warnings
+  var app = App(path, folder.load(path))
   ending = run_on_screen(edit app) catch e {
     return io.report(1, "period-board: can't use the terminal: {e}")
   }

@@ -3,12 +3,15 @@ import extra/term_ui as ui
 import extra/tui { Frame }
 import ./app { App }
 import ./board { Board }
+import ./folder { Opened }
 import ./view { show }
 
 pub data Screen { app: App, session: ui.Session }
 
+// Shows this board, whatever ./timetable.csv has placed.
 pub fn Screen.new(take board: Board, size: (Int, Int) = (80, 24)) -> Screen {
-  Screen { app: App(".", board), session: ui.Session.new(size) }
+  snapshot = folder.load_timetable(".", board.school.value).snapshot
+  Screen { app: App(".", Opened { board, warnings: [], snapshot }), session: ui.Session.new(size) }
 }
 
 pub fn Screen.press(edit self, keys: Str) -> Frame {

@@ -181,8 +181,8 @@ table Keystrokes | keys: Str {
 test "whatever is typed, the board is the saved one and each drop gains what it showed" (
   steps: List<Keystrokes>,
 ) {
-  var screen = Screen(clashing_board())
   io.save("./timetable.csv", timetable.encode(clashing_board()))
+  var screen = Screen(clashing_board())
   for step in steps {
     before = screen.app.report.served()
     shown = if screen.app.carry is some(held) and held.outcome() is :allowed(previewed) {
