@@ -208,3 +208,34 @@ test "an edit to one of the other files doesn't stop a move" with scenarios {
     press(process, "\rl\r", "ALG-1: now period 1 (0). Saved.")
   })
 }
+
+test "notes stay with their sections through a drop, a reopening and an undo" with scenarios {
+  with_school(pair_files(), () => {
+    headings = "note,section,period,note"
+    biology = `"lab, ""wet""",BIO-1,1,`
+    write_file(timetable_file, "{headings}\n{biology}\nask first,ALG-1,1,007\n")
+    first = open_tiny_school()
+    press(first, "\rh\r", "Saved.")
+    unplaced = "{headings}\r\nask first,ALG-1,,007\r\n{biology}\r\n"
+    expect read_file(timetable_file) == unplaced
+
+    second = reopen(first)
+    press(second, "\rll\r", "Saved.")
+    expect read_file(timetable_file) == "{headings}\r\nask first,ALG-1,2,007\r\n{biology}\r\n"
+    press(second, "u", "Undid")
+    expect read_file(timetable_file) == unplaced
+  })
+}
+
+test "a section that the load left unplaced keeps its note" with scenarios {
+  with_school(
+    Files { ..pair_files(), sections: pair_files().sections.replace("Bell", "Ames") },
+    () => {
+      write_file(timetable_file, "section,period,note\nALG-1,1,\nBIO-1,1,keep early\n")
+      process = open_tiny_school()
+      expect screen(process).contains("BIO-1 is left unplaced")
+      press(process, "\r\rh\r", "ALG-1: now unplaced")
+      expect read_file(timetable_file) == "section,period,note\r\nBIO-1,,keep early\r\n"
+    },
+  )
+}
