@@ -1,5 +1,6 @@
 // Plays whole sessions on drawn schools, beside the plain model. Like the scheduler, these tests
 // see only the screen and the files.
+import csv
 import io
 import random { Rng }
 import system { FakeDisk }
@@ -9,16 +10,25 @@ import ./screen { Screen }
 with Fs, Disk, FileInfo, FileControl = FakeDisk.new()
 
 // `undoable` has the model as it was before each change since the board was opened.
-type Sitting { screen: Screen, model: Model, undoable: List<Model> = [] }
+type Sitting { screen: Screen, model: Model, columns: List<Column>, undoable: List<Model> = [] }
 
-test "in a drawn school, what's shown before a drop is what happens and what's saved" (seed: Int) {
+// A column of timetable.csv. An extra one has a cell for each of the model's classes.
+data Column { heading: Text, content: Content }
+type Content = sections | periods | notes(List<Text>)
+
+test "in a drawn school, what's shown before a drop is what happens and what's saved" (
+  seed: Int,
+  any_note: Text,
+) {
   var rng = random.new(seed +% 1)
   model = draw_school(seed)
   folder.create(".", model.files(), model.board())
-  var sitting = Sitting.open(model, edit rng)
+  columns = draw_columns(edit rng, model, any_note)
+  io.save("./timetable.csv", with_every_cell_quoted(timetable_cells(model, columns)))
+  var sitting = Sitting.open(model, columns, edit rng)
   for _ in 0..25 {
     match rng.below(12) {
-      0 => sitting = Sitting.open(sitting.model, edit rng)
+      0 => sitting = Sitting.open(sitting.model, sitting.columns, edit rng)
       1 => sitting.fill()
       2 | 3 => sitting.undo()
       else => sitting.carry_a_section(edit rng)
@@ -38,11 +48,48 @@ test "a window that's large enough shows each section once, in its lane" (seed: 
   expect_cards(shown, model)
 }
 
+fn draw_columns(edit rng: Rng, model: Model, any_note: Text) -> List<Column> {
+  headings: List<Text> = ["", "note", " Note", "who,\nwhen", "\u{feff}"]
+  notes: List<Text> = [any_note, " ", " 007 ", "=A1", "lab, \"wet\"", "a\r\nb\nc\r", "Français"]
+  var columns: List<Column> = [
+    Column { heading: ["section", "Section "][rng.below(2)], content: :sections },
+    Column { heading: ["period", " PERIOD"][rng.below(2)], content: :periods },
+  ]
+  for _ in 0..rng.below(4) {
+    cells: List<Text> =
+      model.classes.map(_ => if rng.below(2) == 0 { "" } else { notes[rng.below(notes.size)] })
+    columns.push(Column { heading: headings[rng.below(headings.size)], content: :notes(cells) })
+  }
+
+  rng.shuffle(edit columns)
+  columns
+}
+
+// Returns the rows that timetable.csv should have, starting with its headings.
+fn timetable_cells(model: Model, columns: [Column]) -> List<List<Text>> {
+  var rows: List<List<Text>> = [columns.map(column => column.heading)]
+  for id, class in model.classes {
+    has_note = columns.any(column => column.content is :notes(notes) and notes[id] != "")
+    if class.first is none and not has_note { continue }
+    rows.push(columns.map(column => match column.content {
+      :sections => class.name
+      :periods => if class.first is some(first) { "{first + 1}" } else { "" }
+      :notes(notes) => notes[id]
+    }))
+  }
+
+  rows
+}
+
+fn with_every_cell_quoted(rows: [List<Text>]) -> Text {
+  rows.map(row => row.map(cell => "\"{cell.replace("\"", "\"\"")}\"").join(",")).join("\n")
+}
+
 // The narrower and shorter windows have to scroll.
-fn Sitting.open(model: Model, edit rng: Rng) -> Sitting {
+fn Sitting.open(model: Model, columns: [Column], edit rng: Rng) -> Sitting {
   loaded = folder.load(".")
   expect loaded.warnings == []
-  Sitting { screen: Screen(loaded.board, (70 + rng.below(70), 14 + rng.below(16))), model }
+  Sitting { screen: Screen(loaded.board, (70 + rng.below(70), 14 + rng.below(16))), model, columns }
 }
 
 fn Sitting.press(edit self, keys: Str) -> Text { @screen.press(keys).text() }
@@ -51,8 +98,7 @@ fn Sitting.expect_model_is_shown_and_saved(edit self) {
   shown = @press("")
   expect shown.starts_with("{@model.served()} of {@model.pupils.size} student")
   expect_cards(shown, @model)
-  rows = @model.classes.filter_map(class => "{class.name},{(try class.first) + 1}")
-  expect io.read_text("./timetable.csv").lines()[1..].join(" ") == rows.join(" ")
+  expect csv.rows(io.read_text("./timetable.csv"), ',') == timetable_cells(@model, @columns)
 }
 
 fn Sitting.undo(edit self) {
