@@ -1,7 +1,6 @@
 # Notes
 
 ## Open questions
-- **Should timetable.csv keep a column of notes?** Today the first move drops any extra column, and undo doesn't bring it back. The board could change just the periods.
 - **Can two students' ids differ only in case?** Today aB3 and Ab3 are one student, so their merged requests can show a clash that neither has. Comparing ids exactly would instead split a student who's typed as both S1 and s1.
 
 ## Rules that must always hold
@@ -12,6 +11,7 @@
 5. A move changes only the sections that I was shown, and a move that's refused changes nothing.
 6. A move that the board has accepted is still there when I next open it.
 7. The board never saves over a change that was made to timetable.csv before I pressed the key.
+8. No drop, fill or undo loses a note, alters it, or gives it to another section.
 
 ## Other rules
 - To drop a section is to put it down in a lane. That may be the Unplaced lane, so the cost of canceling it can be previewed too.
@@ -23,7 +23,9 @@
 - A student with a clash is listed once, under some of their courses that can't fit together but would with any one removed. Mending that clash can reveal another.
 - A section is likely to be crowded if it has more students than its room has seats, in a trial seating that spreads students over the sections that they can take.
 - In the trial seating, a student with a clash keeps the courses with the fewest sections, and is counted in those. A room that's exactly full isn't crowded.
-- Names are compared without regard to case or the spaces around them. Blank rows and extra columns are ignored.
+- Names are compared without regard to case or the spaces around them. Blank rows and extra columns are ignored when a file is read.
+- A save keeps timetable.csv's columns in their order, with the exact text of each heading and each extra cell, even where headings repeat or are blank. A file with extra columns also keeps its byte-order mark, so that a spreadsheet still reads the accents in a note.
+- timetable.csv's rows follow the order of sections.csv. An unplaced section has a row, with a blank period, only if it has something in an extra cell. A space counts.
 - sections.csv may leave out the length column only if it has no extra one, which could be the length under another name.
 - A mistake in a file stops the program with the file and the line, and exit code 1. That includes a section or a period in timetable.csv that no longer exists.
 - If timetable.csv books a teacher or a room twice, the earlier row wins. The later section is left unplaced with a warning, as is a double that starts in the last period.

@@ -44,7 +44,7 @@ Put these CSV files in a folder, in UTF-8, each with its column names in the fir
 | rooms.csv | room, seats | |
 | sections.csv | section, course, teacher, room, length | Length is 2 for a double period, and otherwise 1 or blank. Short section names fit more lanes on the screen. |
 | requests.csv | student, course | One row for each request. Give each student a made-up or anonymous id. |
-| timetable.csv | section, period | The board writes this one. A double is listed by its first period. |
+| timetable.csv | section, period | The board writes this one. A double is listed by its first period. Columns that you add, such as notes, are kept. |
 
 If you change timetable.csv while the board is open, it refuses every drop, fill and undo until you reopen it.
 
@@ -60,6 +60,7 @@ The proofs start from the school as it was loaded. They stop short of what's dra
 - **Previews.** For every lane, the gain, the number helped and the number hurt are exact, and are about the board as it is now.
 - **Drops.** A drop in a lane that's offered is saved, and then gives just the previewed board, with its gain. If the save fails, the file has changed or the lane is refused, the board stays as it was. Only a drop, a fill or an undo changes the board, and only to one that has just been saved to timetable.csv. Which key does which, that the file reads back as the same board, and that a failed save leaves the file as it was, are only tested.
 - **Your edits.** Saving the timetable writes nothing until it has read timetable.csv again, and found just the bytes that it remembers, or no file if it remembers none. After a save it remembers the bytes that it wrote. That it starts with the bytes that the board was opened from, and that an unchanged file isn't refused, are only tested. An edit that lands during the save itself can still be lost.
+- **Notes.** The row that's made for a section, placed or not, has each note that was read for it, unaltered and in the same column. Finding the notes in the file, and writing the rows out, are only tested.
 - **Filling** moves no section that's already placed. That no section is left unplaced while it has a free period is only tested. Another draft may have had room for more.
 - **Class sizes.** The trial seating puts a student only in placed sections of courses that they asked for, and never in two at once. A student with no clash gets one section of each request. A section's size is the number seated in it, and it's listed as crowded just when that's more than its room's seats. Which courses a student with a clash keeps, that they sit once in each, the preference for roomier sections and the order of the crowded list are only tested. Sizes are an estimate, so a better seating may exist.
 
@@ -71,7 +72,7 @@ Everything else, including reading the files, undo, the screen and the printout.
 
 - Schools are drawn at random, with up to 8 periods, 24 sections and 12 students, and are compared with a slow, plain version of the rules in src/model.tests: their clashes, every possible move, and their class sizes.
 - Their files are also read with blank rows, extra columns and misnamed columns.
-- Whole sessions are typed into those schools, with undo, fill, a full disk, outside edits to timetable.csv and reopening. They check the number above each lane, each trade that's named, the cards, the headline and timetable.csv.
+- Whole sessions are typed into those schools, with undo, fill, a full disk, outside edits to timetable.csv and reopening. They check the number above each lane, each trade that's named, the cards, the headline and every cell of a timetable.csv that has drawn columns and notes.
 - The largest trade, of four sections, is tried in windows of many sizes. It's made only if all of it is on the screen.
 - Saving is tried with a kill, a power cut, a full disk, and a failure at each step.
 - Days of 20 to 30 single periods are drawn with a known answer, and have to be reported in good time.

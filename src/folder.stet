@@ -3,7 +3,7 @@ import io
 import ./board { Board }
 import ./school { Files, School }
 import ./sheet { Mistake, Sheet, text_of }
-import ./timetable { Loaded }
+import ./timetable { Layout, Loaded }
 
 fn sheet_path(folder: Path, sheet: Sheet) -> Path { "{folder}/{sheet.file}" }
 
@@ -15,7 +15,7 @@ pub fn reserve(folder: Path) -> io.Lock? {
 }
 
 // timetable.csv as the board last read or saved it. Its contents are none if there was no file.
-pub type Snapshot { contents: Frozen<List<u8>?> }
+pub type Snapshot { contents: Frozen<List<u8>?>, layout: Frozen<Layout> }
 
 pub data Opened { board: Board, warnings: List<Mistake>, snapshot: Snapshot }
 
@@ -33,12 +33,13 @@ pub fn load(folder: Path) -> Opened {
 pub fn load_timetable(folder: Path, take school: School) -> Opened {
   // The board and the snapshot come from one read, so that no edit can fall between them.
   contents = read_if_there(sheet_path(folder, :timetable))
-  Loaded { board, warnings } = match contents {
+  Loaded { board, layout, warnings } = match contents {
     some(saved) => timetable.parse(school, text_of(:timetable, saved))
-    none => Loaded { board: Board.new(school) }
+    none => Loaded { board: Board.new(school), layout: Layout.plain() }
   }
 
-  Opened { board, warnings, snapshot: Snapshot { contents: Frozen.of(contents) } }
+  snapshot = Snapshot { contents: Frozen.of(contents), layout: Frozen.of(layout) }
+  Opened { board, warnings, snapshot }
 }
 
 fn read_sheet(folder: Path, sheet: Sheet) -> Text {
@@ -72,13 +73,14 @@ pub fn save_timetable(folder: Path, board: Board, edit snapshot: Snapshot) {
   claim if succeeds {
     last io.save(to, contents, is_durable) returned _
       and to == sheet_path(folder, :timetable)
-      and contents == timetable.encode(board).bytes
+      and contents == timetable.encode(board, snapshot.layout.value).bytes
       and is_durable
       and snapshot.contents.value is some(remembered)
       and remembered == contents
   }
 
   claim if fails { identical(snapshot, old snapshot) }
+  claim identical(snapshot.layout, (old snapshot).layout)
 
   // Nothing is written or removed until the file has been read again, and found unchanged.
   claim never uses files except [io.read, io.save, io.remove]
@@ -89,7 +91,7 @@ pub fn save_timetable(folder: Path, board: Board, edit snapshot: Snapshot) {
   claim before io.remove(_, _) { io.save called }
 
   path = sheet_path(folder, :timetable)
-  encoded = timetable.encode(board).into_bytes()
+  encoded = timetable.encode(board, snapshot.layout.value).into_bytes()
   earlier = read_if_there(path)
   if earlier != snapshot.contents.value { fail Changed {} }
   io.save(path, encoded) catch cause {
@@ -130,5 +132,5 @@ pub fn create(folder: Path, files: Files, board: Board) {
   io.save_new(sheet_path(folder, :rooms), files.rooms)
   io.save_new(sheet_path(folder, :sections), files.sections)
   io.save_new(sheet_path(folder, :requests), files.requests)
-  io.save_new(sheet_path(folder, :timetable), timetable.encode(board))
+  io.save_new(sheet_path(folder, :timetable), timetable.encode(board, Layout.plain()))
 }

@@ -53,6 +53,14 @@ pub fn read_rows<T: csv.Csv + Owned>(sheet: Sheet, text: Str) -> List<(Int, T)> 
   }
 }
 
+// Returns the headings, and the cells of each row that `read_rows` gives, just as they're written.
+pub fn read_cells(text: Str) -> (List<Text>, List<List<Text>>) {
+  var reader = csv.reader(text, ','), rows = List<List<Text>>()
+  headings = if next_filled_row(edit reader) { copy reader.row } else { [] }
+  while next_filled_row(edit reader) { rows.push(reader.row) }
+  (headings, rows)
+}
+
 fn decode_rows<T: csv.Csv + Owned>(sheet: Sheet, text: Str) -> List<(Int, T)> {
   (tidied, lines) = tidy(sheet, text, csv.column_names<T>())
   var reader = csv.named_reader(tidied, ',')

@@ -5,7 +5,7 @@ import ./school { Files }
 fn load(rows: Str) -> Loaded { parse(school.parse(tiny_files()), "section,period\n{rows}") }
 
 fn reads_back(board: Board) -> Bool {
-  loaded = parse(board.school.value, encode(board))
+  loaded = parse(board.school.value, encode(board, Layout.plain()))
   loaded.board.lanes == board.lanes and loaded.warnings == []
 }
 
@@ -39,4 +39,20 @@ test "a file can't book a room twice, or split a double" {
 
 test "an unknown or repeated name stops the load, so that a renaming can't wipe the timetable" {
   expect load("BAND,1\n{each("JAZZ,1", "ART,9", "band,2")}") fails Mistake { line: 3, .. }
+}
+
+fn saved_again(text: Str) -> Text {
+  loaded = parse(school.parse(tiny_files()), text)
+  encode(loaded.board, loaded.layout)
+}
+
+test "notes keep to their sections past blank rows, line breaks and other spellings" {
+  expect saved_again(",\nperiod,,section\n \n4,\"a\n\nb\", art\n,,\n,,ALG-1\n4, ,chem\n,c,BAND")
+    == "period,,section\r\n, ,CHEM\r\n,c,BAND\r\n4,\"a\n\nb\",ART\r\n"
+}
+
+test "a file with extra columns keeps its byte-order mark" {
+  marked = "\u{feff}note,section,period\r\nFrançais,ART,1\r\n"
+  expect saved_again(marked) == marked
+  expect saved_again("\u{feff}section,period\nART,1") == "section,period\r\nART,1\r\n"
 }

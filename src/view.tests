@@ -5,7 +5,7 @@ import ./board { Board }
 import ./helpers { board_of, tiny_board, tiny_files }
 import ./school { Files }
 import ./screen { Screen }
-import ./timetable
+import ./timetable { Layout }
 
 with Fs, Disk, FileInfo, FileControl = FakeDisk.new()
 
@@ -181,7 +181,7 @@ table Keystrokes | keys: Str {
 test "whatever is typed, the board is the saved one and each drop gains what it showed" (
   steps: List<Keystrokes>,
 ) {
-  io.save("./timetable.csv", timetable.encode(clashing_board()))
+  io.save("./timetable.csv", timetable.encode(clashing_board(), Layout.plain()))
   var screen = Screen(clashing_board())
   for step in steps {
     before = screen.app.report.served()
@@ -236,7 +236,7 @@ test "f places the unplaced sections, and one undo takes them all back" {
 }
 
 test "a power cut leaves the old timetable or the new one, and the new one if it was shown" {
-  io.save("./timetable.csv", timetable.encode(clashing_board()))
+  io.save("./timetable.csv", timetable.encode(clashing_board(), Layout.plain()))
   var screen = Screen(clashing_board())
   Disk.power_loss_after = each(0..10)
   was_accepted = screen.press(pick_up_algebra + "l\r").text().contains("Saved.")
@@ -246,7 +246,7 @@ test "a power cut leaves the old timetable or the new one, and the new one if it
 }
 
 test "whichever step of a save fails, the board on the screen is the one in the file" {
-  io.save("./timetable.csv", timetable.encode(clashing_board()))
+  io.save("./timetable.csv", timetable.encode(clashing_board(), Layout.plain()))
   var screen = Screen(clashing_board())
   _ = screen.press(pick_up_algebra + "l\r")
   Disk.failing_calls = [each(0..40)]
@@ -271,7 +271,7 @@ test "a refused move leaves a timetable that was written by hand as it was, and 
 }
 
 test "if a refused move can't be taken out of the file again, the board says so" {
-  io.save("./timetable.csv", timetable.encode(clashing_board()))
+  io.save("./timetable.csv", timetable.encode(clashing_board(), Layout.plain()))
   var screen = Screen(clashing_board(), (160, 24))
   Disk.failing_calls = [each(0..40), each(0..40)]
   text = screen.press(pick_up_algebra + "l\r").text()
