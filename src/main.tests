@@ -239,3 +239,19 @@ test "a section that the load left unplaced keeps its note" with scenarios {
     },
   )
 }
+
+test "two student ids that differ only in case are refused, but spaces don't count" with scenarios {
+  requests = "student,course\naB3,Algebra\ns1,Algebra\n"
+  with_school(Files { ..pair_files(), requests: requests + "Ab3,Biology\n" }, () => {
+    write_file(timetable_file, "section,period\nALG-1,1\nBIO-1,1\n")
+    mistake = `requests.csv, line 4: student "Ab3" differs only in case from "aB3" on line 2`
+    for command in ["print tiny", "open tiny"] {
+      expect run_command(command)
+        == CommandResult { exit_code: 1, stderr: "period-board: {mistake}\n" }
+    }
+
+    write_file("tiny/requests.csv", requests + " aB3 ,BIOLOGY\n")
+    printed = run_command("print tiny").stdout
+    expect printed.starts_with("1 of 2 students") and printed.contains("1 student: aB3\n")
+  })
+}
