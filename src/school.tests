@@ -151,3 +151,59 @@ test "whichever column is misnamed, the school is refused" (seed: Int) {
   text = "{text.cut_text(heading).0}other{text.cut_text(heading).1 else ""}"
   expect mistake_in(files).ends_with("line 1: there's no column called \"{heading}\"")
 }
+
+table Spelling   | id: Str | letters: Str {
+  lower          | "ab3"   | "ab"
+  upper          | "AB3"   | "ab"
+  mixed          | "aB3"   | "ab"
+  plain          | "e1"    | "e"
+  accented       | "é1"    | "é"
+  accented_upper | "É1"    | "é"
+  greek          | "σ2"    | "σ"
+  greek_upper    | "Σ2"    | "σ"
+}
+
+table Padding | spaces: Str {
+  bare        | ""
+  space       | " "
+  no_break    | "\u{a0}"
+}
+
+table Elective | title: Str {
+  art          | "Art"
+  band         | "Band"
+  latin        | "Latin"
+}
+
+data Request { student: Spelling, padding: Padding, course: Elective }
+
+test "each student has just the requests under their own spelling, or the file is refused" (
+  rows: List<Request>,
+) {
+  lines =
+    rows.map(row => "{row.padding.spaces}{row.student.id}{row.padding.spaces},{row.course.title}\n")
+  files = Files { ..tiny_files(), requests: "student,course\n" + lines.join("") }
+  for at, row in rows {
+    first = rows.find_where(other => other.student.letters == row.student.letters)
+      else panic("it's there")
+    if rows[first].student == row.student { continue }
+    expect mistake_in(files)
+      .starts_with("requests.csv, line {at + 2}: student \"{row.student.id}\"")
+    expect mistake_in(files).ends_with("\"{rows[first].student.id}\" on line {first + 2}")
+    return
+  }
+
+  school = parse(files)
+  expect school.students.size == Set.of(rows.map(row => row.student)).size
+  for student in school.students {
+    own = rows.filter(row => row.student.id == unicode.trim(student.name))
+    expect Set<Text>.of(student.courses.map(course => "{school.courses[course].name}"))
+      == Set<Text>.of(own.map(row => "{row.course.title}"))
+  }
+}
+
+test "an accent is one spelling, whether it was typed as one character or two" {
+  requests = "student,course\n\u{e9}1,Art\ne\u{301}1,Band"
+  expect parse(Files { ..tiny_files(), requests }).students
+    == [Student { name: "\u{e9}1", courses: [1, 2] }]
+}
