@@ -1,7 +1,7 @@
 # Notes
 
 ## Open questions
-- **Can two students' ids differ only in case?** Today aB3 and Ab3 are one student, so their merged requests can show a clash that neither has. Comparing ids exactly would instead split a student who's typed as both S1 and s1.
+None.
 
 ## Rules that must always hold
 1. No teacher is booked twice in a period, and no room is.
@@ -12,6 +12,7 @@
 6. A move that the board has accepted is still there when I next open it.
 7. The board never saves over a change that was made to timetable.csv before I pressed the key.
 8. No drop, fill or undo loses a note, alters it, or gives it to another section.
+9. No student is listed with a clash because of requests made under a differently spelled id.
 
 ## Other rules
 - To drop a section is to put it down in a lane. That may be the Unplaced lane, so the cost of canceling it can be previewed too.
@@ -23,7 +24,8 @@
 - A student with a clash is listed once, under some of their courses that can't fit together but would with any one removed. Mending that clash can reveal another.
 - A section is likely to be crowded if it has more students than its room has seats, in a trial seating that spreads students over the sections that they can take.
 - In the trial seating, a student with a clash keeps the courses with the fewest sections, and is counted in those. A room that's exactly full isn't crowded.
-- Names are compared without regard to case or the spaces around them. Blank rows and extra columns are ignored when a file is read.
+- Blank rows and extra columns are ignored when a file is read. Names are compared without regard to case or the spaces around them.
+- Student ids are the exception: two that differ only in case are a mistake in requests.csv. It's reported at the first line with the second spelling, with both spellings and the line where the first one first appears. An accent is the same spelling whether it was typed as one character or two.
 - A save keeps timetable.csv's columns in their order, with the exact text of each heading and each extra cell, even where headings repeat or are blank. A file with extra columns also keeps its byte-order mark, so that a spreadsheet still reads the accents in a note.
 - timetable.csv's rows follow the order of sections.csv. An unplaced section has a row, with a blank period, only if it has something in an extra cell. A space counts.
 - sections.csv may leave out the length column only if it has no extra one, which could be the length under another name.

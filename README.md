@@ -46,6 +46,8 @@ Put these CSV files in a folder, in UTF-8, each with its column names in the fir
 | requests.csv | student, course | One row for each request. Give each student a made-up or anonymous id. |
 | timetable.csv | section, period | The board writes this one. A double is listed by its first period. Columns that you add, such as notes, are kept. |
 
+Two student ids that differ only in case, such as aB3 and Ab3, are a mistake in requests.csv, and the program stops and names both. All other names are compared without regard to case. Spaces around an id or a name are ignored.
+
 If you change timetable.csv while the board is open, it refuses every drop, fill and undo until you reopen it.
 
 With 8,000 students, picking a section up or dropping it takes a few tenths of a second. The search is exact, so it can be slow where students fill a day of 16 or more periods with doubles that start at any period. The board takes no keys while it searches, not even Ctrl-C.
@@ -71,7 +73,7 @@ Nothing proves that the program can't stop on a bug. Lookups by position are che
 Everything else, including reading the files, undo, the screen and the printout.
 
 - Schools are drawn at random, with up to 8 periods, 24 sections and 12 students, and are compared with a slow, plain version of the rules in src/model.tests: their clashes, every possible move, and their class sizes.
-- Their files are also read with blank rows, extra columns and misnamed columns.
+- Their files are also read with blank rows, extra columns and misnamed columns. Requests are drawn with ids that differ in case and spacing.
 - Whole sessions are typed into those schools, with undo, fill, a full disk, outside edits to timetable.csv and reopening. They check the number above each lane, each trade that's named, the cards, the headline and every cell of a timetable.csv that has drawn columns and notes.
 - The largest trade, of four sections, is tried in windows of many sizes. It's made only if all of it is on the screen.
 - Saving is tried with a kill, a power cut, a full disk, and a failure at each step.

@@ -65,6 +65,9 @@ pub fn parse(files: Files) -> School {
   loader.finish()
 }
 
+// A student, with the line of requests.csv that first names them.
+data Requester { student: Student, line: Int }
+
 type Loader {
   periods: List<Name> = [],
   teachers: List<Name> = [],
@@ -72,7 +75,7 @@ type Loader {
   courses: List<Course> = [],
   sections: List<Section> = [],
   // Courses and students have no sheet of their own, and are defined where they're first named.
-  students: Map<Text, Student> = Map(),
+  students: Map<Text, Requester> = Map(),
   course_ids: Map<Text, CourseId> = Map(),
   period_names: Names = Names.new(:periods),
   teacher_names: Names = Names.new(:teachers),
@@ -121,11 +124,26 @@ fn Loader.read_sections(edit self, text: Str) {
 }
 
 fn Loader.read_requests(edit self, text: Str) {
-  for (_, row) in read_rows<RequestRow>(:requests, text) {
+  for (line, row) in read_rows<RequestRow>(:requests, text) {
     course = @course_named(row.course)
     key = unicode.name_key(row.student)
-    @students.get_or_insert(key, Student { name: row.student }).courses.push_unique(course)
+    edit first =
+      @students.get_or_insert(key, Requester { student: Student { name: row.student }, line })
+
+    // The file can't say whether that's another student or a slip.
+    if not is_same_spelling(row.student, first.student.name) {
+      earlier = "\"{unicode.trim(first.student.name)}\" on line {first.line}"
+      message = "student \"{unicode.trim(row.student)}\" differs only in case from {earlier}"
+      fail Mistake { sheet: :requests, line, message }
+    }
+
+    first.student.courses.push_unique(course)
   }
+}
+
+// Case counts here. The spaces around a name don't, and nor does how an accent was typed.
+fn is_same_spelling(one: Str, other: Str) -> Bool {
+  one == other or unicode.nfc(unicode.trim(one)) == unicode.nfc(unicode.trim(other))
 }
 
 fn Loader.course_named(edit self, name: Name) -> CourseId {
@@ -135,7 +153,7 @@ fn Loader.course_named(edit self, name: Name) -> CourseId {
 }
 
 fn Loader.finish(take self) -> School {
-  var students = @students.values()
+  var students = @students.map((_, requester) => requester.student)
   for edit student in students {
     student.courses.sort_by(course => (@courses[course].sections.size, course))
   }

@@ -26,7 +26,7 @@ test "a spreadsheet's export is read, whatever its case, spaces, blank rows and 
 }
 
 test "a request that's repeated counts once, and one for a course with no section is kept" {
-  school = parse(Files { ..tiny_files(), requests: "student,course\na,Art\nb,Latin\nA,ART\n" })
+  school = parse(Files { ..tiny_files(), requests: "student,course\na,Art\nb,Latin\na,ART\n" })
   expect school.students
     == [Student { name: "a", courses: [2] }, Student { name: "b", courses: [4] }]
   expect school.courses[4] == Course { name: "Latin" }
