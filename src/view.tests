@@ -2,7 +2,7 @@ import io
 import system { FakeDisk }
 import extra/tui { Frame }
 import ./board { Board }
-import ./helpers { board_of, tiny_board, tiny_files }
+import ./helpers { board_of, pair_files, tiny_board, tiny_files }
 import ./school { Files }
 import ./screen { Screen }
 import ./timetable { Layout }
@@ -286,4 +286,27 @@ test "a large class's size doesn't cut its section's name short" {
   var screen = Screen(board, (76, 12))
   cards = screen.press("").text()
   expect cards.contains("│ALG-1*") and cards.contains("│ALG-2*")
+}
+
+test "a long course and room don't cut a crowded section's name, period or numbers" {
+  course = "AP United States Government and Politics"
+  room = "Humanities Lecture Hall 204"
+  files = Files {
+    ..pair_files(),
+    rooms: "room,seats\n{room},120",
+    sections: """
+      section,course,teacher,room
+      APGOV-101,{course},Ames,{room}
+      APGOV-102,{course},Ames,{room}
+      """,
+    requests: "student,course\n" + List.filled_by(300, n => "S{n},{course}\n").join(""),
+  }
+
+  var screen = Screen(board_of(files, [0, 1]))
+  lines = screen.press("\t\t").text().lines()
+  for (name, when) in [("APGOV-101", "period 1"), ("APGOV-102", "period 2")] {
+    expect lines.count(
+      line => [name, when, "about 150 for 120 seats"].all(cell => line.contains(cell))
+    ) == 1
+  }
 }
