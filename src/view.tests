@@ -1,4 +1,5 @@
 import io
+import random { Rng }
 import system { FakeDisk }
 import extra/tui { Frame }
 import ./board { Board }
@@ -308,5 +309,54 @@ test "a long course and room don't cut a crowded section's name, period or numbe
     expect lines.count(
       line => [name, when, "about 150 for 120 seats"].all(cell => line.contains(cell))
     ) == 1
+  }
+}
+
+fn draw_name(edit rng: Rng, number: Int, max_letters: Int) -> Text {
+  "{number}{["x", "物"][rng.below(2)].repeat(rng.below(max_letters))}"
+}
+
+// Each of six sections is crowded, in a period and a room of its own.
+fn draw_crowded_board(edit rng: Rng) -> Board {
+  var files = Files {
+    periods: "period\n",
+    teachers: "teacher\nAmes\n",
+    rooms: "room,seats\n",
+    sections: "section,course,teacher,room\n",
+    requests: "student,course\n",
+  }
+
+  for id in 0..6 {
+    (course, room, seats) =
+      (draw_name(edit rng, id, 50), draw_name(edit rng, id, 30), 1 + rng.below(12))
+    files.periods.add("{draw_name(edit rng, id, 8)}\n")
+    files.rooms.add("{room},{seats}\n")
+    files.sections.add("{draw_name(edit rng, id, 10)},{course},Ames,{room}\n")
+    for student in 0..=seats { files.requests.add("S{id}-{student},{course}\n") }
+  }
+
+  board_of(files, [0, 1, 2, 3, 4, 5])
+}
+
+test "a crowded section's name, period and size are whole in any window that has room for them" (
+  seed: Int,
+  scrolls: Bool,
+) {
+  var rng = random.new(seed)
+  var screen = Screen(draw_crowded_board(edit rng))
+  report = screen.app.report
+  rows = report.crowded.map(id => report.crowded_cells(id))
+  widths = [0, 2, 4].map(column => rows.map(row => tui.display_width(row[column])).max() else 0)
+  narrowest = widths.sum() + 2 + Int(scrolls)  // with two gaps, and any scroll bar
+
+  _ = screen.press("\t\t")
+  for row in rows {
+    for spare in [0, rng.below(15), rng.below(100), 200] {
+      screen.session.resize((narrowest + spare, if scrolls { 9 } else { 24 }))
+      whole = if spare == 200 { copy row } else { [row[0], row[2], row[4]] }
+      expect screen.press("").text().lines().any(line => whole.all(cell => line.contains(cell)))
+    }
+
+    _ = screen.press(down)
   }
 }
