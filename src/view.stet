@@ -16,6 +16,9 @@ const muted = Style { dim: true }
 // The separator, the two rows of `drop_details`, and the keys.
 const rows_around_trades = 4
 
+// On the Crowded page: four gaps, the scroll bar, and a few letters of the course and the room.
+const min_spare_width = 13
+
 // This runs again after every key, so the state changes only inside a handler.
 pub fn show(edit app: App) {
   ui.intercept_keys(_ => {
@@ -235,22 +238,8 @@ fn clashes_page(edit app: App) {
 
 fn crowded_page(edit app: App) {
   report = app.report
-  columns = ["Section", "Course", "When", "Room", "Students"].map(title => ui.TableColumn {
-    title,
-    width: :fit,
-  })
-
   ui.separator()
-  app.crowded_row = ui.table_list(
-    "crowded",
-    columns,
-    report.crowded.size,
-    app.crowded_row,
-    (row, column) => {
-      ui.label("{report.crowded_cells(report.crowded[row])[column]} ")
-    },
-  )
-
+  ui.with_size((width, _) => crowded_table(edit app, width))
   ui.separator()
   if report.crowded.get(app.crowded_row) is some(id) {
     ui.label("These sizes are estimates, from a trial seating of every student.")
@@ -260,4 +249,51 @@ fn crowded_page(edit app: App) {
   }
 
   status_line(app, list_keys)
+}
+
+// These are in the order of `Report.crowded_cells`.
+table CrowdedColumn | title: Str | gives_way: Bool {
+  section           | "Section"  | false
+  course            | "Course"   | true
+  when              | "When"     | false
+  room              | "Room"     | true
+  students          | "Students" | false
+}
+
+// The course and the room are cut short to fit, and then left out. The other three columns lose
+// their padding with them, and are cut only if they still don't fit.
+fn crowded_table(edit app: App, width: Size) {
+  rows = app.report.crowded.map(id => app.report.crowded_cells(id))
+  needed = CrowdedColumn.all.filter(column => not column.gives_way)
+  is_roomy = needed.sum(column => column.padded_width(rows)) + min_spare_width <= width
+  can_be_whole = needed.sum(column => column.widest_cell(rows)) + needed.size - 1 <= width
+
+  shown = CrowdedColumn.all.filter(column => is_roomy or not column.gives_way)
+  columns = shown.map(column => ui.TableColumn {
+    title: column.title,
+    width: if column.gives_way or not can_be_whole {
+      :fit
+    } else {
+      :fixed(if is_roomy { column.padded_width(rows) } else { column.widest_cell(rows) })
+    },
+  })
+
+  // A table remembers its columns' widths, so each set of columns has its own name.
+  app.crowded_row = ui.table_list(
+    "crowded {shown.size}",
+    columns,
+    rows.size,
+    app.crowded_row,
+    (row, at) => {
+      ui.label(rows[row][Int(shown[at])] + if is_roomy { " " } else { "" })
+    },
+  )
+}
+
+fn CrowdedColumn.widest_cell(self, rows: [List<Text>]) -> Size {
+  rows.map(cells => tui.display_width(cells[Int(self)])).max() else 0
+}
+
+fn CrowdedColumn.padded_width(self, rows: [List<Text>]) -> Size {
+  max(@widest_cell(rows) + 1, @title.size)
 }

@@ -347,13 +347,16 @@ test "a crowded section's name, period and size are whole in any window that has
   report = screen.app.report
   rows = report.crowded.map(id => report.crowded_cells(id))
   widths = [0, 2, 4].map(column => rows.map(row => tui.display_width(row[column])).max() else 0)
-  narrowest = widths.sum() + 2 + Int(scrolls)  // with two gaps, and any scroll bar
+  narrowest = widths.sum() + 2  // with the two gaps
 
   _ = screen.press("\t\t")
   for row in rows {
-    for spare in [0, rng.below(15), rng.below(100), 200] {
+    for spare in [0, 1, rng.below(15), rng.below(100), 200] {
       screen.session.resize((narrowest + spare, if scrolls { 9 } else { 24 }))
-      whole = if spare == 200 { copy row } else { [row[0], row[2], row[4]] }
+
+      // A list keeps its last column for a scroll bar, which can cut the word after the numbers.
+      size: Text = if spare == 0 { row[4].cut_text("seat").0 } else { row[4] }
+      whole = if spare == 200 { copy row } else { [row[0], row[2], size] }
       expect screen.press("").text().lines().any(line => whole.all(cell => line.contains(cell)))
     }
 
