@@ -363,3 +363,20 @@ test "a crowded section's name, period and size are whole in any window that has
     _ = screen.press(down)
   }
 }
+
+test "the word period is added only to a short name" {
+  files = Files {
+    ..pair_files(),
+    periods: "period\nPeriod 1\nPeriod 2\nLunch\n4A\n5",
+    sections: pair_files().sections.replace("R2,1", "R2,2"),
+  }
+
+  var screen = Screen(board_of(files, [3, 0]), (120, 24))
+  titles: List<Str> = ["Period 1", "Period 2", "Lunch", "Period 4A", "Period 5"]
+  expect screen.app.report.printout().lines().filter(line => titles.has(line)) == titles
+  shown = screen.press("").text()
+  expect shown.lines()[1].split_text("│").list()[2..].map(title => title.trim()) == titles
+  expect shown.contains("room R1, period 4A\n")
+  expect screen.press("jhh").text().contains("room R2, Period 1-Period 2\n")
+  expect screen.press("\rlll\r").text().contains("room R2, periods 4A-5\n")
+}
