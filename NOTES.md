@@ -25,6 +25,7 @@ None.
 - A section is likely to be crowded if it has more students than its room has seats, in a trial seating that spreads students over the sections that they can take.
 - In the trial seating, a student with a clash keeps the courses with the fewest sections, and is counted in those. A room that's exactly full isn't crowded.
 - On the Crowded page, the course and the room are cut short first, and then left out. A section's name, its period and both numbers are whole whenever the window has room for those three columns.
+- The word "period" is added only to a name of three characters or fewer, where a letter and its accent are one. A double reads "periods 3-4" if both names are that short, and is otherwise the two names with a hyphen between. A lane that's too narrow for the word has just the name.
 - Blank rows and extra columns are ignored when a file is read. Names are compared without regard to case or the spaces around them.
 - Student ids are the exception: two that differ only in case are a mistake in requests.csv. It's reported at the first line with the second spelling, with both spellings and the line where the first one first appears. An accent is the same spelling whether it was typed as one character or two.
 - A save keeps timetable.csv's columns in their order, with the exact text of each heading and each extra cell, even where headings repeat or are blank. A file with extra columns also keeps its byte-order mark, so that a spreadsheet still reads the accents in a note.

@@ -77,6 +77,7 @@ Everything else, including reading the files, undo, the screen and the printout.
 - Whole sessions are typed into those schools, with undo, fill, a full disk, outside edits to timetable.csv and reopening. They check the number above each lane, each trade that's named, the cards, the headline and every cell of a timetable.csv that has drawn columns and notes.
 - The largest trade, of four sections, is tried in windows of many sizes. It's made only if all of it is on the screen.
 - The Crowded page is read with drawn names, in windows down to the narrowest that fits the sections, their periods and their sizes.
+- Periods are drawn with short and long names, and read back from the screen and the printout.
 - Saving is tried with a kill, a power cut, a full disk, and a failure at each step.
 - Days of 20 to 30 single periods are drawn with a known answer, and have to be reported in good time.
 - The printout of an 8,000-student school is checked against a brute-force search.

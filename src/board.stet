@@ -105,10 +105,10 @@ pub fn Board.unplace(edit self, id: SectionId) {
   @lanes[id] = none
 }
 
-// Says "period 3", "periods 3-4" or "unplaced".
+// Says "period 3", "periods 3-4", "Lunch" or "unplaced".
 pub fn Board.whereabouts(self, id: SectionId) -> Text {
   span = @span_of(id) else return "unplaced"
-  "{if span.length == 1 { "period" } else { "periods" }} {@school.span_label(span)}"
+  @school.span_phrase(span)
 }
 
 // Says why section `id` was refused on this board.

@@ -161,7 +161,7 @@ fn paint_header(edit frame: Frame, viewport: Viewport, school: School, grid: Gri
 
 fn lane_title(school: School, column: Size, width: Size) -> Text {
   period = lane_at(column) else return "{unplaced_title}"
-  in_full = "Period {school.periods[period]}"
+  in_full = school.period_heading(period)
   if tui.display_width(in_full) <= width { in_full } else { fitted(school.periods[period], width) }
 }
 

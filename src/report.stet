@@ -81,9 +81,9 @@ pub fn Report.printout(self) -> Text {
 fn Report.timetable_part(self) -> Text {
   ids = @board.school.section_ids()
   var text = "TIMETABLE\n"
-  for period, name in @board.school.periods {
+  for period in 0..@board.school.periods.size {
     meeting = ids.filter(id => @board.span_of(id) is some(span) and span.covers(period))
-    text.add("\nPeriod {name}\n{@section_table(meeting)}")
+    text.add("\n{@board.school.period_heading(period)}\n{@section_table(meeting)}")
   }
 
   unplaced = ids.filter(id => @board.lanes[id] is none)

@@ -3,7 +3,7 @@
 import csv
 import unicode
 import ./sheet { Mistake, Name, Names, read_rows }
-import ./span { Length, Span }
+import ./span { Length, Period, Span }
 
 // These are positions in a School's lists.
 pub type TeacherId = Size
@@ -38,6 +38,22 @@ pub fn School.seats(self, id: SectionId) -> Int { @rooms[@sections[id].room].sea
 
 // Names a span as in "3" or "3-4".
 pub fn School.span_label(self, span: Span) -> Text { @periods[span.first..=span.last()].join("-") }
+
+// Says "period 3" or "periods 3-4", but "Lunch" or "Lunch-4".
+pub fn School.span_phrase(self, span: Span) -> Text {
+  label = @span_label(span)
+  if not @periods[span.first..=span.last()].all(name => is_short(name)) { return label }
+  "{if span.length == 1 { "period" } else { "periods" }} {label}"
+}
+
+// Says "Period 3", but "Lunch".
+pub fn School.period_heading(self, period: Period) -> Text {
+  name = @periods[period]
+  if is_short(name) { "Period {name}" } else { name }
+}
+
+// Only a short name needs the word "period" before it.
+fn is_short(period_name: Str) -> Bool { unicode.grapheme_count(period_name) <= 3 }
 
 // The contents of the files that describe a school.
 pub data Files { periods: Text, teachers: Text, rooms: Text, sections: Text, requests: Text }
