@@ -61,8 +61,8 @@ The proofs start from the school as it was loaded. They stop short of what's dra
 - **Moves.** A previewed board has the section in the chosen lane. The sections that it trades with are exactly those that were in its way. Each in turn gets the earliest free place that uses a period which it left, and nothing else moves. A lane is refused only if the section would run past the end of the day, or one in its way has no such place. So a free lane is always offered. The reason that's given for a refusal is only tested.
 - **Previews.** For every lane, the gain, the number helped and the number hurt are exact, and are about the board as it is now.
 - **Drops.** A drop in a lane that's offered is saved, and then gives just the previewed board, with its gain. If the save fails, the file has changed or the lane is refused, the board stays as it was. Only a drop, a fill or an undo changes the board, and only to one that has just been saved to timetable.csv. Which key does which, that the file reads back as the same board, and that a failed save leaves the file as it was, are only tested.
-- **Your edits.** Saving the timetable writes nothing until it has read timetable.csv again, and found just the bytes that it remembers, or no file if it remembers none. After a save it remembers the bytes that it wrote. That it starts with the bytes that the board was opened from, and that an unchanged file isn't refused, are only tested. An edit that lands during the save itself can still be lost.
-- **Notes.** The row that's made for a section, placed or not, has each note that was read for it, unaltered and in the same column. Finding the notes in the file, and writing the rows out, are only tested.
+- **Your edits.** Saving the timetable writes nothing until it has read timetable.csv again, and found just the bytes that it remembers, or no file if it remembers none. After a save it remembers the bytes that it wrote. That it starts with the bytes that the board was opened from, that the board keeps them between saves, and that an unchanged file isn't refused, are only tested. An edit that lands during the save itself can still be lost.
+- **Notes.** The row that's made for a section, placed or not, has each note that was read for it, unaltered and in the same column. Finding the notes in the file, keeping them until the save, and writing the rows out, are only tested.
 - **Filling** moves no section that's already placed. That no section is left unplaced while it has a free period is only tested. Another draft may have had room for more.
 - **Class sizes.** The trial seating puts a student only in placed sections of courses that they asked for, and never in two at once. A student with no clash gets one section of each request. A section's size is the number seated in it, and it's listed as crowded just when that's more than its room's seats. Which courses a student with a clash keeps, that they sit once in each, the preference for roomier sections and the order of the crowded list are only tested. Sizes are an estimate, so a better seating may exist.
 
