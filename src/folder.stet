@@ -1,7 +1,7 @@
 // A school's folder. This is the only module that touches files.
 import io
 import ./board { Board }
-import ./school { Files, School }
+import ./school { Files, School, nothing_unavailable }
 import ./sheet { Mistake, Sheet, text_of }
 import ./timetable { Layout, Loaded }
 
@@ -26,6 +26,7 @@ pub fn load(folder: Path) -> Opened {
     rooms: read_sheet(folder, :rooms),
     sections: read_sheet(folder, :sections),
     requests: read_sheet(folder, :requests),
+    unavailable: read_optional_sheet(folder, :unavailable) else nothing_unavailable,
   }))
 }
 
@@ -44,6 +45,10 @@ pub fn load_timetable(folder: Path, take school: School) -> Opened {
 
 fn read_sheet(folder: Path, sheet: Sheet) -> Text {
   text_of(sheet, io.read(sheet_path(folder, sheet)))
+}
+
+fn read_optional_sheet(folder: Path, sheet: Sheet) -> Text? {
+  text_of(sheet, try read_if_there(sheet_path(folder, sheet)))
 }
 
 // A save failed, and so did putting the earlier file back.
@@ -132,5 +137,6 @@ pub fn create(folder: Path, files: Files, board: Board) {
   io.save_new(sheet_path(folder, :rooms), files.rooms)
   io.save_new(sheet_path(folder, :sections), files.sections)
   io.save_new(sheet_path(folder, :requests), files.requests)
+  io.save_new(sheet_path(folder, :unavailable), files.unavailable)
   io.save_new(sheet_path(folder, :timetable), timetable.encode(board, Layout.plain()))
 }

@@ -53,6 +53,15 @@ pub fn pair_files() -> Files {
   }
 }
 
+// The pair, in a day whose lunch is closed. These rows follow the lunch's in unavailable.csv.
+pub fn lunch_files(closed: Str = "") -> Files {
+  Files {
+    ..pair_files(),
+    periods: "period\n1\n2\nLunch\n3\n4\n",
+    unavailable: "kind,name,period\nschool,,Lunch\n{closed}",
+  }
+}
+
 // Places the first sections in these lanes.
 pub fn board_of(files: Files, lanes: List<Lane>) -> Board {
   var board = Board.new(school.parse(files))

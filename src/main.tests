@@ -3,10 +3,11 @@ import extra/tui
 import server/scenarios {
   CommandResult, HostProcess, becomes_true, read_file, run_command, start_command, write_file,
 }
-import ./helpers { pair_files, tiny_files }
-import ./school { Files }
+import ./helpers { lunch_files, pair_files, tiny_files }
+import ./school { Files, nothing_unavailable }
 
-// Runs a test's commands on a machine that has this school in tiny/.
+// Runs a test's commands on a machine that has this school in tiny/. If it closes no period, it has
+// no unavailable.csv.
 fn with_school(tiny: Files, scene: fn()) {
   files: [(Str, [u8])] = [
     ("tiny/periods.csv", tiny.periods),
@@ -15,7 +16,13 @@ fn with_school(tiny: Files, scene: fn()) {
     ("tiny/sections.csv", tiny.sections),
     ("tiny/requests.csv", tiny.requests),
   ]
-  scenarios.run(main, autostart: false, files: files, scene)
+  scenarios.run(main, autostart: false, files: files, () => {
+    if tiny.unavailable != nothing_unavailable {
+      write_file("tiny/unavailable.csv", tiny.unavailable)
+    }
+
+    scene()
+  })
 }
 
 fn with_tiny_school(scene: fn()) { with_school(tiny_files(), scene) }
@@ -23,6 +30,7 @@ fn with_tiny_school(scene: fn()) { with_school(tiny_files(), scene) }
 test "a made-up school can be printed" with scenarios {
   with_tiny_school(() => {
     expect run_command("sample demo --students 20") == CommandResult {}
+    expect read_file("demo/unavailable.csv") == "kind,name,period\n"
     printed = run_command("print demo")
     expect printed.stdout.contains(" of 20 students") and printed.stderr == ""
   })
@@ -46,7 +54,7 @@ test "a mistake in a file stops the command" with scenarios {
 }
 
 test "a file that isn't UTF-8 is reported with the line that's at fault" with scenarios {
-  name = each("periods", "teachers", "rooms", "sections", "requests", "timetable")
+  name = each("periods", "teachers", "rooms", "sections", "requests", "unavailable", "timetable")
   with_tiny_school(() => {
     write_file("tiny/{name}.csv", concat(["a\r\nb\r\nFran", [0xe7], "ais\r\n"]))
     stderr = "period-board: {name}.csv, line 3: this isn't UTF-8, so save the file as CSV UTF-8\n"
@@ -201,7 +209,7 @@ fn reopen(process: HostProcess) -> HostProcess {
 test "an edit to one of the other files doesn't stop a move" with scenarios {
   with_school(pair_files(), () => {
     process = open_tiny_school()
-    for name in ["periods", "teachers", "rooms", "sections", "requests"] {
+    for name in ["periods", "teachers", "rooms", "sections", "requests", "unavailable"] {
       write_file("tiny/{name}.csv", "")
     }
 
@@ -253,5 +261,38 @@ test "two student ids that differ only in case are refused, but spaces don't cou
     write_file("tiny/requests.csv", requests + " aB3 ,BIOLOGY\n")
     printed = run_command("print tiny").stdout
     expect printed.starts_with("1 of 2 students") and printed.contains("1 student: aB3\n")
+  })
+}
+
+const both_in_period_1 = "section,period\nALG-1,1\nBIO-1,1\n"
+
+fn expect_mistake(mistake: Str) {
+  for command in ["print tiny", "open tiny"] {
+    expect run_command(command)
+      == CommandResult { exit_code: 1, stderr: "period-board: {mistake}\n" }
+  }
+}
+
+test "a mistake in unavailable.csv stops both commands" with scenarios {
+  (row, message) = each(
+    ("teacher,Amos,1", `"Amos" isn't in teachers.csv`),
+    ("teacher,,1", "name: can't be blank on a teacher row"),
+    ("room,Ames,1", `"Ames" isn't in rooms.csv`),
+    ("room,R1,9", `"9" isn't in periods.csv`),
+    ("course,Latin,1", `"Latin" isn't a course in sections.csv or requests.csv`),
+    ("class,Algebra,1", "kind: must be teacher, room, course or school"),
+    ("school,Ames,1", "name: must be blank on a school row"),
+  )
+  with_school(lunch_files(row), () => expect_mistake("unavailable.csv, line 3: {message}"))
+}
+
+test "a repeated row of unavailable.csv changes nothing" with scenarios {
+  with_school(lunch_files(), () => {
+    write_file(timetable_file, both_in_period_1)
+    printed = run_command("print tiny")
+    first = open_tiny_school()
+    shown = screen(first)
+    write_file("tiny/unavailable.csv", lunch_files("school,,lunch").unavailable)
+    expect run_command("print tiny") == printed and screen(reopen(first)) == shown
   })
 }

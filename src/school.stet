@@ -1,7 +1,8 @@
-// What the scheduler loads: periods, teachers, rooms, sections and requests. The board changes none
-// of it.
+// What the scheduler loads: periods, teachers, rooms, sections, requests and closed periods. The
+// board changes none of it.
 import csv
 import unicode
+import ./closure { Closure, Scope }
 import ./sheet { Mistake, Name, Names, read_rows }
 import ./span { Length, Period, Span }
 
@@ -28,6 +29,8 @@ pub data School {
   courses: List<Course>,
   sections: List<Section>,
   students: List<Student>,
+  // In the order of unavailable.csv, without repeats.
+  closures: List<Closure>,
   period_names: Names,
   section_names: Names,
 }
@@ -55,20 +58,34 @@ pub fn School.period_heading(self, period: Period) -> Text {
 // Only a short name needs the word "period" before it.
 fn is_short(period_name: Str) -> Bool { unicode.grapheme_count(period_name) <= 3 }
 
+// An unavailable.csv with only its headings.
+pub const nothing_unavailable = "kind,name,period\n"
+
 // The contents of the files that describe a school.
-pub data Files { periods: Text, teachers: Text, rooms: Text, sections: Text, requests: Text }
+pub data Files {
+  periods: Text,
+  teachers: Text,
+  rooms: Text,
+  sections: Text,
+  requests: Text,
+  unavailable: Text = nothing_unavailable,
+}
 
 data PeriodRow { period: Name }
 data TeacherRow { teacher: Name }
 data RoomRow { room: Name, seats: Seats }
 data SectionRow { section: Name, course: Name, teacher: Name, room: Name, length: Length? }
 data RequestRow { student: Name, course: Name }
+data UnavailableRow { kind: Name, name: Name?, period: Name }
 
 PeriodRow is csv.Csv
 TeacherRow is csv.Csv
 RoomRow is csv.Csv
 SectionRow is csv.Csv
 RequestRow is csv.Csv
+UnavailableRow is csv.Csv
+
+type UnavailableKind = teacher | room | course | school
 
 // Fails at the first mistake.
 pub fn parse(files: Files) -> School {
@@ -78,6 +95,7 @@ pub fn parse(files: Files) -> School {
   loader.read_rooms(files.rooms)
   loader.read_sections(files.sections)
   loader.read_requests(files.requests)
+  loader.read_unavailable(files.unavailable)
   loader.finish()
 }
 
@@ -93,6 +111,7 @@ type Loader {
   // Courses and students have no sheet of their own, and are defined where they're first named.
   students: Map<Text, Requester> = Map(),
   course_ids: Map<Text, CourseId> = Map(),
+  closures: Set<Closure> = Set(),
   period_names: Names = Names.new(:periods),
   teacher_names: Names = Names.new(:teachers),
   room_names: Names = Names.new(:rooms),
@@ -168,13 +187,58 @@ fn Loader.course_named(edit self, name: Name) -> CourseId {
   course
 }
 
+fn Loader.read_unavailable(edit self, text: Str) {
+  for (line, row) in read_rows<UnavailableRow>(:unavailable, text) {
+    scope = @scope_of(row, line)
+    period = @period_names.position(row.period, :unavailable, line)
+    @closures.add(Closure { scope, period })
+  }
+}
+
+fn Loader.scope_of(self, row: UnavailableRow, line: Int) -> Scope {
+  kind = UnavailableKind.from_name(unicode.name_key(row.kind))
+    else fail unavailable_mistake(line, "kind: must be teacher, room, course or school")
+  name = row.name else {
+    if kind is :school { return :school }
+    fail unavailable_mistake(line, "name: can't be blank on a {kind.name} row")
+  }
+
+  match kind {
+    :teacher => :teacher(@teacher_names.position(name, :unavailable, line))
+    :room => :room(@room_names.position(name, :unavailable, line))
+    :course => {
+      course = @course_ids.get(unicode.name_key(name)) else fail unavailable_mistake(
+        line,
+        "\"{name}\" isn't a course in sections.csv or requests.csv",
+      )
+      :course(course)
+    }
+    :school => fail unavailable_mistake(line, "name: must be blank on a school row")
+  }
+}
+
+fn unavailable_mistake(line: Int, take message: Text) -> Mistake {
+  Mistake { sheet: :unavailable, line, message }
+}
+
 fn Loader.finish(take self) -> School {
   var students = @students.map((_, requester) => requester.student)
   for edit student in students {
     student.courses.sort_by(course => (@courses[course].sections.size, course))
   }
 
+  closures = @closures.keys()
   Loader { periods, teachers, rooms, courses, sections, period_names, section_names, .. } =
     take self
-  School { periods, teachers, rooms, courses, sections, students, period_names, section_names }
+  School {
+    periods,
+    teachers,
+    rooms,
+    courses,
+    sections,
+    students,
+    closures,
+    period_names,
+    section_names,
+  }
 }

@@ -1,5 +1,5 @@
 import random { Rng }
-import ./helpers { tiny_files }
+import ./helpers { lunch_files, tiny_files }
 import ./model { draw_school }
 
 fn mistake_in(files: Files) -> Text {
@@ -206,4 +206,20 @@ test "an accent is one spelling, whether it was typed as one character or two" {
   requests = "student,course\n\u{e9}1,Art\ne\u{301}1,Band"
   expect parse(Files { ..tiny_files(), requests }).students
     == [Student { name: "\u{e9}1", courses: [1, 2] }]
+}
+
+test "closed periods are read in order, whatever their case and spaces, and repeats count once" {
+  rows = "Teacher, bell ,4\nROOM,r1,3\n\n school , ,lunch\ncourse,BIOLOGY,1\nteacher,Bell,4"
+  expect parse(lunch_files(rows)).closures == [
+    Closure { scope: :school, period: 2 },
+    Closure { scope: :teacher(1), period: 4 },
+    Closure { scope: :room(0), period: 3 },
+    Closure { scope: :course(1), period: 0 },
+  ]
+}
+
+test "a period can be closed to a course that has only a section, or only a request" {
+  files = lunch_files("course,Algebra,1\ncourse,Latin,1")
+  closures = parse(Files { ..files, requests: "student,course\ns1,Latin" }).closures
+  expect closures.map(closure => closure.scope) == [:school, :course(0), :course(2)]
 }

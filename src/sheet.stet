@@ -9,6 +9,7 @@ pub table Sheet | file: Str {
   rooms         | "rooms.csv"
   sections      | "sections.csv"
   requests      | "requests.csv"
+  unavailable   | "unavailable.csv"
   timetable     | "timetable.csv"
 }
 
