@@ -4,7 +4,7 @@ import csv
 import io
 import random { Rng }
 import system { FakeDisk }
-import ./model { Class, Model, draw_school }
+import ./model { Class, Model, draw_restricted_school, draw_school }
 import ./screen { Screen }
 
 with Fs, Disk, FileInfo, FileControl = FakeDisk.new()
@@ -20,8 +20,18 @@ test "in a drawn school, what's shown before a drop is what happens and what's s
   seed: Int,
   any_note: Text,
 ) {
+  play_session(draw_school(seed), seed, any_note)
+}
+
+test "with closed periods too, what's shown is what happens and what's saved" (
+  seed: Int,
+  any_note: Text,
+) {
+  play_session(draw_restricted_school(seed), seed, any_note)
+}
+
+fn play_session(model: Model, seed: Int, any_note: Text) {
   var rng = random.new(seed +% 1)
-  model = draw_school(seed)
   folder.create(".", model.files(), model.board())
   columns = draw_columns(edit rng, model, any_note)
   io.save("./timetable.csv", with_every_cell_quoted(timetable_cells(model, columns)))

@@ -1,5 +1,6 @@
 // Where each section is. This is the only module that can change that, so the claims on Board hold
 // for every board that's drawn, saved or printed.
+import ./closure { Closure, first_closure, meets_when_closed }
 import ./school { School, Section, SectionId }
 import ./span { Period, Span }
 
@@ -11,6 +12,10 @@ pub type Board { pub readonly school: Frozen<School>, pub readonly lanes: List<L
   // Both halves of a double are inside the day.
   claim every id, lane in @lanes {
     if lane is some(first) { first + @school.sections[id].length <= @school.periods.size }
+  }
+  // No section, nor either half of a double, is in a period that's closed to it.
+  claim every id, lane in @lanes {
+    if lane is some(first) { not meets_when_closed(@school, @school.sections[id], first) }
   }
   // No teacher or room is booked twice in a period.
   claim every a, one in @school.sections {
@@ -47,6 +52,7 @@ pub spec fn sections_in_the_way(board: Board, id: Int, lane: Lane) -> [Int] {
 
 pub type Refusal =
   | past_end_of_day
+  | closed(Closure)
   | booked(by: SectionId)  // That section has the teacher or the room.
 
 // Returns a board with every section unplaced.
@@ -80,20 +86,28 @@ pub fn Board.blockers(self, id: SectionId, first: Period) -> List<SectionId> {
   })
 }
 
+// Returns why a section could never start in `first`, wherever the others were.
+pub fn Board.why_not_open(self, id: SectionId, first: Period) -> Refusal? {
+  section = @school.sections[id]
+  if first + section.length > @school.periods.size { return :past_end_of_day }
+  :closed(try first_closure(@school, section, first))
+}
+
 pub fn Board.place(edit self, id: SectionId, first: Period) {
   require id < @lanes.size
   claim identical(@school, old @school)
   claim @lanes == if succeeds { (old @lanes).with_item_at(id, first) } else { old @lanes }
 
-  // A section is never refused a place that's free.
+  // A section is never refused a place that's open and free.
   claim if fails {
     first + @school.sections[id].length > @school.periods.size
+      or meets_when_closed(@school, @school.sections[id], first)
       or any other_id, other in @school.sections {
         other_id != id and is_double_booking(@school.sections[id], first, other, @lanes[other_id])
       }
   }
 
-  if first + @school.sections[id].length > @school.periods.size { fail Refusal.past_end_of_day }
+  if @why_not_open(id, first) is some(refusal) { fail refusal }
   if @blockers(id, first).first() is some(blocker) { fail Refusal.booked(blocker) }
   @lanes[id] = first
 }
@@ -113,7 +127,14 @@ pub fn Board.whereabouts(self, id: SectionId) -> Text {
 
 // Says why section `id` was refused on this board.
 pub fn Board.explain(self, id: SectionId, refusal: Refusal) -> Text {
-  :booked(blocker) = refusal else return "a double period can't start in the last period"
+  match refusal {
+    :past_end_of_day => "a double period can't start in the last period"
+    :closed(closure) => closure.reason(@school)
+    :booked(blocker) => @explain_booking(id, blocker)
+  }
+}
+
+fn Board.explain_booking(self, id: SectionId, blocker: SectionId) -> Text {
   other = @school.sections[blocker]
   when = @whereabouts(blocker)
   if other.teacher == @school.sections[id].teacher {

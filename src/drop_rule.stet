@@ -1,5 +1,6 @@
 // NOTES.md's rule for where a drop leaves each section, and when it's refused. Only claims use it.
 import ./board { Board, Lane, is_double_booking, is_in_the_way, sections_in_the_way }
+import ./closure { meets_when_closed }
 import ./school { School }
 import ./span { Period, Span }
 
@@ -7,6 +8,7 @@ import ./span { Period, Span }
 pub spec fn lanes_after_drop(board: Board, id: Int, lane: Lane) -> List<Lane>? {
   section = try board.school.sections.get(id)
   if lane is some(first) and first + section.length > board.school.periods.size { return none }
+  if lane is some(first) and meets_when_closed(board.school, section, first) { return none }
   lifted = lanes_before_trades(board, id, lane)
   lanes_after_trades(
     board.school,
@@ -32,7 +34,7 @@ spec fn lane_before_trades(board: Board, id: Int, lane: Lane, other: Int) -> Lan
   try board.lanes.get(other)
 }
 
-// Each waiting section in turn takes the earliest free place that uses a vacated period.
+// Each waiting section in turn takes the earliest free, open place that uses a vacated period.
 pub spec fn lanes_after_trades(
   school: School,
   lanes: [Lane],
@@ -70,6 +72,7 @@ pub spec fn can_trade_into(
   section = school.sections.get(id) else return false
   lanes.size == school.sections.size
     and 0 <= first <= school.periods.size - section.length
+    and not meets_when_closed(school, section, first)
     and first < vacated.first + vacated.length
     and vacated.first < first + section.length
     and every other_id, other in school.sections {

@@ -62,6 +62,14 @@ pub fn lunch_files(closed: Str = "") -> Files {
   }
 }
 
+pub fn with_ames_teaching_both(files: Files) -> Files {
+  Files { ..files, sections: files.sections.replace("Bell", "Ames") }
+}
+
+pub fn with_double_biology(files: Files) -> Files {
+  Files { ..files, sections: files.sections.replace("R2,1", "R2,2") }
+}
+
 // Places the first sections in these lanes.
 pub fn board_of(files: Files, lanes: List<Lane>) -> Board {
   var board = Board.new(school.parse(files))

@@ -3,7 +3,7 @@ import extra/tui
 import server/scenarios {
   CommandResult, HostProcess, becomes_true, read_file, run_command, start_command, write_file,
 }
-import ./helpers { lunch_files, pair_files, tiny_files }
+import ./helpers { lunch_files, pair_files, tiny_files, with_ames_teaching_both }
 import ./school { Files, nothing_unavailable }
 
 // Runs a test's commands on a machine that has this school in tiny/. If it closes no period, it has
@@ -294,5 +294,17 @@ test "a repeated row of unavailable.csv changes nothing" with scenarios {
     shown = screen(first)
     write_file("tiny/unavailable.csv", lunch_files("school,,lunch").unavailable)
     expect run_command("print tiny") == printed and screen(reopen(first)) == shown
+  })
+}
+
+test "a section in a closed period is left unplaced, and blocks no later row" with scenarios {
+  with_school(with_ames_teaching_both(lunch_files("course,Algebra,1")), () => {
+    write_file(timetable_file, "section,period,note\nALG-1,1,ask first\nBIO-1,1,\n")
+    warning = "ALG-1 is left unplaced, as Algebra is unavailable in period 1"
+    printed = run_command("print tiny")
+    expect printed.exit_code == 0 and printed.stdout.contains("Period 1\n  BIO-1")
+    expect printed.stderr == "period-board: timetable.csv, line 2: {warning}\n"
+    process = open_tiny_school()
+    expect screen(process).contains(warning)
   })
 }

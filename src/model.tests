@@ -9,6 +9,9 @@ import ./school { Files }
 pub data Class { name: Text, course: Text, teacher: Int, room: Int, length: Int, first: Size? }
 pub data Pupil { name: Text, courses: List<Text> }
 
+// A row of unavailable.csv.
+pub data Closed { kind: Text, name: Text, period: Int }
+
 // A class's position is its section's id on the board.
 pub data Model {
   periods: Int,
@@ -16,6 +19,7 @@ pub data Model {
   seats_by_room: List<Int>,
   classes: List<Class> = [],
   pupils: List<Pupil> = [],
+  closed: List<Closed> = [],
 }
 
 pub const course_names: List<Text> = ["Art", "Band", "Chem", "Drama", "Econ", "French", "Greek"]
@@ -36,6 +40,21 @@ pub fn draw_school(seed: Int) -> Model {
     rng.shuffle(edit wanted)
     wanted.truncate(1 + rng.below(4))
     model.pupils.push(Pupil { name: "S{number.zero_pad(2)}", courses: wanted })
+  }
+
+  model
+}
+
+// The same school with some periods closed. A class that was in one of them is unplaced.
+pub fn draw_restricted_school(seed: Int) -> Model {
+  var rng = random.new(~seed), model = draw_school(seed)
+  for _ in 0..rng.below(2 * model.periods) {
+    (kind, name) = model.classes[rng.below(model.classes.size)].kinds_and_names()[rng.below(4)]
+    model.closed.push(Closed { kind, name, period: rng.below(model.periods) })
+  }
+
+  for id in 0..model.classes.size {
+    if not model.is_well_placed(id) { model.classes[id].first = none }
   }
 
   model
@@ -124,6 +143,10 @@ pub fn Model.files(self) -> Files {
     for course in pupil.courses { files.requests.add("{pupil.name},{course}\n") }
   }
 
+  for row in @closed {
+    files.unavailable.add("{row.kind},{row.name},{row.period + 1}\n")
+  }
+
   files
 }
 
@@ -140,6 +163,17 @@ pub fn Class.meets_in(self, periods: [Int]) -> Bool {
   @periods().any(period => periods.has(period))
 }
 
+// Returns each way in which a row of unavailable.csv can apply to this class.
+fn Class.kinds_and_names(self) -> List<(Text, Text)> {
+  [("teacher", "T{@teacher}"), ("room", "R{@room}"), ("course", @course), ("school", "")]
+}
+
+fn Model.rows_against(self, class: Class) -> List<Closed> {
+  @closed.filter(
+    row => class.meets_in([row.period]) and class.kinds_and_names().has((row.kind, row.name))
+  )
+}
+
 // Returns the other classes that have this one's teacher or room while it meets.
 fn Model.in_the_way_of(self, id: Size) -> List<Size> {
   class = @classes[id]
@@ -153,7 +187,11 @@ fn Model.in_the_way_of(self, id: Size) -> List<Size> {
 }
 
 fn Model.is_well_placed(self, id: Size) -> Bool {
-  @classes[id].periods().all(period => period < @periods) and @in_the_way_of(id).is_empty()
+  @is_open_to(@classes[id]) and @in_the_way_of(id).is_empty()
+}
+
+pub fn Model.is_open_to(self, class: Class) -> Bool {
+  class.periods().all(period => period < @periods) and @rows_against(class).is_empty()
 }
 
 // Tries every choice of sections.
@@ -187,7 +225,23 @@ pub fn Model.after_drop(self, id: Size, lane: Size?) -> Model? {
   after
 }
 
-// Gives a class the earliest free place that uses one of these periods.
+// Returns the reason for a drop that's refused, or none if the only reason is a booking.
+pub fn Model.reason_against(self, id: Size, lane: Size?) -> Text? {
+  var after = copy self
+  after.classes[id].first = lane
+  if after.classes[id].meets_in([@periods]) {
+    return "a double period can't start in the last period"
+  }
+
+  row = try @rows_against(after.classes[id]).first()
+  match row.kind {
+    "school" => "there are no classes in period {row.period + 1}"
+    "room" => "room {row.name} is unavailable in period {row.period + 1}"
+    else => "{row.name} is unavailable in period {row.period + 1}"
+  }
+}
+
+// Gives a class the earliest free, open place that uses one of these periods.
 fn Model.with_class_in(self, id: Size, periods: [Int]) -> Model? {
   var after = copy self
   for first in 0..@periods {

@@ -3,6 +3,7 @@ import ./board { Board, Lane, Refusal, is_double_booking, sections_in_the_way }
 import ./clashes {
   clashing_students, has_clash, ids_with_clashes, placed_span, students_with_clashes,
 }
+import ./closure { meets_when_closed }
 import ./drop_rule {
   can_trade_into, earliest_place, lanes_after_drop, lanes_after_trades, lanes_before_trades,
   origin_of,
@@ -38,10 +39,11 @@ pub fn preview(board: Board, id: SectionId, lane: Lane) -> Preview {
   claim if succeeds { has_exact_numbers(board, result) }
   claim if succeeds { result.helped() == clashing_only_on(board, result.after) }
 
-  // The Unplaced lane is never refused, and nor is one that's free.
+  // The Unplaced lane is never refused, and nor is one that's open and free.
   claim if fails {
     lane is some(first)
       and (first + board.school.sections[id].length > board.school.periods.size
+        or meets_when_closed(board.school, board.school.sections[id], first)
         or sections_in_the_way(board, id, lane).size > 0)
   }
 
@@ -150,7 +152,7 @@ fn move_section(edit board: Board, id: SectionId, lane: Lane) -> List<SectionId>
   in_the_way
 }
 
-// Puts a section in the earliest free place that uses one of the vacated periods, if there is one.
+// Puts a section in the earliest free, open place that uses a vacated period, if there is one.
 fn place_over(edit board: Board, id: SectionId, vacated: Span) -> Bool {
   claim moved_only(old board, board, [id])
   claim result == (earliest_place(board.school, (old board).lanes, id, vacated) is not none)

@@ -1,7 +1,7 @@
 import ./helpers {
   TinyPeriod, TinySection, algebra_1, algebra_2, art, band, chem, tiny_board, tiny_board_after,
 }
-import ./model { draw_school }
+import ./model { Model, draw_restricted_school, draw_school }
 
 test "a preview gives the gain, and how many students are helped and hurt" {
   board = tiny_board([0, 2, 3, 2, none])
@@ -47,13 +47,30 @@ test "a move to a free place is always allowed, and moves nothing else" (
 }
 
 test "every move in a drawn school is previewed as the plain rules say" (seed: Int) {
-  model = draw_school(seed)
+  expect_previews_to_match(draw_school(seed))
+}
+
+test "every move in a school with closed periods is previewed as the plain rules say" (seed: Int) {
+  expect_previews_to_match(draw_restricted_school(seed))
+}
+
+fn refusal_of(board: Board, id: SectionId, lane: Lane) -> Refusal {
+  _ = preview(board, id, lane) catch refusal { return refusal }
+  panic("the move was allowed")
+}
+
+fn expect_previews_to_match(model: Model) {
   board = model.board()
   for id in 0..model.classes.size {
     for first in -1..model.periods {
       lane = Size.of(first)  // -1 stands for the Unplaced lane.
       after = model.after_drop(id, lane) else {
-        expect preview(board, id, lane) fails :booked(_) | :past_end_of_day
+        refusal = refusal_of(board, id, lane)
+        match model.reason_against(id, lane) {
+          some(reason) => expect board.explain(id, refusal) == reason
+          none => expect refusal is :booked(_)
+        }
+
         continue
       }
 

@@ -18,3 +18,9 @@ pub fn Screen.press(edit self, keys: Str) -> Frame {
   @session.send_keys(keys, uses_alt: false)
   @session.render((edit provider) => with ui.View = edit provider { show(edit @app) })
 }
+
+// Returns what's written above each lane while a section is in hand, as in "0, now, +1, no".
+pub fn lane_labels(shown: Str) -> Text {
+  parts = shown.lines()[2].split_text("┼").list()
+  parts[1..].map(part => "{part.replace("─", "").trim()}").join(", ")
+}

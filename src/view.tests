@@ -3,9 +3,12 @@ import random { Rng }
 import system { FakeDisk }
 import extra/tui { Frame }
 import ./board { Board }
-import ./helpers { board_of, pair_files, tiny_board, tiny_files }
+import ./helpers {
+  board_of, lunch_files, pair_files, tiny_board, tiny_files, with_ames_teaching_both,
+  with_double_biology,
+}
 import ./school { Files }
-import ./screen { Screen }
+import ./screen { Screen, lane_labels }
 import ./timetable { Layout }
 
 with Fs, Disk, FileInfo, FileControl = FakeDisk.new()
@@ -423,4 +426,47 @@ test "wherever periods are named, only short names get the word period" (seed: I
   for (keys, expected) in steps {
     expect screen.press(keys).text().words().list().join(" ").contains(expected)
   }
+}
+
+const part_time_ames = "teacher,Ames,4\nroom,R1,3\nTeacher, ames ,3"
+
+test "a closed lane is refused, with the reason from the first row that applies" {
+  var screen = Screen(board_of(lunch_files(part_time_ames), [0, 0]))
+  expect lane_labels(screen.press("\rl").text()) == "0, now, +1, no, no, no"
+  reasons = [
+    "there are no classes in Lunch",
+    "room R1 is unavailable in period 3",
+    "Ames is unavailable in period 4",
+  ]
+  for reason in reasons {
+    expect screen.press("l\r").text().contains("Not here: {reason}\n")
+    expect screen.app.board().lanes == [0, 0] and Fs.files.is_empty()
+  }
+}
+
+test "a double needs both of its periods open" {
+  var screen = Screen(board_of(with_double_biology(lunch_files()), [0, 0]))
+  expect lane_labels(screen.press("j\r").text()) == "0, now, no, no, +1, no"
+  for _ in 0..2 {
+    expect screen.press("l").text().contains("there are no classes in Lunch")
+  }
+
+  expect screen.press("ll").text().contains("a double period can't start in the last period")
+}
+
+fn double_and_single_for_ames(closed: Str) -> Board {
+  board_of(with_double_biology(with_ames_teaching_both(lunch_files(closed))), [3, 0])
+}
+
+test "a traded section passes over a place that's closed to it" {
+  var screen = Screen(double_and_single_for_ames("course,Algebra,1"))
+  expect screen.press("hh\rlll").text().contains("↔ ALG-1 moves to period 2")
+  _ = screen.press("\r")
+  expect screen.app.board().lanes == [1, 3]
+}
+
+test "a trade is refused if every place that's left is closed" {
+  var screen = Screen(double_and_single_for_ames("course,Algebra,1\ncourse,Algebra,2"))
+  expect lane_labels(screen.press("hh\rlll\r").text()) == "-1, now, no, no, no, no"
+  expect screen.app.board().lanes == [3, 0]
 }
