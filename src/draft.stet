@@ -2,9 +2,10 @@
 // class, so the previews have nothing to say until there's a draft.
 import random
 import ./board { Board }
+import ./school { SectionId }
 
 // Spreads each course's unplaced sections over the day, without looking at the requests. A section
-// with no free period stays unplaced.
+// with no free, open period stays unplaced.
 pub fn fill(start: Board) -> Board {
   claim identical(result.school, start.school)
   claim every id, lane in start.lanes { lane is none or result.lanes[id] == lane }
@@ -12,8 +13,7 @@ pub fn fill(start: Board) -> Board {
   school = start.school
   var board = copy start
   var tie_breaker = random.new(1)  // The seed is fixed, so that a board always fills the same way.
-  doubles_first = school.section_ids().sorted_by(id => -school.sections[id].length)
-  for id in doubles_first {
+  for id in fewest_open_places_first(start) {
     invariant every kept, lane in start.lanes { lane is none or board.lanes[kept] == lane }
 
     if start.lanes[id] is not none { continue }
@@ -28,4 +28,12 @@ pub fn fill(start: Board) -> Board {
   }
 
   board
+}
+
+// Places that are booked count too. Where nothing is closed, this puts the doubles first.
+fn fewest_open_places_first(board: Board) -> List<SectionId> {
+  ids = board.school.section_ids()
+  day: List<Size> = List.filled_by(board.school.periods.size, period => period)
+  open_places = ids.map(id => day.count(first => board.why_not_open(id, first) is none))
+  ids.sorted_by(id => open_places[id])
 }

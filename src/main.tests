@@ -308,3 +308,14 @@ test "a section in a closed period is left unplaced, and blocks no later row" wi
     expect screen(process).contains(warning)
   })
 }
+
+test "f starts with the section that has the fewest open places" with scenarios {
+  closed = "teacher,Ames,4\ncourse,Biology,3\ncourse,Chemistry,2\ncourse,Chemistry,3"
+  var files = with_ames_teaching_both(lunch_files(closed))
+  files.sections.add("\nCHE-1,Chemistry,Ames,R1,1")
+  with_school(files, () => {
+    process = open_tiny_school()
+    press(process, "f", "Placed 3 sections")
+    expect read_file(timetable_file) == "section,period\r\nALG-1,3\r\nBIO-1,2\r\nCHE-1,1\r\n"
+  })
+}
