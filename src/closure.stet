@@ -37,6 +37,12 @@ fn Scope.includes(self, section: Section) -> Bool {
   }
 }
 
+// A row for a room or a course doesn't count, even if that's all that the teacher has.
+pub fn is_closed_to_teacher(school: School, teacher: TeacherId, period: Period) -> Bool {
+  school.closures.has(Closure { scope: :school, period })
+    or school.closures.has(Closure { scope: :teacher(teacher), period })
+}
+
 pub fn Closure.reason(self, school: School) -> Text {
   when = school.span_phrase(Span { first: @period, length: 1 })
   match @scope {

@@ -2,6 +2,7 @@
 import unicode
 import extra/tui { Frame, Style }
 import ./carry { Carry, Outcome }
+import ./closure { is_closed_to_teacher }
 import ./grid { Cell, Grid, lane_at }
 import ./report { Report }
 import ./school { School, Section, SectionId }
@@ -69,7 +70,7 @@ pub fn paint(edit frame: Frame, report: Report, cursor: Cell) {
   selected = grid.section_at(cursor)
   paint_grid(edit frame, viewport, report, grid, selected)
   if selected is none {
-    blank = fitted("", viewport.lane_width - 1)
+    blank = empty_cell_text(viewport, report.board.school, grid, cursor)
     frame.put(viewport.x(cursor.column), viewport.y(cursor.row), blank, Style { reverse: true })
   }
 }
@@ -173,10 +174,11 @@ fn paint_row(
   row: Size,
   selected: SectionId?,
 ) {
+  school = report.board.school
   y = viewport.y(row)
   content = grid.rows[row]
   if row == grid.first_row_of(content.teacher) {
-    name = report.board.school.teachers[content.teacher]
+    name = school.teachers[content.teacher]
     frame.put(0, y, fitted(name, viewport.teacher_width - 1), Style { color: :cyan })
   }
 
@@ -185,6 +187,7 @@ fn paint_row(
     x = viewport.x(column)
     frame.put(x - 1, y, "│", muted)
     id = content.cells[column] else {
+      frame.put(x, y, empty_cell_text(viewport, school, grid, Cell { row, column }), muted)
       column += 1
       continue
     }
@@ -194,6 +197,12 @@ fn paint_row(
     frame.put(x, y, card_text(viewport, report, id, lanes), card_style(report, id, selected))
     column += lanes
   }
+}
+
+fn empty_cell_text(viewport: Viewport, school: School, grid: Grid, cell: Cell) -> Text {
+  is_closed = lane_at(cell.column) is some(period)
+    and is_closed_to_teacher(school, grid.rows[cell.row].teacher, period)
+  (if is_closed { "░" } else { " " }).repeat(viewport.lane_width - 1)
 }
 
 // The marks repeat what the colors say, for a terminal that has none.

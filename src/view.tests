@@ -470,3 +470,15 @@ test "a trade is refused if every place that's left is closed" {
   expect lane_labels(screen.press("hh\rlll\r").text()) == "-1, now, no, no, no, no"
   expect screen.app.board().lanes == [3, 0]
 }
+
+test "an empty cell is shaded if a teacher row or a school row closes it, even under the cursor" {
+  closed = part_time_ames + "\nroom,R2,2\ncourse,Biology,3"
+  var screen = Screen(board_of(lunch_files(closed), [0, 0]), (60, 12))
+  frame = screen.press(each("", "ll"))
+  expect frame.text().lines()[1..5].map(line => line.trim_end()).join("\n") == """
+         │Unplaced│Period 1│Period 2│Lunch   │Period 3│Period 4
+    ─────┼────────┼────────┼────────┼────────┼────────┼─────────
+    Ames │        │ALG-1!  │        │░░░░░░░░│░░░░░░░░│░░░░░░░░
+    Bell │        │BIO-1!  │        │░░░░░░░░│        │
+    """
+}
