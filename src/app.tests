@@ -27,7 +27,9 @@ test "with closed periods too, what's shown is what happens and what's saved" (
   seed: Int,
   any_note: Text,
 ) {
-  play_session(draw_restricted_school(seed), seed, any_note)
+  var model = draw_restricted_school(seed)
+  for edit class in model.classes { class.is_pinned = false }  // No file can hold a pin yet.
+  play_session(model, seed, any_note)
 }
 
 fn play_session(model: Model, seed: Int, any_note: Text) {

@@ -1,5 +1,5 @@
-// Where each section is. This is the only module that can change that, so the claims on Board hold
-// for every board that's drawn, saved or printed.
+// Where each section is, and which are pinned. This is the only module that can change that, so the
+// claims on Board hold for every board that's drawn, saved or printed.
 import ./closure { Closure, first_closure, meets_when_closed }
 import ./school { School, Section, SectionId }
 import ./span { Period, Span }
@@ -7,8 +7,17 @@ import ./span { Period, Span }
 // The period in which a section starts, or none if it's unplaced.
 pub type Lane = Period?
 
-pub type Board { pub readonly school: Frozen<School>, pub readonly lanes: List<Lane> }
+pub type Board {
+  pub readonly school: Frozen<School>,
+  pub readonly lanes: List<Lane>,
+  pub readonly is_pinned: List<Bool>,
+}
   claim @lanes.size == @school.sections.size
+  claim @is_pinned.size == @lanes.size
+  // Only a placed section is pinned.
+  claim every id, lane in @lanes {
+    if @is_pinned[id] { lane is not none }
+  }
   // Both halves of a double are inside the day.
   claim every id, lane in @lanes {
     if lane is some(first) { first + @school.sections[id].length <= @school.periods.size }
@@ -23,6 +32,13 @@ pub type Board { pub readonly school: Frozen<School>, pub readonly lanes: List<L
       if a != b { not is_double_booking(one, @lanes[a], other, @lanes[b]) }
     }
   }
+
+// Each section that's pinned on either board is in the same lane on both.
+pub spec fn pins_hold(one: Board, other: Board) -> Bool {
+  one.lanes.size == other.lanes.size and every id, lane in one.lanes {
+    if one.is_pinned[id] or other.is_pinned[id] { other.lanes[id] == lane }
+  }
+}
 
 pub spec fn is_double_booking(
   one: Section,
@@ -53,12 +69,14 @@ pub spec fn sections_in_the_way(board: Board, id: Int, lane: Lane) -> [Int] {
 pub type Refusal =
   | past_end_of_day
   | closed(Closure)
+  | pinned(SectionId)      // That section would have to move.
   | booked(by: SectionId)  // That section has the teacher or the room.
 
 // Returns a board with every section unplaced.
 pub fn Board.new(take school: School) -> Board {
   lanes = List<Lane>.filled(school.sections.size, none)
-  Board { school: Frozen.of(school), lanes }
+  is_pinned = List.filled(school.sections.size, false)
+  Board { school: Frozen.of(school), lanes, is_pinned }
 }
 
 pub fn Board.span_of(self, id: SectionId) -> Span? {
@@ -96,17 +114,20 @@ pub fn Board.why_not_open(self, id: SectionId, first: Period) -> Refusal? {
 pub fn Board.place(edit self, id: SectionId, first: Period) {
   require id < @lanes.size
   claim identical(@school, old @school)
+  claim @is_pinned == old @is_pinned and pins_hold(old self, self)
   claim @lanes == if succeeds { (old @lanes).with_item_at(id, first) } else { old @lanes }
 
-  // A section is never refused a place that's open and free.
+  // A section that isn't pinned is never refused a place that's open and free.
   claim if fails {
-    first + @school.sections[id].length > @school.periods.size
+    @is_pinned[id]
+      or first + @school.sections[id].length > @school.periods.size
       or meets_when_closed(@school, @school.sections[id], first)
       or any other_id, other in @school.sections {
         other_id != id and is_double_booking(@school.sections[id], first, other, @lanes[other_id])
       }
   }
 
+  if @is_pinned[id] { fail Refusal.pinned(id) }
   if @why_not_open(id, first) is some(refusal) { fail refusal }
   if @blockers(id, first).first() is some(blocker) { fail Refusal.booked(blocker) }
   @lanes[id] = first
@@ -114,9 +135,17 @@ pub fn Board.place(edit self, id: SectionId, first: Period) {
 
 pub fn Board.unplace(edit self, id: SectionId) {
   claim identical(@school, old @school)
-  claim @lanes == (old @lanes).with_item_at(id, none)
+  claim @is_pinned == old @is_pinned and fails == @is_pinned[id]
+  claim @lanes == if succeeds { (old @lanes).with_item_at(id, none) } else { old @lanes }
 
+  if @is_pinned[id] { fail Refusal.pinned(id) }
   @lanes[id] = none
+}
+
+pub fn Board.set_pinned(edit self, id: SectionId, is_pinned: Bool) {
+  require id < @lanes.size and @lanes[id] is not none
+
+  @is_pinned[id] = is_pinned
 }
 
 // Says "period 3", "periods 3-4", "Lunch" or "unplaced".
@@ -130,6 +159,7 @@ pub fn Board.explain(self, id: SectionId, refusal: Refusal) -> Text {
   match refusal {
     :past_end_of_day => "a double period can't start in the last period"
     :closed(closure) => closure.reason(@school)
+    :pinned(pinned) => "{@school.sections[pinned].name} is pinned"
     :booked(blocker) => @explain_booking(id, blocker)
   }
 }

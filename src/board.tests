@@ -29,3 +29,13 @@ test "a double is refused if its second half is booked, or is after the last per
   expect board.place(chem, 0) fails :booked(2)
   expect board.place(chem, 3) fails :past_end_of_day
 }
+
+test "a pinned section can't be moved or unplaced until it's unpinned" {
+  var board = tiny_board([0])
+  board.set_pinned(chem, true)
+  expect board.place(chem, 1) fails :pinned(0)
+  expect board.unplace(chem) fails :pinned(0)
+  expect board.lanes[chem] == 0 and board.explain(chem, :pinned(chem)) == "CHEM is pinned"
+  board.set_pinned(chem, false)
+  board.place(chem, 1)
+}

@@ -9,6 +9,7 @@ pub spec fn lanes_after_drop(board: Board, id: Int, lane: Lane) -> List<Lane>? {
   section = try board.school.sections.get(id)
   if lane is some(first) and first + section.length > board.school.periods.size { return none }
   if lane is some(first) and meets_when_closed(board.school, section, first) { return none }
+  if is_stopped_by_a_pin(board, id, lane) { return none }
   lifted = lanes_before_trades(board, id, lane)
   lanes_after_trades(
     board.school,
@@ -16,6 +17,12 @@ pub spec fn lanes_after_drop(board: Board, id: Int, lane: Lane) -> List<Lane>? {
     sections_in_the_way(board, id, lane),
     origin_of(board, id),
   )
+}
+
+pub spec fn is_stopped_by_a_pin(board: Board, id: Int, lane: Lane) -> Bool {
+  any other, is_pinned in board.is_pinned {
+    is_pinned and (other == id or is_in_the_way(board, id, lane, other))
+  }
 }
 
 pub spec fn origin_of(board: Board, id: Int) -> Span? {

@@ -6,7 +6,16 @@ import ./board { Board }
 import ./helpers { board_of }
 import ./school { Files }
 
-pub data Class { name: Text, course: Text, teacher: Int, room: Int, length: Int, first: Size? }
+pub data Class {
+  name: Text,
+  course: Text,
+  teacher: Int,
+  room: Int,
+  length: Int,
+  first: Size?,
+  is_pinned: Bool = false,
+}
+
 pub data Pupil { name: Text, courses: List<Text> }
 
 // A row of unavailable.csv.
@@ -45,7 +54,7 @@ pub fn draw_school(seed: Int) -> Model {
   model
 }
 
-// The same school with some periods closed. A class that was in one of them is unplaced.
+// The same school with closed periods and pins. A class that was in a closed period is unplaced.
 pub fn draw_restricted_school(seed: Int) -> Model {
   var rng = random.new(~seed), model = draw_school(seed)
   for _ in 0..rng.below(2 * model.periods) {
@@ -55,6 +64,7 @@ pub fn draw_restricted_school(seed: Int) -> Model {
 
   for id in 0..model.classes.size {
     if not model.is_well_placed(id) { model.classes[id].first = none }
+    model.classes[id].is_pinned = model.classes[id].first is not none and rng.below(4) == 0
   }
 
   model
@@ -152,7 +162,14 @@ pub fn Model.files(self) -> Files {
 
 pub fn Model.lanes(self) -> List<Size?> { @classes.map(class => class.first) }
 
-pub fn Model.board(self) -> Board { board_of(@files(), @lanes()) }
+pub fn Model.board(self) -> Board {
+  var board = board_of(@files(), @lanes())
+  for id, class in @classes {
+    if class.is_pinned { board.set_pinned(id, true) }
+  }
+
+  board
+}
 
 pub fn Class.periods(self) -> List<Int> {
   first = @first else return []
@@ -218,6 +235,7 @@ pub fn Model.after_drop(self, id: Size, lane: Size?) -> Model? {
   after.classes[id].first = lane
   left = @classes[id].periods().filter(period => not after.classes[id].meets_in([period]))
   in_the_way = after.in_the_way_of(id)
+  if (in_the_way + [id]).any(moved => @classes[moved].is_pinned) { return none }
   for other in in_the_way { after.classes[other].first = none }
   if not after.is_well_placed(id) { return none }
 
@@ -227,13 +245,18 @@ pub fn Model.after_drop(self, id: Size, lane: Size?) -> Model? {
 
 // Returns the reason for a drop that's refused, or none if the only reason is a booking.
 pub fn Model.reason_against(self, id: Size, lane: Size?) -> Text? {
+  if @classes[id].is_pinned { return "{@classes[id].name} is pinned" }
   var after = copy self
   after.classes[id].first = lane
   if after.classes[id].meets_in([@periods]) {
     return "a double period can't start in the last period"
   }
 
-  row = try @rows_against(after.classes[id]).first()
+  row = @rows_against(after.classes[id]).first() else {
+    pinned = try after.in_the_way_of(id).first_where(other => @classes[other].is_pinned)
+    return "{@classes[pinned].name} is pinned"
+  }
+
   match row.kind {
     "school" => "there are no classes in period {row.period + 1}"
     "room" => "room {row.name} is unavailable in period {row.period + 1}"

@@ -1,12 +1,12 @@
 // What dropping a section in a lane would do.
-import ./board { Board, Lane, Refusal, is_double_booking, sections_in_the_way }
+import ./board { Board, Lane, Refusal, is_double_booking, pins_hold, sections_in_the_way }
 import ./clashes {
   clashing_students, has_clash, ids_with_clashes, placed_span, students_with_clashes,
 }
 import ./closure { meets_when_closed }
 import ./drop_rule {
-  can_trade_into, earliest_place, lanes_after_drop, lanes_after_trades, lanes_before_trades,
-  origin_of,
+  can_trade_into, earliest_place, is_stopped_by_a_pin, lanes_after_drop, lanes_after_trades,
+  lanes_before_trades, origin_of,
 }
 import ./school { SectionId }
 import ./span { Span }
@@ -39,8 +39,13 @@ pub fn preview(board: Board, id: SectionId, lane: Lane) -> Preview {
   claim if succeeds { has_exact_numbers(board, result) }
   claim if succeeds { result.helped() == clashing_only_on(board, result.after) }
 
-  // The Unplaced lane is never refused, and nor is one that's open and free.
-  claim if fails {
+  // No move shifts a pinned section, or adds or removes a pin.
+  claim if succeeds {
+    pins_hold(board, result.after) and result.after.is_pinned == board.is_pinned
+  }
+
+  // Pins aside, the Unplaced lane is never refused, and nor is one that's open and free.
+  claim if fails and not board.is_pinned[id] {
     lane is some(first)
       and (first + board.school.sections[id].length > board.school.periods.size
         or meets_when_closed(board.school, board.school.sections[id], first)
@@ -101,6 +106,7 @@ pub spec fn is_move(
 
 pub spec fn moved_only(before: Board, after: Board, moved: [SectionId]) -> Bool {
   identical(after.school, before.school)
+    and after.is_pinned == before.is_pinned
     and every id, lane in before.lanes { moved.has(id) or after.lanes[id] == lane }
 }
 
@@ -121,6 +127,9 @@ fn move_section(edit board: Board, id: SectionId, lane: Lane) -> List<SectionId>
   }
 
   first = lane else return []
+
+  // The end of the day and a closed period are given as the reason before a pin is.
+  if board.why_not_open(id, first) is some(refusal) { fail refusal }
   in_the_way = board.blockers(id, first)
   spec waiting = sections_in_the_way(old board, id, lane)
   prove in_the_way.map(other => Int(other)) == waiting
@@ -129,7 +138,7 @@ fn move_section(edit board: Board, id: SectionId, lane: Lane) -> List<SectionId>
       board.lanes[each] == if each == id or in_the_way[..at].has(each) { none } else { was }
     }
 
-    board.unplace(other)
+    board.unplace(other)  // This fails if it's pinned.
   }
 
   board.place(id, first)

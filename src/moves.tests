@@ -50,7 +50,7 @@ test "every move in a drawn school is previewed as the plain rules say" (seed: I
   expect_previews_to_match(draw_school(seed))
 }
 
-test "every move in a school with closed periods is previewed as the plain rules say" (seed: Int) {
+test "with closed periods and pins too, every move is as the plain rules say" (seed: Int) {
   expect_previews_to_match(draw_restricted_school(seed))
 }
 
@@ -105,4 +105,26 @@ test "the drawn schools have gains, losses, refusals and trades of up to four se
 
   expect kinds.keys().sorted()
     == ["0 traded", "1 traded", "2 traded", "3 traded", "4 traded", "helps and hurts", "refused"]
+}
+
+test "the drawn schools have lanes with several reasons, and trades that a closure diverts" {
+  var kinds = Set<Text>()
+  for seed in 0..300 {
+    model = draw_restricted_school(seed)
+    (board, all_open) = (model.board(), Model { ..model, closed: [] })
+    for id in board.school.section_ids().filter(each => not board.is_pinned[each]) {
+      for first in 0..model.periods {
+        pins = board.blockers(id, first).count(other => board.is_pinned[other])
+        if pins > 1 { kinds.add("two pins") }
+        if pins > 0 and board.why_not_open(id, first) is :closed(_) { kinds.add("closed, pin") }
+        if pins > 0 and board.why_not_open(id, first) is :past_end_of_day { kinds.add("end, pin") }
+        if model.after_drop(id, first) is some(after)
+            and all_open.after_drop(id, first)?.lanes() != after.lanes() {
+          kinds.add("diverted")
+        }
+      }
+    }
+  }
+
+  expect kinds.keys().sorted() == ["closed, pin", "diverted", "end, pin", "two pins"]
 }
