@@ -28,7 +28,7 @@ test "with closed periods too, what's shown is what happens and what's saved" (
   any_note: Text,
 ) {
   var model = draw_restricted_school(seed)
-  for edit class in model.classes { class.is_pinned = false }  // No file can hold a pin yet.
+  for edit class in model.classes { class.is_pinned = false }  // The keys don't handle pins yet.
   play_session(model, seed, any_note)
 }
 

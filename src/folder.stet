@@ -78,14 +78,16 @@ pub fn save_timetable(folder: Path, board: Board, edit snapshot: Snapshot) {
   claim if succeeds {
     last io.save(to, contents, is_durable) returned _
       and to == sheet_path(folder, :timetable)
-      and contents == timetable.encode(board, snapshot.layout.value).bytes
+      and contents == timetable.encode(board, (old snapshot).layout.value).bytes
       and is_durable
       and snapshot.contents.value is some(remembered)
       and remembered == contents
   }
 
   claim if fails { identical(snapshot, old snapshot) }
-  claim identical(snapshot.layout, (old snapshot).layout)
+  claim if succeeds {
+    identical(snapshot.layout.value, (old snapshot).layout.after_saving(board))
+  }
 
   // Nothing is written or removed until the file has been read again, and found unchanged.
   claim never uses files except [io.read, io.save, io.remove]
@@ -105,6 +107,7 @@ pub fn save_timetable(folder: Path, board: Board, edit snapshot: Snapshot) {
   }
 
   snapshot.contents = Frozen.of(encoded)
+  snapshot.layout = Frozen.of(snapshot.layout.after_saving(board))
 }
 
 fn read_if_there(path: Path) -> List<u8>? {

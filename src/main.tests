@@ -319,3 +319,27 @@ test "f starts with the section that has the fewest open places" with scenarios 
     expect read_file(timetable_file) == "section,period\r\nALG-1,3\r\nBIO-1,2\r\nCHE-1,1\r\n"
   })
 }
+
+test "a pinned row is placed before an earlier one that isn't" with scenarios {
+  with_school(with_ames_teaching_both(lunch_files()), () => {
+    write_file(timetable_file, "section,period,Pinned\nALG-1,1,\nBIO-1,1,YES\n")
+    warning = "line 2: ALG-1 is left unplaced, as Ames teaches BIO-1 in period 1"
+    printed = run_command("print tiny")
+    expect printed.exit_code == 0 and printed.stderr == "period-board: timetable.csv, {warning}\n"
+    expect printed.stdout.contains("Period 1\n  BIO-1  Biology  Ames  R2")
+  })
+}
+
+test "a pin that can't be kept or read stops both commands" with scenarios {
+  refused = "BIO-1 is pinned, but can't be placed, as"
+  (rows, message): (Text, Text) = each(
+    ("ALG-1,1,yes\nBIO-1,1,YES", "{refused} Ames teaches ALG-1 in period 1"),
+    ("ALG-1,1,\nBIO-1,Lunch,yes", "{refused} there are no classes in Lunch"),
+    ("ALG-1,1,\nBIO-1,,yes", "BIO-1 is pinned, but has no period"),
+    ("ALG-1,1,\nBIO-1,2,maybe", "pinned: must be yes, or blank"),
+  )
+  with_school(with_ames_teaching_both(lunch_files()), () => {
+    write_file(timetable_file, "section,period,Pinned\n{rows}\n")
+    expect_mistake("timetable.csv, line 3: {message}")
+  })
+}

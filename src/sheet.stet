@@ -13,7 +13,7 @@ pub table Sheet | file: Str {
   timetable     | "timetable.csv"
 }
 
-const optional_columns: [Str] = ["length"]
+const optional_columns: [Str] = ["length", "pinned"]
 
 // Something that's wrong in a file, in words that the scheduler can act on.
 pub data Mistake { sheet: Sheet, line: Int, message: Text }
@@ -115,10 +115,11 @@ fn check_columns(sheet: Sheet, line: Size, names: [Text], wanted: [Text]) {
     fail csv.ParseError { line, kind: :duplicate_column }
   }
 
-  // Where a column is left out, an extra one may be the same column under another name.
+  // Where the length is left out, an extra column may be the length under another name.
   has_extra_column = names.any(name => not wanted.has(name))
   for column in wanted {
-    if not names.has(column) and (has_extra_column or not optional_columns.has(column)) {
+    is_optional = optional_columns.has(column) and not (column == "length" and has_extra_column)
+    if not names.has(column) and not is_optional {
       fail Mistake { sheet, line, message: "there's no column called \"{column}\"" }
     }
   }

@@ -1,21 +1,30 @@
 // timetable.csv, which has the first period of each section that's placed, and the scheduler's
-// notes.
+// pins and notes.
 import csv
 import unicode
 import ./board { Board }
 import ./school { School, SectionId }
 import ./sheet { Mistake, Name, read_cells, read_rows }
+import ./span { Period }
 
-data PlacementRow { section: Name, period: Name? }
+type PinCell = Text where unicode.name_key(it) is "yes" | "", "must be yes, or blank"
+
+data PlacementRow { section: Name, period: Name?, pinned: PinCell = "" }
 PlacementRow is csv.Csv { is_saved = true }
 
 const byte_order_mark = "\u{feff}"
+
+type PinColumn =
+  | missing
+  | found(at: Size)
+  | added  // It's to the right of the columns that were read.
 
 // What a save keeps of the file that was read. A note is any text in an extra column.
 pub type Layout {
   headings: List<Text>,
   section_column: Size,
   period_column: Size,
+  pin_column: PinColumn,
   // The row of each section that has a note, as it was read.
   noted_rows: Map<SectionId, List<Text>> = Map(),
   // Without its mark, a spreadsheet would garble the accents in a note.
@@ -28,17 +37,29 @@ fn Layout.new(take headings: List<Text>) -> Layout {
     headings,
     section_column: names.find("section") else panic("the columns have been checked"),
     period_column: names.find("period") else panic("the columns have been checked"),
+    pin_column: if names.find("pinned") is some(at) { :found(at) } else { :missing },
   }
 }
 
 // The layout of a new file.
-pub fn Layout.plain() -> Layout { Layout(csv.column_names<PlacementRow>()) }
+pub fn Layout.plain() -> Layout { Layout(["section", "period"]) }
+
+// The first pin adds its column, which then stays.
+pub fn Layout.after_saving(self, board: Board) -> Layout {
+  claim identical(result, self)
+    or (@pin_column is :missing and identical(result, Layout { ..self, pin_column: :added }))
+
+  is_first_pin = @pin_column is :missing and board.is_pinned.has(true)
+  Layout { ..copy self, pin_column: if is_first_pin { :added } else { @pin_column } }
+}
+
+fn Layout.is_extra(self, column: Size) -> Bool {
+  column != @section_column and column != @period_column and @pin_column != :found(column)
+}
 
 fn Layout.has_note(self, cells: [Text]) -> Bool {
   for column, cell in cells {
-    if column != @section_column and column != @period_column and not cell.is_empty() {
-      return true
-    }
+    if @is_extra(column) and not cell.is_empty() { return true }
   }
 
   false
@@ -47,9 +68,21 @@ fn Layout.has_note(self, cells: [Text]) -> Bool {
 fn Layout.row_for(self, board: Board, id: SectionId) -> List<Text>? {
   // Placed or not, a section keeps each of its notes, in the same column.
   claim if @noted_rows.get(id) is some(noted) {
-    result is some(row) and row.size == noted.size and every column, cell in noted {
-      column == @section_column or column == @period_column or row[column] == cell
-    }
+    result is some(row)
+      and row.size == noted.size + Int(@pin_column is :added)
+      and every column, cell in noted {
+        column == @section_column
+          or column == @period_column
+          or @pin_column == :found(column)
+          or row[column] == cell
+      }
+  }
+
+  // Where there's a column for pins, it says whether the section is pinned.
+  claim if board.is_pinned[id] { result is not none }
+  claim if result is some(row) and @pin_column is not :missing {
+    column = if @pin_column is :found(at) { at } else { row.size - 1 }
+    (row[column] == "yes") == board.is_pinned[id]
   }
 
   if board.lanes[id] is none and not @noted_rows.has(id) { return none }
@@ -59,6 +92,13 @@ fn Layout.row_for(self, board: Board, id: SectionId) -> List<Text>? {
     board.school.periods[first]
   } else {
     ""
+  }
+
+  pin: Text = if board.is_pinned[id] { "yes" } else { "" }
+  match @pin_column {
+    :missing => {}
+    :found(at) => cells[at] = pin
+    :added => cells.push(pin)
   }
 
   cells
@@ -72,34 +112,64 @@ pub data Loaded {
   warnings: List<Mistake> = [],
 }
 
+// A row that has a period.
+data Placement { id: SectionId, first: Period, is_pinned: Bool, spelling: Name, line: Int }
+
 pub fn parse(take school: School, text: Str) -> Loaded {
   rows = read_rows<PlacementRow>(:timetable, text)
   (headings, cells) = read_cells(text)
   var layout = Layout(headings)
   layout.has_byte_order_mark = headings.size > 2 and text.starts_with(byte_order_mark)
 
-  var board = Board.new(school), warnings = List<Mistake>(), listed = Set<SectionId>()
+  var placements = List<Placement>(), listed = Set<SectionId>()
   for at, (line, row) in rows {
-    id = board.school.section_names.position(row.section, :timetable, line)
-    if not listed.add(id) {
-      fail Mistake { sheet: :timetable, line, message: "\"{row.section}\" is listed twice" }
-    }
-
+    id = school.section_names.position(row.section, :timetable, line)
+    if not listed.add(id) { fail mistake_at(line, "\"{row.section}\" is listed twice") }
     if layout.has_note(cells[at]) { layout.noted_rows[id] = cells[at] }
-    period = row.period else continue
-    first = board.school.period_names.position(period, :timetable, line)
-    board.place(id, first) catch refusal {
-      message = "{row.section} is left unplaced, as {board.explain(id, refusal)}"
-      warnings.push(Mistake { sheet: :timetable, line, message })
+
+    is_pinned = unicode.name_key(row.pinned) == "yes"
+    if row.period is some(period) {
+      first = school.period_names.position(period, :timetable, line)
+      placements.push(Placement { id, first, is_pinned, spelling: row.section, line })
+    } else if is_pinned {
+      fail mistake_at(line, "{row.section} is pinned, but has no period")
     }
   }
 
+  var board = Board.new(school)
+  warnings = place_all(edit board, placements)
   Loaded { board, layout, warnings }
 }
 
-pub fn encode(board: Board, layout: Layout) -> Text {
+// The pinned rows go first, and have to fit. Returns a warning for each other row that doesn't.
+fn place_all(edit board: Board, placements: [Placement]) -> List<Mistake> {
+  var warnings = List<Mistake>()
+  for row in placements.sorted_by(each => not each.is_pinned) {
+    board.place(row.id, row.first) catch refusal {
+      reason = board.explain(row.id, refusal)
+      if row.is_pinned {
+        fail mistake_at(row.line, "{row.spelling} is pinned, but can't be placed, as {reason}")
+      }
+
+      warnings.push(mistake_at(row.line, "{row.spelling} is left unplaced, as {reason}"))
+    }
+
+    if row.is_pinned { board.set_pinned(row.id, true) }
+  }
+
+  warnings
+}
+
+fn mistake_at(line: Int, take message: Text) -> Mistake {
+  Mistake { sheet: :timetable, line, message }
+}
+
+pub fn encode(board: Board, earlier: Layout) -> Text {
+  layout = earlier.after_saving(board)
   var writer = csv.Writer.for_programs(',')
-  writer.write_row(layout.headings)
+  writer.write_row(
+    if layout.pin_column is :added { layout.headings + ["pinned"] } else { layout.headings }
+  )
   for id in board.school.section_ids() {
     if layout.row_for(board, id) is some(row) { writer.write_row(row) }
   }
