@@ -36,8 +36,10 @@ pub type App {
 }
   // The previews in hand are never out of date.
   claim if @carry is some(held) { held.is_true_of(@report.board) }
-  // Only a drop, a fill or an undo changes the board.
-  claim every method except [drop_section, fill, undo, adopt] { identical(@report, old @report) }
+  // Only a drop, a fill, a pin or an undo changes the board.
+  claim every method except [drop_section, fill, toggle_pin, undo, adopt] {
+    identical(@report, old @report)
+  }
   // The board changes only by being saved, and to the one that was saved.
   claim every method {
     if last folder.save_timetable(path, saved, _) returned _ {
@@ -97,7 +99,13 @@ pub fn App.move_cursor(edit self, down: Int, right: Int) {
 }
 
 pub fn App.pick_up(edit self) {
-  if @selected() is some(id) { @carry = Carry(@board(), id) }
+  id = @selected() else return
+  if @board().is_pinned[id] {
+    @notice = :problem("{@board().explain(id, :pinned(id))}. Press x to unpin it.")
+    return
+  }
+
+  @carry = Carry(@board(), id)
 }
 
 pub fn App.slide(edit self, right: Int) {
@@ -166,6 +174,26 @@ pub fn App.fill(edit self) {
   @notice = :done("Placed {count}, as a rough draft. Saved.")
 }
 
+pub fn App.toggle_pin(edit self) {
+  claim @report.board.lanes == old @report.board.lanes
+
+  id = @selected() else return
+  name = @school().sections[id].name
+  if @board().lanes[id] is none {
+    @notice = :problem("{name} is unplaced. Give it a period before you pin it.")
+    return
+  }
+
+  was_pinned = @board().is_pinned[id]
+  var toggled = copy @board()
+  toggled.set_pinned(id, not was_pinned)
+  change = "the {if was_pinned { "unpinning" } else { "pinning" }} of {name}"
+  earlier = EarlierBoard { board: @board(), moved: id, change }
+  if not @adopt(toggled, id) { return }
+  @history.push(Frozen.of(earlier))
+  @notice = :done("{if was_pinned { "Unpinned" } else { "Pinned" }} {name}. Saved.")
+}
+
 pub fn App.undo(edit self) {
   earlier = @history.last() else {
     @notice = :problem("There's no move to undo.")
@@ -182,9 +210,10 @@ fn App.adopt(edit self, board: Board, moved: SectionId) -> Bool {
   // A panic puts the App back as it was, but not the file. So the report is worked out first.
   report = Report(board)
   folder.save_timetable(@folder, board, edit @snapshot) catch e {
+    verb = change_verb(@board().is_pinned[moved], board.is_pinned[moved])
     @notice = :problem(match e {
-      Changed(_) => "Not moved, as {e}. Quit and reopen the board."
-      else => "Not moved, as it can't be saved: {e}"
+      Changed(_) => "Not {verb}, as {e}. Quit and reopen the board."
+      else => "Not {verb}, as it can't be saved: {e}"
     })
 
     return false
@@ -194,6 +223,12 @@ fn App.adopt(edit self, board: Board, moved: SectionId) -> Bool {
   @carry = none
   @select(moved)
   true
+}
+
+table change_verb(was_pinned: Bool, is_pinned: Bool) -> Str {
+  false | true  => "pinned"
+  true  | false => "unpinned"
+  _     | _     => "moved"
 }
 
 pub fn App.print_report(edit self) {

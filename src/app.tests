@@ -14,7 +14,7 @@ type Sitting { screen: Screen, model: Model, columns: List<Column>, undoable: Li
 
 // A column of timetable.csv. An extra one has a cell for each of the model's classes.
 data Column { heading: Text, content: Content }
-type Content = sections | periods | notes(List<Text>)
+type Content = sections | periods | pins | notes(List<Text>)
 
 test "in a drawn school, what's shown before a drop is what happens and what's saved" (
   seed: Int,
@@ -23,26 +23,25 @@ test "in a drawn school, what's shown before a drop is what happens and what's s
   play_session(draw_school(seed), seed, any_note)
 }
 
-test "with closed periods too, what's shown is what happens and what's saved" (
+test "with closed periods and pins too, what's shown is what happens and what's saved" (
   seed: Int,
   any_note: Text,
 ) {
-  var model = draw_restricted_school(seed)
-  for edit class in model.classes { class.is_pinned = false }  // The keys don't handle pins yet.
-  play_session(model, seed, any_note)
+  play_session(draw_restricted_school(seed), seed, any_note, uses_pins: true)
 }
 
-fn play_session(model: Model, seed: Int, any_note: Text) {
+fn play_session(model: Model, seed: Int, any_note: Text, uses_pins: Bool = false) {
   var rng = random.new(seed +% 1)
   folder.create(".", model.files(), model.board())
   columns = draw_columns(edit rng, model, any_note)
   io.save("./timetable.csv", with_every_cell_quoted(timetable_cells(model, columns)))
   var sitting = Sitting.open(model, columns, edit rng)
   for _ in 0..25 {
-    match rng.below(12) {
+    match rng.below(if uses_pins { 16 } else { 12 }) {
       0 => sitting = Sitting.open(sitting.model, sitting.columns, edit rng)
       1 => sitting.fill()
       2 | 3 => sitting.undo()
+      12..=15 => sitting.toggle_a_pin(edit rng)
       else => sitting.carry_a_section(edit rng)
     }
 
@@ -73,6 +72,10 @@ fn draw_columns(edit rng: Rng, model: Model, any_note: Text) -> List<Column> {
     columns.push(Column { heading: headings[rng.below(headings.size)], content: :notes(cells) })
   }
 
+  if model.classes.any(class => class.is_pinned) {
+    columns.push(Column { heading: ["pinned", " Pinned"][rng.below(2)], content: :pins })
+  }
+
   rng.shuffle(edit columns)
   columns
 }
@@ -86,6 +89,7 @@ fn timetable_cells(model: Model, columns: [Column]) -> List<List<Text>> {
     rows.push(columns.map(column => match column.content {
       :sections => class.name
       :periods => if class.first is some(first) { "{first + 1}" } else { "" }
+      :pins => if class.is_pinned { "yes" } else { "" }
       :notes(notes) => notes[id]
     }))
   }
@@ -135,8 +139,38 @@ fn Sitting.fill(edit self) {
   if filled != @model { @undoable.push(replace(edit @model, filled)) }
 }
 
+fn Sitting.toggle_a_pin(edit self, edit rng: Rng) {
+  id = @wander_to_a_section(edit rng) else return
+  if @model.classes[id].first is none {
+    expect @press("x").contains("{@model.classes[id].name} is unplaced")
+    return
+  }
+
+  was_pinned = @model.classes[id].is_pinned
+  if rng.below(4) == 0 {
+    Fs.free_bytes = 0
+    expect @press("x").contains(if was_pinned { "Not unpinned" } else { "Not pinned" })
+    Fs.free_bytes = 1 << 20
+    return
+  }
+
+  expect @press("x").contains("Saved.")
+  @undoable.push(@model)
+  @model.classes[id].is_pinned = not was_pinned
+  if not @columns.any(column => column.content is :pins) {
+    @columns.push(Column { heading: "pinned", content: :pins })
+  }
+}
+
 fn Sitting.carry_a_section(edit self, edit rng: Rng) {
   id = @wander_to_a_section(edit rng) else return
+  if @model.classes[id].is_pinned {
+    refused = @press(["\r", " "][rng.below(2)])
+    expect refused.contains("{@model.classes[id].name} is pinned")
+      and not refused.contains("Moving")
+    return
+  }
+
   from = if @model.classes[id].first is some(first) { first } else { -1 }
   to = rng.below(@model.periods + 1) - 1  // -1 stands for the Unplaced lane.
   shown = @press("\r" + (if to < from { "h" } else { "l" }).repeat((to - from).abs()))
@@ -180,7 +214,7 @@ fn Sitting.type_while_the_file_differs(edit self, edit rng: Rng) {
     io.remove("./timetable.csv")
   }
 
-  keys = ["u", "f", "p", "n", "j", "k", "\rl\r", " h ", "\t\r"]
+  keys = ["u", "f", "x", "p", "n", "j", "k", "\rl\r", " h ", "\t\r"]
   for _ in 0..4 {
     expect not @press(keys[rng.below(keys.size)]).contains("Saved.")
     expect Fs.files.get("timetable.csv") == edited

@@ -5,6 +5,7 @@ import server/scenarios {
 }
 import ./helpers { lunch_files, pair_files, tiny_files, with_ames_teaching_both }
 import ./school { Files, nothing_unavailable }
+import ./screen as screens { lane_labels }
 
 // Runs a test's commands on a machine that has this school in tiny/. If it closes no period, it has
 // no unavailable.csv.
@@ -315,6 +316,8 @@ test "f starts with the section that has the fewest open places" with scenarios 
   files.sections.add("\nCHE-1,Chemistry,Ames,R1,1")
   with_school(files, () => {
     process = open_tiny_school()
+    press(process, "x", "ALG-1 is unplaced")
+    expect read_file(timetable_file) is none
     press(process, "f", "Placed 3 sections")
     expect read_file(timetable_file) == "section,period\r\nALG-1,3\r\nBIO-1,2\r\nCHE-1,1\r\n"
   })
@@ -341,5 +344,41 @@ test "a pin that can't be kept or read stops both commands" with scenarios {
   with_school(with_ames_teaching_both(lunch_files()), () => {
     write_file(timetable_file, "section,period,Pinned\n{rows}\n")
     expect_mistake("timetable.csv, line 3: {message}")
+  })
+}
+
+test "the first pin adds its column at the right, and that stays after an undo" with scenarios {
+  with_school(with_ames_teaching_both(lunch_files("course,Algebra,1")), () => {
+    write_file(timetable_file, "section,period,note\nALG-1,1,ask first\nBIO-1,1,\n")
+    process = open_tiny_school()
+    press(process, "\rlx", "Pinned BIO-1. Saved.")
+    pinned = "section,period,note,pinned\r\nALG-1,,ask first,\r\nBIO-1,1,,yes\r\n"
+    expect read_file(timetable_file) == pinned
+    press(process, "u", "Undid the pinning of BIO-1. Saved.")
+    expect read_file(timetable_file) == pinned.replace("yes", "")
+  })
+}
+
+test "a pin outlasts a reopening and a refused unpinning, and stops a trade" with scenarios {
+  with_school(with_ames_teaching_both(lunch_files()), () => {
+    write_file(timetable_file, "section,period\nALG-1,1\nBIO-1,2\n")
+    first = open_tiny_school()
+    press(first, "lx", "Pinned BIO-1")
+
+    second = reopen(first)
+    press(second, "l\r", "BIO-1 is pinned")
+    press(second, "h\rl", "Not here: BIO-1 is pinned")
+    expect lane_labels(screen(second)) == "-1, now, no, no, 0, 0"
+    press(second, "\x1b", "x pin")
+    edited = (read_file(timetable_file) else panic("it was saved")) + "\n"
+    write_file(timetable_file, edited)
+    press(second, "lx", "Not unpinned, as timetable.csv has changed. Quit and reopen the board.")
+    press(second, "\r", "BIO-1 is pinned")
+    expect read_file(timetable_file) == edited
+
+    third = reopen(second)
+    press(third, "lx", "Unpinned BIO-1")
+    press(third, "h\r", "Moving ALG-1")
+    expect lane_labels(screen(third)) == "-1, now, 0 ↔, no, 0, 0"
   })
 }

@@ -177,6 +177,7 @@ table Keystrokes | keys: Str {
   undo           | "u"
   next           | "n"
   fill           | "f"
+  pin            | "x"
   tab            | "\t"
   carry_left     | "\rh"
   carry_right    | "\rl"
@@ -481,4 +482,29 @@ test "an empty cell is shaded if a teacher row or a school row closes it, even u
     Ames │        │ALG-1!  │        │░░░░░░░░│░░░░░░░░│░░░░░░░░
     Bell │        │BIO-1!  │        │░░░░░░░░│        │
     """
+}
+
+test "the line of keys has x, and is whole at 80 columns" {
+  var screen = Screen(clashing_board())
+  expect screen.press("")
+    .text()
+    .contains("Enter pick up  x pin  n next clash  f fill  u undo  p print  Tab lists  q quit")
+}
+
+test "x does nothing on an empty cell, on a list, or with a section in hand" {
+  var screen = Screen(clashing_board())
+  _ = screen.press(each("j", "\t", "\t\t", "\r", "\rl") + "x")
+  expect not screen.app.board().is_pinned.has(true) and Fs.files.is_empty()
+}
+
+test "whichever step of its save fails, a first pin that's refused adds no column" {
+  io.save("./timetable.csv", timetable.encode(clashing_board(), Layout.plain()))
+  var screen = Screen(clashing_board())
+  Disk.failing_calls = [each(0..40)]
+  was_accepted = screen.press("x").text().contains("Saved.")
+  Disk.failing_calls = []
+  expect screen.app.board().is_pinned[0] == was_accepted
+  expect io.read_text("./timetable.csv").contains("CHEM,1,yes") == was_accepted
+  expect screen.press("f").text().contains("Saved.")
+  expect io.read_text("./timetable.csv").contains("pinned") == was_accepted
 }
