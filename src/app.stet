@@ -81,7 +81,7 @@ pub fn App.select_course(edit self, id: CourseId) {
 }
 
 // Goes round the sections of the courses that clash, starting with those that affect the most
-// students.
+// students. It skips those that are pinned.
 pub fn App.select_next_clashing(edit self) {
   affected = @school().sections.map(section => @report.students_clashing_over(section.course))
   clashing = @school().section_ids().filter(id => affected[id] > 0).sorted_by(id => -affected[id])
@@ -91,7 +91,11 @@ pub fn App.select_next_clashing(edit self) {
   }
 
   next = if @selected() is some(id) and clashing.find(id) is some(at) { at + 1 } else { 0 }
-  @select(clashing[next % clashing.size])
+  in_turn = clashing[next..] + clashing[..next]
+  match in_turn.first_where(id => not @board().is_pinned[id]) {
+    some(id) => @select(id)
+    none => @notice = :done("Only pinned sections clash.")
+  }
 }
 
 pub fn App.move_cursor(edit self, down: Int, right: Int) {

@@ -508,3 +508,17 @@ test "whichever step of its save fails, a first pin that's refused adds no colum
   expect screen.press("f").text().contains("Saved.")
   expect io.read_text("./timetable.csv").contains("pinned") == was_accepted
 }
+
+test "n skips pinned sections, and says so if only those clash" {
+  var screen = Screen(board_of(lunch_files(part_time_ames), [0, 0]))
+  _ = screen.press("x")
+  for _ in 0..3 { expect screen.press("n").text().contains("BIO-1: Biology") }
+  expect screen.press("xn").text().contains("Only pinned sections clash.")
+  expect screen.press("\t").text().contains("\ns1\n")
+}
+
+test "n goes on from a section that has just been pinned" {
+  var screen = Screen(clashing_board())
+  expect screen.press("nnx").text().contains("Pinned ALG-1")
+  for name in ["ALG-2", "BAND", "ALG-2"] { expect screen.press("n").text().contains("{name}: ") }
+}
