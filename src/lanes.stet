@@ -17,6 +17,9 @@ const max_name_width = 20
 // A lane also holds its border and two marks, and if there's room a size such as " 28/30".
 const card_trim_width = 3
 
+// This goes before a name. A lane keeps no room for it, so on a full card it covers the border.
+pub const pin_mark = "•"
+
 // Which part of the grid is on the screen, and how large its cells are.
 data Viewport {
   teacher_width: Int,
@@ -194,7 +197,8 @@ fn paint_row(
 
     // At the edge of the screen, only half of a double may be in view.
     lanes = content.cells[column..viewport.columns.end].count(cell => cell == id)
-    frame.put(x, y, card_text(viewport, report, id, lanes), card_style(report, id, selected))
+    card = card_of(viewport, report, id, lanes)
+    frame.put(x - Int(card.covers_border), y, card.text, card_style(report, id, selected))
     column += lanes
   }
 }
@@ -205,8 +209,10 @@ fn empty_cell_text(viewport: Viewport, school: School, grid: Grid, cell: Cell) -
   (if is_closed { "░" } else { " " }).repeat(viewport.lane_width - 1)
 }
 
+data Card { text: Text, covers_border: Bool = false }
+
 // The marks repeat what the colors say, for a terminal that has none.
-fn card_text(viewport: Viewport, report: Report, id: SectionId, lanes: Int) -> Text {
+fn card_of(viewport: Viewport, report: Report, id: SectionId, lanes: Int) -> Card {
   section = report.board.school.sections[id]
   has_size = viewport.shows_sizes and report.board.lanes[id] is not none
   size = if has_size { size_label(report, id) } else { "" }
@@ -215,7 +221,13 @@ fn card_text(viewport: Viewport, report: Report, id: SectionId, lanes: Int) -> T
   var marks = ""
   if report.students_clashing_over(section.course) > 0 { marks.add("!") }
   if report.crowded.has(id) { marks.add("*") }
-  card_face(section, marks, width) + size
+  if not report.board.is_pinned[id] {
+    return Card { text: card_face(section, marks, width) + size }
+  }
+
+  is_full = tui.display_width(section.name) + marks.size >= width
+  face = card_face(section, marks, if is_full { width } else { width - 1 })
+  Card { text: pin_mark + face + size, covers_border: is_full }
 }
 
 fn size_label(report: Report, id: SectionId) -> Text {

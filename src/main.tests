@@ -329,7 +329,7 @@ test "a pinned row is placed before an earlier one that isn't" with scenarios {
     warning = "line 2: ALG-1 is left unplaced, as Ames teaches BIO-1 in period 1"
     printed = run_command("print tiny")
     expect printed.exit_code == 0 and printed.stderr == "period-board: timetable.csv, {warning}\n"
-    expect printed.stdout.contains("Period 1\n  BIO-1  Biology  Ames  R2")
+    expect printed.stdout.contains("Period 1\n  BIO-1  Biology  Ames  R2  pinned\n")
   })
 }
 
@@ -366,6 +366,7 @@ test "a pin outlasts a reopening and a refused unpinning, and stops a trade" wit
     press(first, "lx", "Pinned BIO-1")
 
     second = reopen(first)
+    expect screen(second).contains("│•BIO-1")
     press(second, "l\r", "BIO-1 is pinned")
     press(second, "h\rl", "Not here: BIO-1 is pinned")
     expect lane_labels(screen(second)) == "-1, now, no, no, 0, 0"

@@ -102,6 +102,7 @@ fn Report.section_table(self, ids: [SectionId]) -> Text {
       school.rooms[section.room].name,
     ]
     if section.length == 2 { cells.push("double, {@board.whereabouts(id)}") }
+    if @board.is_pinned[id] { cells.push("pinned") }
     cells
   }))
 }

@@ -1,5 +1,5 @@
 import ./helpers { board_of, tiny_board, tiny_files }
-import ./model { draw_long_day, draw_school }
+import ./model { draw_long_day, draw_restricted_school, draw_school }
 import ./school { Files }
 
 test "the printout has the timetable, the clashes and the crowded sections" {
@@ -85,4 +85,15 @@ test "a long day of single periods is reported in good time, whether or not its 
   has_clash: Bool,
 ) {
   expect Report(draw_long_day(seed, has_clash).board()).served() == Int(not has_clash)
+}
+
+test "a pinned section says so in each of its rows of the timetable, and no other does" (
+  seed: Int,
+) {
+  model = draw_restricted_school(seed)
+  rows = Report(model.board()).printout().cut_text("CLASHES").0.lines().map(row => "{row}")
+  for class in model.classes {
+    expect rows.count(row => row.contains(class.name) and row.ends_with(" pinned"))
+      == if class.is_pinned { class.length } else { 0 }
+  }
 }

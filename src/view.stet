@@ -186,10 +186,11 @@ fn section_details(app: App, id: SectionId) {
   ui.label(section_summary(app, id), style: Style { bold: true })
   if app.board().lanes[id] is not none {
     size = "About {report.likely_sizes[id].with_noun("student")} for {app.school().seats(id).with_noun("seat")}"
+    pin: Text = if app.board().is_pinned[id] { "  {lanes.pin_mark} pinned" } else { "" }
     if report.crowded.has(id) {
-      ui.label("* {size}", style: Style { color: :yellow })
+      ui.label("* {size}{pin}", style: Style { color: :yellow })
     } else {
-      ui.label(size)
+      ui.label(size + pin)
     }
   }
 

@@ -522,3 +522,32 @@ test "n goes on from a section that has just been pinned" {
   expect screen.press("nnx").text().contains("Pinned ALG-1")
   for name in ["ALG-2", "BAND", "ALG-2"] { expect screen.press("n").text().contains("{name}: ") }
 }
+
+test "a pinned card is marked, and a full one gives its border to the mark" {
+  requests = tiny_files().requests + "\nS4,Algebra\nS5,Algebra"
+  var screen = Screen(
+    board_of(
+      Files {
+        ..tiny_files(),
+        requests,
+        sections: tiny_files().sections.replace("ALG-1", "ALG-10"),
+      },
+      [0, 2, 3, 2],
+    ),
+    (51, 12),
+  )
+  shown = screen.press("xljxjx").text()
+  expect shown.lines()[1..10].map(line => line.trim_end()).join("\n") == """
+          │Unplaced│Period 1│Period 2│Period 3│Period 4
+    ──────┼────────┼────────┼────────┼────────┼────────
+    Adams │        │•CHEM════════════│        │ART
+    Baker │        │        │        │•BAND!  │
+    Chen  │ALG-2!  │        │        •ALG-10!*│
+
+    ───────────────────────────────────────────────────
+    ALG-10: Algebra, Chen, room 101, period 3
+    * About 3 students for 2 seats  • pinned
+    """
+  expect screen.press("xk").text().contains("About 2 students for 2 seats  • pinned")
+  expect not screen.press("j").text().contains("pinned")
+}
