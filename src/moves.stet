@@ -163,6 +163,7 @@ fn move_section(edit board: Board, id: SectionId, lane: Lane) -> List<SectionId>
 
 // Puts a section in the earliest free, open place that uses a vacated period, if there is one.
 fn place_over(edit board: Board, id: SectionId, vacated: Span) -> Bool {
+  proved require id < board.lanes.size and not board.is_pinned[id]
   claim moved_only(old board, board, [id])
   claim result == (earliest_place(board.school, (old board).lanes, id, vacated) is not none)
   claim if result {
