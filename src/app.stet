@@ -1,5 +1,5 @@
 // What the scheduler is looking at and doing. This module knows nothing about keys or the screen.
-import ./board { Board }
+import ./board { Board, pins_hold }
 import ./carry { Carry }
 import ./clashes { students_with_clashes }
 import ./draft
@@ -17,6 +17,9 @@ pub type Notice = done(Text) | problem(Text)
 
 // The board as it was before a change. Undoing it puts the cursor on `moved`.
 data EarlierBoard { board: Board, moved: SectionId, change: Text }
+
+// A change can be undone, and is then named by its description.
+type Step = change(description: Text) | undo
 
 // The App is copied for every key, so its large parts are Frozen.
 pub type App {
@@ -39,6 +42,18 @@ pub type App {
   // Only a drop, a fill, a pin or an undo changes the board.
   claim every method except [drop_section, fill, toggle_pin, undo, adopt] {
     identical(@report, old @report)
+  }
+  // Nothing moves a section that's pinned, not even an undo.
+  claim every method { pins_hold(old @report.board, @report.board) }
+  claim every at, earlier in @history {
+    pins_hold(
+      earlier.board,
+      if at + 1 < @history.size { @history[at + 1].board } else { @report.board },
+    )
+  }
+  // No drop or fill adds a pin, or removes one.
+  claim every method except [toggle_pin, undo, adopt] {
+    @report.board.is_pinned == old @report.board.is_pinned
   }
   // The board changes only by being saved, and to the one that was saved.
   claim every method {
@@ -147,9 +162,7 @@ pub fn App.drop_section(edit self) {
     :stays => @put_back()
     :refused(_) => @notice = :problem("{name} can't go there. Esc puts it back.")
     :allowed(previewed) => {
-      earlier = EarlierBoard { board: @board(), moved: held.section, change: "the move of {name}" }
-      if not @adopt(previewed.after, held.section) { return }
-      @history.push(Frozen.of(earlier))
+      if not @adopt(previewed.after, held.section, :change("the move of {name}")) { return }
       @notice = :done(
         "{name}: now {@board().whereabouts(held.section)} ({previewed.signed_gain()}). Saved."
       )
@@ -172,9 +185,7 @@ pub fn App.fill(edit self) {
   }
 
   count = placed.size.with_noun("section")
-  earlier = EarlierBoard { board: @board(), moved, change: "the placing of {count}" }
-  if not @adopt(filled, moved) { return }
-  @history.push(Frozen.of(earlier))
+  if not @adopt(filled, moved, :change("the placing of {count}")) { return }
   @notice = :done("Placed {count}, as a rough draft. Saved.")
 }
 
@@ -192,9 +203,7 @@ pub fn App.toggle_pin(edit self) {
   var toggled = copy @board()
   toggled.set_pinned(id, not was_pinned)
   change = "the {if was_pinned { "unpinning" } else { "pinning" }} of {name}"
-  earlier = EarlierBoard { board: @board(), moved: id, change }
-  if not @adopt(toggled, id) { return }
-  @history.push(Frozen.of(earlier))
+  if not @adopt(toggled, id, :change(change)) { return }
   @notice = :done("{if was_pinned { "Unpinned" } else { "Pinned" }} {name}. Saved.")
 }
 
@@ -204,13 +213,17 @@ pub fn App.undo(edit self) {
     return
   }
 
-  if not @adopt(earlier.board, earlier.moved) { return }
-  _ = @history.pop()
+  if not @adopt(earlier.board, earlier.moved, :undo) { return }
   @notice = :done("Undid {earlier.change}. Saved.")
 }
 
 // Changes to another board, but only once it has been saved. Returns false if it couldn't be.
-fn App.adopt(edit self, board: Board, moved: SectionId) -> Bool {
+fn App.adopt(edit self, board: Board, moved: SectionId, step: Step) -> Bool {
+  proved require pins_hold(@report.board, board)
+  proved require if step is :undo {
+    @history.last() is some(earlier) and identical(earlier.board, board)
+  }
+
   // A panic puts the App back as it was, but not the file. So the report is worked out first.
   report = Report(board)
   folder.save_timetable(@folder, board, edit @snapshot) catch e {
@@ -221,6 +234,11 @@ fn App.adopt(edit self, board: Board, moved: SectionId) -> Bool {
     })
 
     return false
+  }
+
+  match step {
+    :change(change) => @history.push(Frozen.of(EarlierBoard { board: @board(), moved, change }))
+    :undo => _ = @history.pop()
   }
 
   @report = Frozen.of(report)

@@ -8,6 +8,7 @@ import ./school { SectionId }
 // with no free, open period stays unplaced.
 pub fn fill(start: Board) -> Board {
   claim identical(result.school, start.school)
+  claim result.is_pinned == start.is_pinned
   claim every id, lane in start.lanes { lane is none or result.lanes[id] == lane }
 
   school = start.school
