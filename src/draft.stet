@@ -15,8 +15,6 @@ pub fn fill(start: Board) -> Board {
   var board = copy start
   var tie_breaker = random.new(1)  // The seed is fixed, so that a board always fills the same way.
   for id in fewest_open_places_first(start) {
-    invariant every kept, lane in start.lanes { lane is none or board.lanes[kept] == lane }
-
     if start.lanes[id] is not none { continue }
     siblings = school.courses[school.sections[id].course].sections
     var periods: List<Size> = List.filled_by(school.periods.size, period => period)

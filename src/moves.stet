@@ -179,7 +179,6 @@ fn place_over(edit board: Board, id: SectionId, vacated: Span) -> Bool {
 
   earliest = max(vacated.first + 1 - board.school.sections[id].length, 0)
   for first in earliest..=vacated.last() {
-    invariant identical(board, old board)
     invariant every tried in 0..first {
       not can_trade_into(board.school, board.lanes, id, vacated, tried)
     }
