@@ -1,7 +1,7 @@
 # Notes
 
 ## Open questions
-None.
+- Should `b` make a trade without showing it first? It was asked to save its move at once, but a trade would then move sections that I wasn't shown, against rule 5. So where the best lane is a trade, `b` only holds the section over it, and Enter makes the trade. To have that in one key, rule 5 needs an exception for `b`.
 
 ## Rules that must always hold
 1. No teacher is booked twice in a period, and no room is.
@@ -15,6 +15,8 @@ None.
 9. No student is listed with a clash because of requests made under a differently spelled id.
 10. No section, nor either half of a double, is ever in a period that's closed to it.
 11. A pinned section stays in its period until I unpin it, or undo the pinning.
+12. A move that `b` makes always raises the number of students who can get every class.
+13. When the board says that there's no better period, no lane would have gained.
 
 ## Other rules
 - To drop a section is to put it down in a lane. That may be the Unplaced lane, so the cost of canceling it can be previewed too.
@@ -22,6 +24,9 @@ None.
 - Teachers and rooms are chosen in the files. The board only changes periods.
 - A section that's dropped where its teacher or room is busy trades places with the sections in the way. Each of those, in the order of sections.csv, takes the earliest free, open place that uses a period which the carried section left. If one has none, or the carried section was unplaced, the drop is refused, even where another order would have found room.
 - A lane that's refused gives one reason: the end of the day, or else a closed period, or else a pin, or else a booking. A closed period's reason comes from the first row of unavailable.csv that applies, to either half of a double. A pin's names the first pinned section in sections.csv that's in the way.
+- A section's best period is the lane with the largest gain, of all that picking it up would offer, if that's at least one student. A tie goes to the earliest, even if that's a trade and a later one isn't.
+- Where the best lane is a trade, `b` saves nothing, and it's as if I had picked the section up and carried it there. Otherwise I'm still browsing afterwards, even if the move is refused as a drop would be. "No better period" isn't a step to undo.
+- On a pinned section, `b` says what Enter says. It does nothing on an empty cell, on the lists, or while a section is in hand.
 - `f` starts with the sections that have the fewest open places in the day, counting booked ones too. Ties follow sections.csv.
 - An empty cell is shaded if a teacher row or a school row closes it, in each of the teacher's rows, and under the cursor too.
 - Only a placed section can be pinned, and a pinned one can't be picked up. `x` does nothing on an empty cell, on the lists, or while a section is in hand.
@@ -45,7 +50,7 @@ None.
 - At opening, timetable.csv's pinned rows are placed first, in the file's order, and then the others. A section whose teacher or room is booked by then is left unplaced with a warning, as is one in a closed period, or a double that starts in the last period. It blocks no later row. A pinned row that can't be placed, or has no period, is a mistake instead.
 - A move, a pinning or an unpinning that can't be saved isn't made, and timetable.csv is put back as it was. If that fails too, the board says that the file may have the move, and a file that does have it counts as changed. Undo goes back as far as the opening of the board.
 - Only one board can have a folder open. It sees an edit to any of the files only when it's next opened.
-- A drop, a fill, a pinning, an unpinning or an undo that would save is refused while timetable.csv's bytes differ from those that the board last read or saved, or if the file has appeared or vanished. The board, its undo history and the file stay as they are, and the message says to reopen the board. Browsing, previews and `p` still work.
+- A drop, a move by `b`, a fill, a pinning, an unpinning or an undo that would save is refused while timetable.csv's bytes differ from those that the board last read or saved, or if the file has appeared or vanished. The board, its undo history and the file stay as they are, and the message says to reopen the board. Browsing, previews and `p` still work.
 - `sample` refuses a folder that has any of a school's files.
 
 ### Accepted limits
