@@ -39,8 +39,8 @@ pub type App {
 }
   // The previews in hand are never out of date.
   claim if @carry is some(held) { held.is_true_of(@report.board) }
-  // Only a drop, a fill, a pin or an undo changes the board.
-  claim every method except [drop_section, fill, toggle_pin, undo, adopt] {
+  // Only a drop, a move to the best period, a fill, a pin or an undo changes the board.
+  claim every method except [drop_section, send_to_best, fill, toggle_pin, undo, adopt] {
     identical(@report, old @report)
   }
   // Nothing moves a section that's pinned, not even an undo.
@@ -168,6 +168,27 @@ pub fn App.drop_section(edit self) {
       )
     }
   }
+}
+
+// Picks up the selected section, and drops it in the lane that gains the most.
+pub fn App.send_to_best(edit self) {
+  require @carry is none
+
+  @pick_up()
+  edit held = @carry else return
+  best = held.best_column() else {
+    @notice = :problem("No better period for {@report.board.school.sections[held.section].name}.")
+    @put_back()
+    return
+  }
+
+  held.slide(best - held.column)
+
+  // A move may change only the sections that the scheduler was shown, so a trade stays in hand.
+  if held.outcome() is :allowed(previewed) and not previewed.swapped.is_empty() { return }
+
+  @drop_section()
+  @put_back()  // A drop that's refused would leave it in hand.
 }
 
 pub fn App.fill(edit self) {

@@ -7,6 +7,13 @@ import ./school { SectionId }
 
 pub type Outcome = stays | allowed(Preview) | refused(Refusal)
 
+fn Outcome.gain(self) -> Int {
+  match self {
+    :allowed(previewed) => previewed.gain
+    :stays | :refused(_) => 0
+  }
+}
+
 pub type Carry {
   pub readonly section: SectionId,
   // The column that the section, or the first half of a double, is held over.
@@ -50,6 +57,12 @@ fn outcome_of(board: Board, section: SectionId, column: Size) -> Outcome {
 }
 
 pub fn Carry.outcome(self) -> read Outcome { @outcomes.value[@column] }
+
+// Returns the earliest column with the largest gain, or none if no lane gains.
+pub fn Carry.best_column(self) -> Size? {
+  best = try @outcomes.value.find_max_by(outcome => outcome.gain())
+  if @outcomes.value[best].gain() > 0 { best } else { none }
+}
 
 // Stops at the first and last lanes.
 pub fn Carry.slide(edit self, right: Int) {

@@ -53,6 +53,18 @@ pub fn pair_files() -> Files {
   }
 }
 
+// Three singles with their own teachers and rooms. Every student asks for Algebra and one other.
+pub fn trio_files(closed: Str = "") -> Files {
+  Files {
+    periods: "period\n1\n2\n3\n4\n",
+    teachers: "teacher\nAmes\nBell\nCruz\n",
+    rooms: "room,seats\nR1,30\nR2,30\nR3,30\n",
+    sections: pair_files().sections + "\nCHE-1,Chemistry,Cruz,R3,1",
+    requests: pair_files().requests + "s2,Algebra\ns2,Biology\ns3,Algebra\ns3,Chemistry\n",
+    unavailable: "kind,name,period\n{closed}",
+  }
+}
+
 // The pair, in a day whose lunch is closed. These rows follow the lunch's in unavailable.csv.
 pub fn lunch_files(closed: Str = "") -> Files {
   Files {

@@ -383,3 +383,13 @@ test "a pin outlasts a reopening and a refused unpinning, and stops a trade" wit
     expect lane_labels(screen(third)) == "-1, now, 0 ↔, no, 0, 0"
   })
 }
+
+test "b waits until the warnings have been read, and its move outlasts a reopening" with scenarios {
+  with_school(lunch_files(), () => {
+    write_file(timetable_file, "section,period\nALG-1,Lunch\nBIO-1,1\n")
+    process = open_tiny_school()
+    press(process, "b\r", "room R1, unplaced")
+    press(process, "b", "ALG-1: now period 2 (+1). Saved.")
+    expect screen(reopen(process)).contains("room R1, period 2")
+  })
+}

@@ -93,7 +93,7 @@ fn browsing(edit app: App) {
     if app.selected() is some(id) { section_details(app, id) }
   })
 
-  status_line(app, "Enter pick up  x pin  n next clash  f fill  u undo  p print  Tab lists  q quit")
+  status_line(app, "Enter move  b best  x pin  n clash  f fill  u undo  p print  Tab lists  q quit")
 
   if ui.is_pressed(:up) or ui.is_pressed(:char('k')) { app.move_cursor(-1, 0) }
   if ui.is_pressed(:down) or ui.is_pressed(:char('j')) { app.move_cursor(1, 0) }
@@ -102,6 +102,7 @@ fn browsing(edit app: App) {
   if ui.is_pressed(:page_up) { app.move_cursor(-rows_per_page, 0) }
   if ui.is_pressed(:page_down) { app.move_cursor(rows_per_page, 0) }
   if ui.is_pressed(:enter) or ui.is_pressed(:char(' ')) { app.pick_up() }
+  if ui.is_pressed(:char('b')) { app.send_to_best() }
   if ui.is_pressed(:char('x')) { app.toggle_pin() }
   if ui.is_pressed(:char('u')) { app.undo() }
   if ui.is_pressed(:char('f')) { app.fill() }

@@ -4,7 +4,7 @@ import system { FakeDisk }
 import extra/tui { Frame }
 import ./board { Board }
 import ./helpers {
-  board_of, lunch_files, pair_files, tiny_board, tiny_files, with_ames_teaching_both,
+  board_of, lunch_files, pair_files, tiny_board, tiny_files, trio_files, with_ames_teaching_both,
   with_double_biology,
 }
 import ./school { Files }
@@ -484,11 +484,11 @@ test "an empty cell is shaded if a teacher row or a school row closes it, even u
     """
 }
 
-test "the line of keys has x, and is whole at 80 columns" {
+test "the line of keys has b and x, and is whole at 80 columns" {
   var screen = Screen(clashing_board())
   expect screen.press("")
     .text()
-    .contains("Enter pick up  x pin  n next clash  f fill  u undo  p print  Tab lists  q quit")
+    .contains("Enter move  b best  x pin  n clash  f fill  u undo  p print  Tab lists  q quit")
 }
 
 test "x does nothing on an empty cell, on a list, or with a section in hand" {
@@ -550,4 +550,117 @@ test "a pinned card is marked, and a full one gives its border to the mark" {
     """
   expect screen.press("xk").text().contains("About 2 students for 2 seats  • pinned")
   expect not screen.press("j").text().contains("pinned")
+}
+
+const trio_timetable = "section,period\nALG-1,1\nBIO-1,1\nCHE-1,2\n"
+
+// The cursor starts on ALG-1.
+fn open_trio(files: Files = trio_files(), saved: Str = trio_timetable) -> Screen {
+  io.save("./timetable.csv", saved)
+  Screen(timetable.parse(school.parse(files), saved).board)
+}
+
+fn saved_rows() -> Text { io.read_text("./timetable.csv").lines()[1..].join(" ") }
+
+test "b sends a section to the earliest of its best periods, and one u undoes that" {
+  var screen = open_trio()
+  expect screen.press("").text().starts_with("1 of 3")
+  shown = screen.press("b").text()
+  expect shown.starts_with("3 of 3") and shown.contains("ALG-1: now period 3 (+2). Saved.")
+  expect saved_rows() == "ALG-1,3 BIO-1,1 CHE-1,2"
+  expect screen.press("b").text().contains("No better period for ALG-1.")
+  expect screen.press("u").text().contains("Undid the move of ALG-1. Saved.")
+  expect saved_rows() == "ALG-1,1 BIO-1,1 CHE-1,2"
+}
+
+test "b passes over the periods that are closed" {
+  (closed, headline, message) = each(
+    ("course,Algebra,3", "3 of 3", "ALG-1: now period 4 (+2). Saved."),
+    ("course,Algebra,3\nteacher,Ames,4", "2 of 3", "ALG-1: now period 2 (+1). Saved."),
+  )
+  var screen = open_trio(trio_files(closed))
+  shown = screen.press("b").text()
+  expect shown.starts_with(headline) and shown.contains(message)
+}
+
+test "if no lane gains, b says so, and there's nothing to undo" {
+  var screen = open_trio()
+  expect screen.press("jjlb").text().contains("No better period for CHE-1.")
+  expect io.read_text("./timetable.csv") == trio_timetable
+  expect screen.press("u").text().contains("There's no move to undo.")
+}
+
+test "b moves a double as one, from either half" {
+  var screen =
+    open_trio(Files { ..trio_files(), sections: trio_files().sections.replace("R1,1", "R1,2") })
+  expect screen.press(each("", "jlk")).text().starts_with("0 of 3")
+  expect screen.press("b").text().contains("ALG-1: now periods 3-4 (+3). Saved.")
+}
+
+test "b places an unplaced section, and keeps its note" {
+  var screen = open_trio(saved: "section,period,note\nALG-1,,ask first\nBIO-1,1,\nCHE-1,2,\n")
+  expect screen.press("b").text().contains("ALG-1: now period 3 (+3). Saved.")
+  expect saved_rows() == "ALG-1,3,ask first BIO-1,1, CHE-1,2,"
+}
+
+test "on a pinned section, b says what Enter says" {
+  var screen = open_trio()
+  shown = screen.press("xb").text()
+  expect shown.contains("ALG-1 is pinned") and shown == screen.press("\r").text()
+  expect screen.press("jb").text().contains("BIO-1: now period 2 (+2). Saved.")
+  expect saved_rows() == "ALG-1,1,yes BIO-1,2, CHE-1,2,"
+}
+
+test "b is refused while timetable.csv has an edit, and leaves nothing in hand" {
+  var screen = open_trio()
+  io.save("./timetable.csv", trio_timetable + "\n")
+  shown = screen.press("b").text()
+  expect shown.contains("Not moved, as timetable.csv has changed. Quit and reopen the board.")
+  expect shown.starts_with("1 of 3") and screen.app.carry is none
+  expect io.read_text("./timetable.csv") == trio_timetable + "\n"
+}
+
+test "b is refused if its move can't be saved, and can be tried again" {
+  var screen = open_trio()
+  Fs.free_bytes = 0
+  expect screen.press("b").text().contains("Not moved, as it can't be saved")
+  Fs.free_bytes = 1 << 20
+  expect screen.press("u").text().contains("There's no move to undo.")
+  expect screen.press("b").text().contains("ALG-1: now period 3 (+2). Saved.")
+}
+
+test "b does nothing on an empty cell, on a list, or with a section in hand" {
+  var screen = open_trio()
+  before = screen.press(each("l", "\t", "\t\t", "\r", "\rl")).text()
+  expect screen.press("b").text() == before
+  expect io.read_text("./timetable.csv") == trio_timetable
+}
+
+// Ames also has a section in period 3. For ALG-1, that lane ties with period 4, which is free.
+fn open_trio_with_a_trade() -> Screen {
+  var files = trio_files()
+  files.sections.add("\nART-1,Art,Ames,R1,1")
+  open_trio(files, trio_timetable + "ART-1,3\n")
+}
+
+test "if the best lane is a trade, b shows it, and moves nothing until Enter" {
+  var screen = open_trio_with_a_trade()
+  shown = screen.press("b").text()
+  expect shown.contains("↔ ART-1 moves to period 1") and shown.contains("Enter drop")
+  _ = screen.press(escape)
+  expect saved_rows() == "ALG-1,1 BIO-1,1 CHE-1,2 ART-1,3"
+  expect screen.press("b\r").text().contains("ALG-1: now period 3 (+2). Saved.")
+  expect saved_rows() == "ALG-1,3 BIO-1,1 CHE-1,2 ART-1,1"
+  _ = screen.press("u")
+  expect saved_rows() == "ALG-1,1 BIO-1,1 CHE-1,2 ART-1,3"
+}
+
+test "a trade that b finds waits for a window that can show it" {
+  var screen = open_trio_with_a_trade()
+  screen.session.resize((80, 5))
+  for key in ["b", "\r"] {
+    expect screen.press(key).text().contains("Enlarge the window")
+  }
+
+  expect saved_rows() == "ALG-1,1 BIO-1,1 CHE-1,2 ART-1,3"
 }
