@@ -47,6 +47,10 @@ fn play_session(model: Model, seed: Int, any_note: Text, uses_pins: Bool = false
 
     if rng.below(8) == 0 { sitting.type_while_the_file_differs(edit rng) }
     sitting.expect_model_is_shown_and_saved()
+    if rng.below(3) == 0 {
+      sitting.send_a_section_to_its_best(edit rng)
+      sitting.expect_model_is_shown_and_saved()
+    }
   }
 }
 
@@ -203,6 +207,43 @@ fn Sitting.carry_a_section(edit self, edit rng: Rng) {
   }
 }
 
+fn Sitting.send_a_section_to_its_best(edit self, edit rng: Rng) {
+  id = @wander_to_a_section(edit rng) else return
+  name = @model.classes[id].name
+  is_disk_full = rng.below(6) == 0
+  if is_disk_full { Fs.free_bytes = 0 }
+  var shown = @press("b")
+  Fs.free_bytes = 1 << 20
+
+  after = @model.after_best_drop(id) else {
+    message = if @model.classes[id].is_pinned {
+      "{name} is pinned"
+    } else {
+      "No better period for {name}."
+    }
+
+    expect shown.contains(message) and not shown.contains("Moving")
+    return
+  }
+
+  if not @model.traded(after, id).is_empty() {
+    expect_drop_details(shown, @model, after, id)
+    if rng.below(3) == 0 {
+      _ = @press("\x1b")
+      return
+    }
+
+    shown = @press("\r")
+  } else if is_disk_full {
+    expect shown.contains("Not moved") and not shown.contains("Moving")
+    return
+  }
+
+  expect shown.contains("{name}: now {place_of(after.classes[id])} ({gain(@model, after)}). Saved.")
+  expect shown.contains("\n{name}: {after.classes[id].course}")  // The cursor has followed it.
+  @undoable.push(replace(edit @model, after))
+}
+
 // No key may write over the change. Once the bytes are put back, the session goes on from the same
 // model, which shows that the board and its undo history were left alone too.
 fn Sitting.type_while_the_file_differs(edit self, edit rng: Rng) {
@@ -214,7 +255,7 @@ fn Sitting.type_while_the_file_differs(edit self, edit rng: Rng) {
     io.remove("./timetable.csv")
   }
 
-  keys = ["u", "f", "x", "p", "n", "j", "k", "\rl\r", " h ", "\t\r"]
+  keys = ["u", "f", "b", "x", "p", "n", "j", "k", "\rl\r", " h ", "\t\r"]
   for _ in 0..4 {
     expect not @press(keys[rng.below(keys.size)]).contains("Saved.")
     expect Fs.files.get("timetable.csv") == edited

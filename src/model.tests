@@ -243,6 +243,16 @@ pub fn Model.after_drop(self, id: Size, lane: Size?) -> Model? {
   after
 }
 
+// Returns the school after a class is dropped in its best period, or none if no period gains.
+pub fn Model.after_best_drop(self, id: Size) -> Model? {
+  var best = copy self
+  for first in 0..@periods {
+    if @after_drop(id, first) is some(after) and after.served() > best.served() { best = after }
+  }
+
+  if best == self { none } else { best }
+}
+
 // Returns the reason for a drop that's refused, or none if the only reason is a booking.
 pub fn Model.reason_against(self, id: Size, lane: Size?) -> Text? {
   if @classes[id].is_pinned { return "{@classes[id].name} is pinned" }

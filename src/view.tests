@@ -177,6 +177,7 @@ table Keystrokes | keys: Str {
   undo           | "u"
   next           | "n"
   fill           | "f"
+  best           | "b"
   pin            | "x"
   tab            | "\t"
   carry_left     | "\rh"
