@@ -2,11 +2,10 @@
 """Fills in a very large school that has closed periods and pins, and checks what's saved."""
 import csv
 import os
-import pty
 import random
-import select
 import subprocess
-import termios
+
+from terminal import open_board
 
 PROGRAM = os.environ["PROGRAM"]
 DAY = ["1", "2", "3", "4", "Lunch", "5", "6", "7"]
@@ -48,25 +47,9 @@ before = [
 ]
 write("timetable", [before[0].keys(), *(row.values() for row in before)])
 
-terminal, inner = pty.openpty()
-termios.tcsetwinsize(inner, (24, 80))
-board = subprocess.Popen([PROGRAM, "open", "closed"], stdin=inner, stdout=inner)
-
-
-def press(keys, expected):
-    os.write(terminal, keys)
-    shown = b""
-    while expected not in shown:
-        assert select.select([terminal], [], [], 60)[0], shown
-        shown += os.read(terminal, 1 << 16)
-
-
-try:
+with open_board("closed") as press:
     press(b"", b"unavailable")
     press(b"\rf", b"Saved.")
-finally:
-    board.kill()
-    board.wait()
 
 after = rows("timetable")
 assert all(map(is_open, after))
