@@ -1,11 +1,11 @@
 // What the scheduler is looking at and doing. This module knows nothing about keys or the screen.
 import ./board { Board, pins_hold }
-import ./carry { Carry }
+import ./carry { Carry, best_column_is_best, no_drop_beats }
 import ./clashes { students_with_clashes }
 import ./draft
 import ./folder { Changed, Opened, Snapshot }
 import ./grid { Cell, Grid, lane_at }
-import ./moves { is_move }
+import ./moves { Preview, is_move, moved_only }
 import ./report { Report }
 import ./school { CourseId, School, SectionId }
 import ./sheet { Mistake }
@@ -40,7 +40,7 @@ pub type App {
   // The previews in hand are never out of date.
   claim if @carry is some(held) { held.is_true_of(@report.board) }
   // Only a drop, a move to the best period, a fill, a pin or an undo changes the board.
-  claim every method except [drop_section, send_to_best, fill, toggle_pin, undo, adopt] {
+  claim every method except [drop_section, send_to_best, make_move, fill, toggle_pin, undo, adopt] {
     identical(@report, old @report)
   }
   // Nothing moves a section that's pinned, not even an undo.
@@ -161,34 +161,64 @@ pub fn App.drop_section(edit self) {
   match held.outcome() {
     :stays => @put_back()
     :refused(_) => @notice = :problem("{name} can't go there. Esc puts it back.")
-    :allowed(previewed) => {
-      if not @adopt(previewed.after, held.section, :change("the move of {name}")) { return }
-      @notice = :done(
-        "{name}: now {@board().whereabouts(held.section)} ({previewed.signed_gain()}). Saved."
-      )
-    }
+    :allowed(previewed) => @make_move(held.section, previewed)
   }
 }
 
 // Picks up the selected section, and drops it in the lane that gains the most.
 pub fn App.send_to_best(edit self) {
   require @carry is none
+  spec before = old @report.board
+
+  // A move raises the number of students who can get every class, and no lane would raise it more.
+  // No other section moves, since none was shown.
+  claim if not identical(@report, old @report) {
+    students_with_clashes(@report.board) < students_with_clashes(before)
+      and (old self).selected() is some(id)
+      and no_drop_beats(before, id, students_with_clashes(@report.board))
+      and moved_only(before, @report.board, [id])
+  }
+
+  // It leaves a section in hand only over its best lane, when that's a trade that gains.
+  claim if @carry is some(held) {
+    (old self).selected() == held.section
+      and held.outcome() is :allowed(trade)
+      and trade.gain > 0
+      and trade.swapped.size > 0
+      and no_drop_beats(before, held.section, students_with_clashes(trade.after))
+  }
 
   @pick_up()
-  edit held = @carry else return
+  var held = @carry.take() else return
+  proof best_column_is_best(@report.board, held)
   best = held.best_column() else {
-    @notice = :problem("No better period for {@report.board.school.sections[held.section].name}.")
-    @put_back()
+    @say_no_better_period(held.section)
     return
   }
 
   held.slide(best - held.column)
+  if held.outcome() is :allowed(previewed) and previewed.swapped.is_empty() {
+    @make_move(held.section, previewed)
+  } else {
+    // A move may change only the sections that the scheduler was shown, so a trade stays in hand.
+    @carry = held
+  }
+}
 
-  // A move may change only the sections that the scheduler was shown, so a trade stays in hand.
-  if held.outcome() is :allowed(previewed) and not previewed.swapped.is_empty() { return }
+fn App.say_no_better_period(edit self, id: SectionId) {
+  // This is said only when no lane would have gained.
+  proved require no_drop_beats(@report.board, id, students_with_clashes(@report.board))
 
-  @drop_section()
-  @put_back()  // A drop that's refused would leave it in hand.
+  @notice = :problem("No better period for {@school().sections[id].name}.")
+}
+
+fn App.make_move(edit self, id: SectionId, previewed: Preview) {
+  proved require pins_hold(@report.board, previewed.after)
+  proved require previewed.after.is_pinned == @report.board.is_pinned
+
+  name = @school().sections[id].name
+  if not @adopt(previewed.after, id, :change("the move of {name}")) { return }
+  @notice = :done("{name}: now {@board().whereabouts(id)} ({previewed.signed_gain()}). Saved.")
 }
 
 pub fn App.fill(edit self) {

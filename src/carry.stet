@@ -1,9 +1,12 @@
 // A section that has been picked up, and what dropping it in each lane would do.
-import ./board { Board, Refusal }
+import ./board { Board, Lane, Refusal }
+import ./clashes { students_with_clashes }
 import ./drop_rule { lanes_after_drop }
 import ./grid { column_of, lane_at }
 import ./moves { Preview, has_exact_numbers, is_move, preview }
 import ./school { SectionId }
+
+part proofs/carry
 
 pub type Outcome = stays | allowed(Preview) | refused(Refusal)
 
@@ -40,6 +43,23 @@ pub spec fn is_outcome(board: Board, section: SectionId, column: Size, outcome: 
   }
 }
 
+// Wherever else the section is dropped, at least `fewest` students have a clash.
+pub spec fn no_drop_beats(board: Board, section: SectionId, fewest: Int) -> Bool {
+  section < board.lanes.size and every lane: Lane {
+    every after: Board {
+      if lane != board.lanes[section] and is_board_after_drop(board, section, lane, after) {
+        students_with_clashes(after) >= fewest
+      }
+    }
+  }
+}
+
+spec fn is_board_after_drop(board: Board, section: SectionId, lane: Lane, after: Board) -> Bool {
+  identical(after.school, board.school)
+    and after.is_pinned == board.is_pinned
+    and lanes_after_drop(board, section, lane) == after.lanes
+}
+
 pub fn Carry.new(board: Board, section: SectionId) -> Carry {
   claim result.section == section and result.is_true_of(board)
 
@@ -60,6 +80,20 @@ pub fn Carry.outcome(self) -> read Outcome { @outcomes.value[@column] }
 
 // Returns the earliest column with the largest gain, or none if no lane gains.
 pub fn Carry.best_column(self) -> Size? {
+  claim if result is some(best) {
+    @outcomes.value.get(best) is some(:allowed(chosen))
+      and chosen.gain > 0
+      and every column, outcome in @outcomes.value {
+        if outcome is :allowed(other) {
+          other.gain < chosen.gain or (other.gain == chosen.gain and best <= column)
+        }
+      }
+  } else {
+    every outcome in @outcomes.value {
+      if outcome is :allowed(other) { other.gain <= 0 }
+    }
+  }
+
   best = try @outcomes.value.find_max_by(outcome => outcome.gain())
   if @outcomes.value[best].gain() > 0 { best } else { none }
 }
