@@ -197,7 +197,14 @@ pub fn App.send_to_best(edit self) {
   }
 
   held.slide(best - held.column)
+  prove held.column == best and (old self).selected() == held.section
+  prove held.outcome() is :allowed(chosen)
+    and chosen.gain > 0
+    and students_with_clashes(chosen.after) < students_with_clashes(before)
+    and no_drop_beats(before, held.section, students_with_clashes(chosen.after))
+
   if held.outcome() is :allowed(previewed) and previewed.swapped.is_empty() {
+    prove moved_only(before, previewed.after, [held.section])
     @make_move(held.section, previewed)
   } else {
     // A move may change only the sections that the scheduler was shown, so a trade stays in hand.
@@ -215,6 +222,8 @@ fn App.say_no_better_period(edit self, id: SectionId) {
 fn App.make_move(edit self, id: SectionId, previewed: Preview) {
   proved require pins_hold(@report.board, previewed.after)
   proved require previewed.after.is_pinned == @report.board.is_pinned
+  claim identical(@report.board, previewed.after) or identical(@report, old @report)
+  claim if old @carry is none { @carry is none }
 
   name = @school().sections[id].name
   if not @adopt(previewed.after, id, :change("the move of {name}")) { return }
