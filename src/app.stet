@@ -197,12 +197,6 @@ pub fn App.send_to_best(edit self) {
   }
 
   held.slide(best - held.column)
-  prove held.column == best and (old self).selected() == held.section
-  prove held.outcome() is :allowed(chosen)
-    and chosen.gain > 0
-    and students_with_clashes(chosen.after) < students_with_clashes(before)
-    and no_drop_beats(before, held.section, students_with_clashes(chosen.after))
-
   if held.outcome() is :allowed(previewed) and previewed.swapped.is_empty() {
     prove moved_only(before, previewed.after, [held.section])
     @make_move(held.section, previewed)

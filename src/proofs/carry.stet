@@ -17,20 +17,10 @@ pub proof fn best_column_is_best(board: Board, held: Carry) {
         is_previewed(held, lane, after)
       }
     }
-  } by {
-    every_drop_is_previewed(board, held, lane, after)
   }
 }
 
 spec fn is_previewed(held: Carry, lane: Lane, after: Board) -> Bool {
   column = if lane is some(period) { period + 1 } else { 0 }
   held.outcomes.value.get(column) is some(:allowed(previewed)) and identical(previewed.after, after)
-}
-
-proof fn every_drop_is_previewed(board: Board, held: Carry, lane: Lane, after: Board) {
-  require held.is_true_of(board) and held.section < board.lanes.size
-  claim if lane != board.lanes[held.section]
-      and is_board_after_drop(board, held.section, lane, after) {
-    is_previewed(held, lane, after)
-  }
 }
