@@ -68,22 +68,24 @@ A school row has a blank name. Rows such as `room,Gym 1,3` and `course,Band,1` w
 
 ## What's proved
 
-The proofs start from the school as it was loaded. They stop short of what's drawn on the screen, printed, or spelled out in a file.
+The proofs are about the school as it was when you opened the board. Reading the files, which key does what, and what's drawn, printed or spelled out in a file, are only tested. So is finding your moves, pins and notes still there at the next opening.
 
-- **Bookings.** No board has a teacher or a room booked twice in a period. A placed double takes two periods in a row, both inside the day.
-- **Closed periods.** No board has a section, or either half of a double, in a period that's closed to it. Reading them from unavailable.csv is only tested.
-- **Pins.** While the board is open, nothing moves a section that's pinned, not even an undo. No move or fill adds or removes a pin, pinning and unpinning move nothing, and only a placed section is pinned. Which pin `x` or an undo changes, and that pins are still there at the next opening, are only tested.
-- **Clashes.** The list has a student once if no choice of placed sections fits their requests, and otherwise not at all. Class sizes play no part. Each is listed under courses that they asked for, and that don't fit together. The headline's two numbers are the other students, and all students. That no course is blamed needlessly, and the order of the list, are only tested.
-- **Moves.** A previewed board has the section in the chosen lane. The sections that it trades with are exactly those that were in its way. Each in turn gets the earliest free, open place that uses a period which it left, and nothing else moves. A lane is refused only if the section is pinned, would run past the end of the day or would be in a closed period, or if one in its way is pinned or has no such place. So a section that can be picked up is always offered a lane that's free and open. The reason that's given for a refusal is only tested.
+- **Bookings.** No teacher or room is booked twice in a period. A placed double takes two periods in a row, both inside the day.
+- **Closed periods.** No section, nor either half of a double, is in a period that's closed to it.
+- **Pins.** Nothing moves a pinned section, not even an undo. Only a placed section is pinned. No move or fill adds or removes a pin, and pinning and unpinning move nothing. Which pin `x` or an undo changes is only tested.
+- **Clashes.** A student is listed once if no choice of placed sections fits their requests, and otherwise not at all. Class sizes play no part. Each is listed under courses that they asked for, and that don't fit together. The headline counts the students with no clash, out of all students. That no course is blamed needlessly, and the order of the list, are only tested.
+- **Moves.** A move puts the section in the lane that you chose, and trades it with just the sections that had its teacher or room there. Each of those in turn gets the earliest free, open place that uses a period which your section left. Nothing else moves.
+- **Refusals.** A lane is refused only if the section is pinned, would run past the end of the day or would be in a closed period, or if one in its way is pinned or has no place to trade into. The reason that you're given is only tested.
 - **Previews.** For every lane, the gain, the number helped and the number hurt are exact, and are about the board as it is now.
-- **Drops.** A drop in a lane that's offered is saved, and then gives just the previewed board, with its gain. If the save fails, the file has changed or the lane is refused, the board stays as it was. Only a drop, a move by `b`, a fill, a pinning, an unpinning or an undo changes the board, and only to one that has just been saved to timetable.csv. Which key does which, that the file reads back as the same board, and that a failed save leaves the file as it was, are only tested.
-- **Best period.** A move that `b` makes raises the number of students who can get every class, and no other lane would have raised it more. It moves only the section under the cursor. If `b` leaves that in hand instead, it's over a trade that gains, and that no lane beats. `b` says that there's no better period only when no lane would have gained. That it always acts when one would, that a tie goes to the earliest, and finding the section under the cursor, are only tested.
-- **Your edits.** Saving the timetable writes nothing until it has read timetable.csv again, and found just the bytes that it remembers, or no file if it remembers none. After a save it remembers the bytes that it wrote. That it starts with the bytes that the board was opened from, that the board keeps them between saves, and that an unchanged file isn't refused, are only tested. An edit that lands during the save itself can still be lost.
-- **Notes.** The row that's made for a section, placed or not, has each note that was read for it, unaltered and in the same column. Finding the notes in the file, keeping them until the save, and writing the rows out, are only tested.
-- **Filling** moves no section that's already placed. The order in which it takes the others, and that no section is left unplaced while it has a free, open period, are only tested. Another draft may have had room for more.
-- **Class sizes.** The trial seating puts a student only in placed sections of courses that they asked for, and never in two at once. A student with no clash gets one section of each request. A section's size is the number seated in it, and it's listed as crowded just when that's more than its room's seats. Which courses a student with a clash keeps, that they sit once in each, the preference for roomier sections and the order of the crowded list are only tested. Sizes are an estimate, so a better seating may exist.
+- **Drops.** A drop gives just the board and the gain that were previewed. If the lane is refused or the drop can't be saved, the board stays as it was.
+- **Best period.** A move by `b` raises the number of students who can get every class, and no other lane would have raised it more. It moves just the one section. If `b` shows you a trade instead, that gains too, and no lane beats it. `b` says "No better period" only when no lane would have gained. That it always acts when one would, that a tie goes to the earliest, and finding the section under the cursor, are only tested.
+- **Filling** moves no section that's already placed. The order in which it takes the others, and that none is left unplaced while it has a free, open period, are only tested. Another draft may have had room for more.
+- **Saving.** Only a move, a fill, a pinning, an unpinning or an undo changes the board, and only once it has been saved to timetable.csv. That a save goes through when nothing is wrong, that a failed one leaves the file as it was, and that an undo brings back the right board, are only tested.
+- **Your edits.** Each save first reads timetable.csv again, and writes nothing unless it matches the board's own copy. That this copy is always the file as the board last opened or saved it is only tested. An edit that's made during the save itself can still be lost.
+- **Notes.** When a section's row is made ready for saving, it has each of that section's notes, unaltered and in the same column, even if the section is unplaced. Finding the notes in the file, keeping them until the save, and writing the rows out, are only tested.
+- **Class sizes** are counted from a trial seating. It puts a student only in placed sections of courses that they asked for, and never in two at once. A student with no clash gets one section of each request. A section is listed as crowded just when more are seated in it than its room holds. Which courses a student with a clash keeps, that they sit once in each, the preference for roomier sections and the order of the list are only tested. Sizes are an estimate: a better seating may exist, and mending a clash can crowd a section that wasn't listed.
 
-Nothing proves that the program can't stop on a bug. Lookups by position are checked at run time, and so is the trial seating's finding a schedule for courses that were found to fit.
+Nothing proves that the program can't stop on a bug. Some things are checked each time that it runs instead, such as that the trial seating finds a schedule for every student who has no clash.
 
 ## What's only tested
 
