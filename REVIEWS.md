@@ -31,3 +31,39 @@ I saw each of these. They follow NOTES.md, or could fairly be wanted, but could 
 8. **Days packed with doubles are slow from 14 periods,** where README.md says 16. With 2,000 students who each fill the day from 20 double courses, `print` took 9 s for 14 periods and 29 s for 16. I stopped it after 100 s for 20. Mixed days of 8 to 12 periods took 0.2 s at most.
 
 I didn't try one gap that README.md names: an edit that lands during the save itself.
+
+## 2027-01-08, at 518e78d
+A second look, at what the review above left out. One new bug, which is about speed. I found no wrong headline or double booking, and no panic. The bug above is still open, as no code has changed.
+
+### What I tried
+All of it was through the built program, with the board in a real terminal.
+- Students who ask for more than the day holds, and days of 7 to 40 periods with a mix of singles and doubles. Where the requests could fit, no fill or pick-up took much over 2 s, with up to 3,000 students.
+- 400 random printouts against a brute-force check of my own: who is listed, that no course is blamed needlessly, the order, and each period's sections. They all agreed.
+- The crowded list in 48 schools built from a seating that fits, and `f` in 60 samples and in days full of doubles.
+- The two lists, more warnings than fit on the screen, and schools with no section, no student or one period.
+- An edit during the save, the folder renamed and replaced while open, a hard link, odd folder names, and 16 more odd files.
+- Four signals with a section in hand, Ctrl-Z, a paste, and keys with Ctrl or Alt.
+
+### Bugs
+1. **Each pick-up takes a minute or more in a large school where students ask for more classes than the day holds.** One extra request is enough, as when an export includes alternates. The day has just 7 periods.
+   - Input: `tmp/main sample big --students 8000`, `seq -f 'S%03g,Drawing' 8000 >> big/requests.csv`, `tmp/main open big`. Press Enter. Now 2,807 students need 8 periods.
+   - Right answer: the previews within a second or so. README.md says that with 8,000 students a pick-up or a drop takes "a few tenths of a second". It and NOTES.md warn only of days of 16 or more periods packed with doubles. Without the extra request, this pick-up took 0.15 s.
+   - What it did: the pick-up took 73 s, with nothing on the screen to say that it was working, and Ctrl-C didn't stop it. Opening, `print` and even a pin each took about 16 s. The headline was right.
+   - The table has the time for one pick-up. The second request was Woodwork, added in the same way.
+
+     | Students | One extra request | Two |
+     |-|-|-|
+     | 400 | 0.1 s | 0.1 s |
+     | 2,000 | 2 s | 5 s |
+     | 4,000 | 12 s | 26 s |
+     | 8,000 | 73 s | 168 s |
+
+   - Closing a period does it too, with no change to the requests. With `school,,4` in the 8,000-student sample's unavailable.csv, opening took 13 s and a pick-up 17 s.
+
+### For the owner to decide
+I saw each of these. They follow README.md or NOTES.md, or could fairly be wanted, but could hurt someone.
+1. **"Clashes for N students" can be far too low.** Remove timetable.csv from the default sample, and open it. Below EN9-1 it says "Clashes for 8 students, as in English 9 (unplaced)", though none of the 100 who asked for English 9 can get it. The other 92 are listed under another course. `n` goes by the same number. Where a student's other clash is a course with no sections, `n` can say "No section is part of a clash" while a section that they need is unplaced. Should these count everyone whom the course holds up?
+2. **An edit that lands during a save is lost without a word,** as README.md warns. I slowed the disk's sync to a second, pressed `b` in the small school, and added a note to timetable.csv 0.4 s later. The board said "Saved.", and the note was gone. The gap lasts as long as that sync, so it matters most on a slow or shared disk.
+3. **Alt with a letter acts as the letter, and saves.** Alt-b made `b`'s move, Alt-f filled the board, and Alt-x pinned. Some terminals send Alt-b and Alt-f for Option with Left and Right, so a slip while moving the cursor would change the timetable. `u` takes it back only until you quit. Should these keys be ignored?
+4. **`f` can strand doubles that plainly fit.** Take 8 periods and 10 teachers, each with their own room and four doubles. `f` starts some in periods 2, 4 or 6, and so places 35 of the 40. It says only "Placed 35 sections, as a rough draft. Saved." Should it say how many are left?
+5. **Full rooms give false alarms on the crowded list.** In schools built so that a seating fills every seat exactly, it listed up to 7 of 112 sections, and up to 26 of 420, by as many as 8 students. With one or two spare seats in each room, it listed none.
