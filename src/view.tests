@@ -7,6 +7,7 @@ import ./helpers {
   board_of, lunch_files, pair_files, tiny_board, tiny_files, trio_files, with_ames_teaching_both,
   with_double_biology,
 }
+import ./sample
 import ./school { Files }
 import ./screen { Screen, lane_labels }
 import ./timetable { Layout }
@@ -664,4 +665,36 @@ test "a trade that b finds waits for a window that can show it" {
   }
 
   expect saved_rows() == "ALG-1,1 BIO-1,1 CHE-1,2 ART-1,3"
+}
+
+test "a course with no placed section clashes for everyone who asked for it" {
+  var screen = open_trio(saved: "section,period\nCHE-1,2\n")
+  shown = screen.press("").text()
+  expect shown.contains("ALG-1!") and shown.contains("BIO-1!") and not shown.contains("CHE-1!")
+  algebra = "! Clashes for 3 students, as in Algebra (unplaced)\n"
+  expect shown.contains(algebra)
+  expect screen.press("n").text().contains("! Clashes for 2 students, as in Biology (unplaced)\n")
+  expect screen.press("n").text().contains(algebra)
+
+  listed = screen.press("\t").text()
+  expect listed.contains("Clashes 1") and listed.contains("3 Algebra (unplaced)")
+  expect listed.contains("\ns1, s2, s3\n")
+}
+
+test "before the sample has a timetable, English 9 clashes for all 100 who asked for it" {
+  var screen = Screen(board_of(sample.make_files(400, 1), []))
+  expect screen.press("").text().contains("! Clashes for 100 students, as in English 9 (unplaced)")
+}
+
+test "n finds an unplaced section whose students are all listed under another course" {
+  requests = "student,course\ns1,Algebra\ns1,Art\ns2,Algebra\ns2,Art\n"
+  var screen = open_trio(Files { ..trio_files(), requests }, "section,period\nBIO-1,1\nCHE-1,2\n")
+  expect screen.press("jjll").text().contains("CHE-1: Chemistry")
+  shown = screen.press("n").text()
+  expect shown.contains("ALG-1!") and shown.contains("ALG-1: Algebra")
+  expect shown.contains("! Clashes for 2 students, as in Algebra (unplaced)")
+
+  placed = screen.press("\rlll\rn").text()
+  expect placed.starts_with("0 of 2") and not placed.contains("!")
+  expect placed.contains("No section is part of a clash.")
 }
