@@ -63,6 +63,50 @@ test "a window that's large enough shows each section once, in its lane" (seed: 
   expect_cards(shown, model)
 }
 
+test "each section's mark, color, count and turn for n go by the students that it holds up" (
+  seed: Int,
+) {
+  model = draw_school(seed)
+  var screen = Screen(model.board(), (160, 40))
+  counts = model.classes.map(class => {
+    model.clash_count(class.course, students_listed(screen.app.report.printout(), class.course))
+  })
+
+  for id, class in model.classes {
+    screen.app.select(id)
+    frame = screen.press("")
+    card = frame.runs().flat_map(row => row).first_where(run => run.text.starts_with(class.name))
+      else panic("it's in view")
+    expect card.text.contains("!") == (counts[id] > 0)
+    expect (card.style.color == :red) == (counts[id] > 0)
+    expect frame.text().contains("! Clashes") == (counts[id] > 0)
+    if counts[id] == 0 { continue }
+
+    example: Text = if model.fits([class.course]) { "" } else { "{class.course} (unplaced)\n" }
+    expect frame.text().contains("! Clashes for {counts[id].with_noun("student")}, as in {example}")
+  }
+
+  round =
+    screen.app.school().section_ids().filter(id => counts[id] > 0).sorted_by(id => -counts[id])
+  if round.last() is some(last) { screen.app.select(last) }
+  for id in round {
+    expect screen.press("n").text().contains("\n{model.classes[id].name}: ")
+  }
+
+  expect screen.press("n").text().contains("No section is part of a clash.") == round.is_empty()
+}
+
+// Counts the students whom a printout lists under this course.
+fn students_listed(printout: Str, course: Str) -> Int {
+  lines = printout.lines()
+  var listed = 0
+  for at, line in lines {
+    if line.contains(" {course} (") { listed += lines[at + 1].count(",") + 1 }
+  }
+
+  listed
+}
+
 fn draw_columns(edit rng: Rng, model: Model, any_note: Text) -> List<Column> {
   headings: List<Text> = ["", "note", " Note", "who,\nwhen", "\u{feff}"]
   notes: List<Text> = [any_note, " ", " 007 ", "=A1", "lab, \"wet\"", "a\r\nb\nc\r", "Français"]

@@ -229,6 +229,11 @@ pub fn Model.clashing(self) -> List<Text> {
 
 pub fn Model.served(self) -> Int { @pupils.size - @clashing().size }
 
+// Returns the number that a course is shown as clashing for, given how many are listed under it.
+pub fn Model.clash_count(self, course: Str, listed: Int) -> Int {
+  if @fits([course]) { listed } else { @pupils.count(pupil => pupil.courses.has(course)) }
+}
+
 // Returns the school after a class is dropped in a lane, or none if that's refused.
 pub fn Model.after_drop(self, id: Size, lane: Size?) -> Model? {
   var after = copy self

@@ -1,7 +1,7 @@
 // What a board means for the students, and the printed report of it.
 import unicode
 import ./board { Board }
-import ./clashes { Clash, are_clashes_on, find_clashes, no_choice_fits, students_with_clashes }
+import ./clashes { Clash, are_clashes_on, find_clashes, is_placed_section_of, no_choice_fits, students_with_clashes }
 import ./crowding { crowded_sections, likely_sizes }
 import ./school { CourseId, SectionId }
 
@@ -48,8 +48,22 @@ pub fn Report.headline(self) -> Text {
   "{@served().with_commas()} of {@board.school.students.size.with_noun("student")} can get every class"
 }
 
-// The number of students who are listed under a clash that names this course.
+// A student is listed under only one clash, but a course with no placed section is lost to everyone
+// who asked for it, wherever they're listed.
+spec fn clash_count(board: Board, clashes: [Clash], course: CourseId) -> Int {
+  if any id: SectionId { is_placed_section_of(board, id, course) } {
+    clashes.sum(clash => if clash.courses.has(course) { clash.students.size } else { 0 })
+  } else {
+    board.school.students.count(student => student.courses.has(course))
+  }
+}
+
+// The number that this course's sections are shown as clashing for.
 pub fn Report.students_clashing_over(self, course: CourseId) -> Int {
+  claim result == clash_count(@board, @clashes, course)
+  // It never counts more students than the headline leaves out.
+  claim result <= students_with_clashes(@board)
+
   @clashes.sum(clash => if clash.courses.has(course) { clash.students.size } else { 0 })
 }
 
