@@ -17,6 +17,7 @@
 11. A pinned section stays in its period until I unpin it, or undo the pinning.
 12. A move that `b` makes always raises the number of students who can get every class.
 13. When the board says that there's no better period, no lane would have gained.
+14. A section whose course has no placed section is always shown as clashing for exactly the students who asked for that course.
 
 ## Other rules
 - To drop a section is to put it down in a lane. That may be the Unplaced lane, so the cost of canceling it can be previewed too.
@@ -35,6 +36,7 @@
 - Every section in a trade is named in full below the board, with where it would go. If the window is too small for that, it says so, and Enter does nothing until it's larger.
 - A request for a course with no placed section is a clash, even if sections.csv doesn't have that course at all. A repeated request counts once.
 - A student with a clash is listed once, under some of their courses that can't fit together but would with any one removed. Mending that clash can reveal another.
+- A section that nobody asked for has no `!`, even if it's unplaced.
 - A section is likely to be crowded if it has more students than its room has seats, in a trial seating that spreads students over the sections that they can take.
 - In the trial seating, a student with a clash keeps the courses with the fewest sections, and is counted in those. A room that's exactly full isn't crowded.
 - On the Crowded page, the course and the room are cut short first, and then left out. A section's name, its period and both numbers are whole whenever the window has room for those three columns.

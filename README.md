@@ -35,6 +35,8 @@ Here EN11-1 has been picked up. In period 5 it would trade places (↔) with EN1
 
 On the board, `!` marks a section whose course is part of a clash, `*` one that's likely to be crowded, `•` before its name one that's pinned, and `═══` a double period. `░` shades a period that's closed to the teacher, or to the whole school.
 
+Below the board, a section with a `!` says how many students it clashes for. If its course has no placed section, that's everyone who asked for the course. Otherwise it's the students who are listed under the course on the Clashes page. Each student is listed there only once, so the course may hold up others too. `n` starts with the largest number.
+
 ## Your own school
 
 Put these CSV files in a folder, in UTF-8, each with its column names in the first row. A sample school shows the layout.
@@ -74,6 +76,7 @@ The proofs are about the school as it was when you opened the board. Reading the
 - **Closed periods.** No section, nor either half of a double, is in a period that's closed to it.
 - **Pins.** Nothing moves a pinned section, not even an undo. Only a placed section is pinned. No move or fill adds or removes a pin, and pinning and unpinning move nothing. Which pin `x` or an undo changes is only tested.
 - **Clashes.** A student is listed once if no choice of placed sections fits their requests, and otherwise not at all. Class sizes play no part. Each is listed under courses that they asked for, and that don't fit together. The headline counts the students with no clash, out of all students. That no course is blamed needlessly, and the order of the list, are only tested.
+- **Clash counts.** A course with no placed section is counted as clashing for exactly the students who asked for it, and any other for those who are listed under it. No count is more than the number of students who have a clash. That the `!`, the color, the line below the board and `n` go by that count is only tested.
 - **Moves.** A move puts the section in the lane that you chose, and trades it with just the sections that had its teacher or room there. Each of those in turn gets the earliest free, open place that uses a period which your section left. Nothing else moves.
 - **Refusals.** A lane is refused only if the section is pinned, would run past the end of the day or would be in a closed period, or if one in its way is pinned or has no place to trade into. The reason that you're given is only tested.
 - **Previews.** For every lane, the gain, the number helped and the number hurt are exact, and are about the board as it is now.
@@ -91,7 +94,7 @@ Nothing proves that the program can't stop on a bug. Some things are checked eac
 
 Everything else, including reading the files, undo, the screen and the printout.
 
-- Schools are drawn at random, with up to 8 periods, 24 sections and 12 students, and are compared with a slow, plain version of the rules in src/model.tests: their clashes, every possible move, each section's best period, and their class sizes. Every move is also tried with drawn closed periods and pins, along with the reason for each refusal.
+- Schools are drawn at random, with up to 8 periods, 24 sections and 12 students, and are compared with a slow, plain version of the rules in src/model.tests: their clashes, every possible move, each section's best period and clash count, and their class sizes. Every move is also tried with drawn closed periods and pins, along with the reason for each refusal.
 - Their files are also read with blank rows, extra columns and misnamed columns. Requests are drawn with ids that differ in case and spacing.
 - Whole sessions are typed into those schools, with and without closed periods and pins. They include `b`, undo, fill, a full disk, outside edits to timetable.csv and reopening. They check the number above each lane, each trade that's named, the cards, the headline and every cell of a timetable.csv that has drawn columns and notes.
 - The largest trade, of four sections, is tried in windows of many sizes. It's made only if all of it is on the screen.

@@ -1,18 +1,25 @@
 // What a board means for the students, and the printed report of it.
 import unicode
 import ./board { Board }
-import ./clashes { Clash, are_clashes_on, find_clashes, is_placed_section_of, no_choice_fits, students_with_clashes }
+import ./clashes {
+  Clash, are_clashes_on, find_clashes, is_placed_section_of, no_choice_fits, offers_on, placed_span,
+  students_with_clashes,
+}
 import ./crowding { crowded_sections, likely_sizes }
+import ./matching { Offer }
 import ./school { CourseId, SectionId }
 
 pub type Report {
   pub readonly board: Board,
   pub readonly clashes: List<Clash>,
+  // One for each course.
+  clash_counts: List<Int>,
   pub readonly likely_sizes: List<Int>,
   pub readonly crowded: List<SectionId>,
 }
   // The list that's shown and printed is always this board's.
   claim are_clashes_on(@board, @clashes)
+  claim every course, count in @clash_counts { count == clash_count(@board, @clashes, course) }
   claim @likely_sizes.size == @board.lanes.size
   // A section is listed as crowded if it has more students than its room has seats, and only then.
   claim every id, section in @board.school.sections {
@@ -25,9 +32,10 @@ pub fn Report.new(take board: Board) -> Report {
   claim result.likely_sizes == likely_sizes(result.board)
 
   clashes = find_clashes(board)
+  clash_counts = count_by_course(board, clashes)
   sizes = likely_sizes(board)
   crowded = crowded_sections(board.school, sizes)
-  Report { board, clashes, likely_sizes: sizes, crowded }
+  Report { board, clashes, clash_counts, likely_sizes: sizes, crowded }
 }
 
 // The number of students who can get every class that they asked for.
@@ -58,13 +66,44 @@ spec fn clash_count(board: Board, clashes: [Clash], course: CourseId) -> Int {
   }
 }
 
+fn count_by_course(board: Board, clashes: [Clash]) -> List<Int> {
+  claim every course, count in result { count == clash_count(board, clashes, course) }
+
+  offers = offers_on(board)
+  prove every course in 0..offers.size {
+    offers[course].is_empty() == not any id: SectionId { is_placed_section_of(board, id, course) }
+  } by {
+    prove if offers[course].first() is some(offer) { offers[course].has(offer) }
+    prove every id: SectionId {
+      if is_placed_section_of(board, id, course) {
+        offers[course].has(Offer { section: id, span: placed_span(board, id) })
+      }
+    }
+  }
+
+  List.filled_by(offers.size, course => if offers[course].is_empty() {
+    board.school.students.count(student => student.courses.has(course))
+  } else {
+    clashes.sum(clash => if clash.courses.has(course) { clash.students.size } else { 0 })
+  })
+}
+
 // The number that this course's sections are shown as clashing for.
 pub fn Report.students_clashing_over(self, course: CourseId) -> Int {
   claim result == clash_count(@board, @clashes, course)
+
   // It never counts more students than the headline leaves out.
   claim result <= students_with_clashes(@board)
 
-  @clashes.sum(clash => if clash.courses.has(course) { clash.students.size } else { 0 })
+  @clash_counts[course]
+}
+
+// Names the largest clash of a course that has one.
+pub fn Report.worst_clash_title(self, course: CourseId) -> Text {
+  match @clashes.first_where(clash => clash.courses.has(course)) {
+    some(worst) => @clash_title(worst)
+    none => @course_with_periods(course)  // It's unplaced, and its students are listed elsewhere.
+  }
 }
 
 // Names a clash's courses with the periods in which they meet, as in "Band (3) + Latin (3, 5)".

@@ -196,9 +196,10 @@ fn section_details(app: App, id: SectionId) {
   }
 
   course = app.school().sections[id].course
-  if report.clashes.first_where(clash => clash.courses.has(course)) is some(worst) {
-    students = report.students_clashing_over(course).with_noun("student")
-    ui.label("! Clashes for {students}, as in {report.clash_title(worst)}", style: Style {
+  students = report.students_clashing_over(course)
+  if students > 0 {
+    example = report.worst_clash_title(course)
+    ui.label("! Clashes for {students.with_noun("student")}, as in {example}", style: Style {
       color: :red,
     })
   }
