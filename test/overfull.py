@@ -1,10 +1,13 @@
 #!/usr/bin/env python3
 """Times the board in very large schools whose students ask for more than the day holds."""
 import contextlib
+import csv
 import os
+import random
 import shutil
 import subprocess
 import time
+from collections import defaultdict
 
 from terminal import open_board
 
@@ -52,6 +55,34 @@ def time_each_step(school):
     return printed.stdout
 
 
+def rows(school, name):
+    with open(f"{school}/{name}.csv", newline="") as file:
+        return list(csv.DictReader(file))
+
+
+def count_served(school):
+    """Tries every set of periods that each student's courses can fill."""
+    sections = {row["section"]: row for row in rows(school, "sections")}
+    closed = {(row["name"], int(row["period"])) for row in rows(school, "unavailable")}
+    times, requests = defaultdict(set), defaultdict(set)
+    for row in rows(school, "timetable"):
+        section, first = sections[row["section"]], int(row["period"])
+        periods = range(first, first + int(section["length"]))
+        names = ("", section["course"])
+        if not any((name, period) in closed for name in names for period in periods):
+            times[section["course"]].add(sum(1 << period for period in periods))
+    for row in rows(school, "requests"):
+        requests[row["student"]].add(row["course"])
+
+    def fits(courses):
+        days = {0}
+        for course in courses:
+            days = {busy | bits for busy in days for bits in times[course] if not busy & bits}
+        return bool(days)
+
+    return sum(map(fits, requests.values()))
+
+
 subprocess.run([PROGRAM, "sample", "sample", "--students", str(len(STUDENTS))], check=True)
 drawing = [f"{student},Drawing" for student in STUDENTS]
 woodwork = [f"{student},Woodwork" for student in STUDENTS]
@@ -62,3 +93,24 @@ for school, requests, closed, served in [
 ]:
     make_school(school, requests, closed)
     assert time_each_step(school).startswith(f"{served} of 8,000 students"), school
+
+# Here each student has alternates of their own, and periods are closed to the school and to some
+# courses. Periods 1 and 5 stay open to EN9-1, which is dropped in one of them.
+courses = sorted({row["course"] for row in rows("sample", "sections")} - {"English 9"})
+for seed, max_alternates, closed_to_all, hemmed_in in [(1, 4, 0, 0), (2, 1, 2, 0), (3, 1, 0, 20)]:
+    random.seed(seed)
+    requests = [
+        f"{student},{course}"
+        for student in STUDENTS
+        for course in random.sample(courses, random.randint(0, max_alternates))
+    ]
+    closed = [f"school,,{period}" for period in random.sample([2, 3, 4, 6, 7], closed_to_all)]
+    closed += [
+        f"course,{course},{period}"
+        for course in random.sample(courses, hemmed_in)
+        for period in (5, 6, 7)
+    ]
+    school = f"drawn-{seed}"
+    make_school(school, requests, closed)
+    served = count_served(school)
+    assert time_each_step(school).startswith(f"{served:,} of 8,000 students"), school
