@@ -53,6 +53,7 @@
 - A move, a pinning or an unpinning that can't be saved isn't made, and timetable.csv is put back as it was. If that fails too, the board says that the file may have the move, and a file that does have it counts as changed. Undo goes back as far as the opening of the board.
 - Only one board can have a folder open. It sees an edit to any of the files only when it's next opened.
 - A drop, a move by `b`, a fill, a pinning, an unpinning or an undo that would save is refused while timetable.csv's bytes differ from those that the board last read or saved, or if the file has appeared or vanished. The board, its undo history and the file stay as they are, and the message says to reopen the board. Browsing, previews and `p` still work.
+- In the 8,000-student sample, opening, `print`, a pick-up, a drop and a pin each take two seconds at most, even if students ask for more classes than the day holds.
 - `sample` refuses a folder that has any of a school's files.
 
 ### Accepted limits

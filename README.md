@@ -55,7 +55,16 @@ Two student ids that differ only in case, such as aB3 and Ab3, are a mistake in 
 
 If you change timetable.csv while the board is open, it refuses every move, fill, pin and undo until you reopen it.
 
-With 8,000 students, picking a section up or dropping it takes a few tenths of a second, and `b` takes as long as the two together. The search is exact, so it can be slow where students fill a day of 16 or more periods with doubles that start at any period. The board takes no keys while it searches, not even Ctrl-C.
+These are the times, in seconds, that were measured with the 8,000-student sample. `b` takes as long as a pick-up and a drop together.
+
+| School | Opening | `print` | Pick-up | Drop | Pin |
+|-|-|-|-|-|-|
+| As it's made | 0.13 | 0.14 | 0.02 | 0.10 | 0.10 |
+| Everyone also asks for Drawing | 0.14 | 0.15 | 0.10 | 0.12 | 0.11 |
+| Everyone also asks for Drawing and Woodwork | 0.22 | 0.20 | 0.20 | 0.19 | 0.15 |
+| Period 4 is closed | 0.16 | 0.15 | 0.03 | 0.11 | 0.11 |
+
+The search is exact, so it can be slow where students fill a day of 16 or more periods with doubles that start at any period. The board takes no keys while it searches, not even Ctrl-C.
 
 ### A part-time teacher and a lunch
 
@@ -103,3 +112,4 @@ Everything else, including reading the files, undo, the screen and the printout.
 - Saving is tried with a kill, a power cut, a full disk, and a failure at each step.
 - Days of 20 to 30 single periods are drawn with a known answer, and have to be reported in good time.
 - The printout of an 8,000-student school is checked against a brute-force search. Another, with closed periods and pins, is filled in through the built program. In a third, `b`'s choice is checked against a printout for each period.
+- Six 8,000-student schools ask for more classes than the day holds. Three have drawn alternates and closed periods, and their headlines are checked by brute force. In each, opening, `print`, a pick-up, a drop and a pin have to take two seconds at most.

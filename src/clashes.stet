@@ -1,6 +1,6 @@
 // Which students can't get every class that they asked for. Class sizes play no part here.
 import ./board { Board }
-import ./matching { Offer, find_schedule, has_no_schedule, is_schedule }
+import ./matching { Offer, find_schedule, has_no_schedule, is_schedule, one_at_each_time }
 import ./school { CourseId, SectionId, StudentId }
 import ./span { Span }
 
@@ -89,6 +89,7 @@ pub fn clashing_students(board: Board) -> List<StudentId> {
   claim result.map(id => Int(id)) == ids_with_clashes(board)
 
   offers = offers_on(board)
+  times = one_at_each_time(offers)
   students = board.school.students
   var clashing = List<StudentId>()
   for id, student in students {
@@ -97,7 +98,7 @@ pub fn clashing_students(board: Board) -> List<StudentId> {
       == range_list(0, id).filter(earlier => has_clash(board, earlier))
 
     proof schedules_are_choices(board, offers, student.courses)
-    if find_schedule(offers, student.courses) is none { clashing.push(id) }
+    if find_schedule(times, student.courses) is none { clashing.push(id) }
   }
 
   clashing
@@ -140,6 +141,7 @@ pub fn find_clashes(board: Board) -> List<Clash> {
   claim are_clashes_on(board, result)
 
   offers = offers_on(board)
+  times = one_at_each_time(offers)
   clashing = clashing_students(board)
   var groups = Map<List<CourseId>, List<StudentId>>()
   for at, id in clashing {
@@ -155,7 +157,7 @@ pub fn find_clashes(board: Board) -> List<Clash> {
         and every student in students { has_requested(board, student, courses) }
     }
 
-    courses = courses_at_fault(offers, board.school.students[id].courses)
+    courses = courses_at_fault(times, board.school.students[id].courses)
     proof schedules_are_choices(board, offers, board.school.students[id].courses)
     proof schedules_are_choices(board, offers, courses)
     groups.get_or_insert(courses, []).push(id)

@@ -5,7 +5,7 @@ import ./clashes {
   are_offers_on, choice_fits, is_placed_section_of, no_choice_fits, offers_on, placed_span,
   schedules_are_choices,
 }
-import ./matching { Offer, find_schedule, has_no_schedule, is_schedule }
+import ./matching { Offer, find_schedule, has_no_schedule, is_schedule, one_at_each_time }
 import ./school { CourseId, School, SectionId }
 
 part proofs/crowding
@@ -63,7 +63,8 @@ pub fn trial_seating(board: Board) -> List<List<SectionId>> {
 
   school = board.school
   offers = offers_on(board)
-  wanted = school.students.map(student => courses_that_fit(offers, student.courses))
+  times = one_at_each_time(offers)
+  wanted = school.students.map(student => courses_that_fit(times, student.courses))
   var spare_seats = school.section_ids().map(id => school.seats(id))
   var schedules = List.filled(wanted.size, List<Offer>())
   for round in 0..rounds {

@@ -6,6 +6,8 @@
 import ./bottleneck { has_bottleneck, is_one_of_each }
 import ./span { Span }
 
+part proofs/matching
+
 // A section that's on the board, by its position in the school's list.
 pub data Offer { section: Size, span: Span }
 
@@ -23,14 +25,68 @@ pub spec fn has_no_schedule(offers: [List<Offer>], courses: [Size]) -> Bool {
   every schedule: List<Offer> { not is_schedule(offers, courses, schedule) }
 }
 
+// Keeps one of each course's offers at each time. A large school has dozens that meet together, and
+// a search that fails would try them all.
+pub fn one_at_each_time(offers: [List<Offer>]) -> List<List<Offer>> {
+  claim every courses: List<Size> {
+    has_no_schedule(result, courses) == has_no_schedule(offers, courses)
+  }
+
+  kept = offers.map(listed => first_at_each_time(listed))
+  prove every courses: List<Size> {
+    has_no_schedule(kept, courses) == has_no_schedule(offers, courses)
+  } by {
+    only_times_matter(offers, kept, courses)
+    only_times_matter(kept, offers, courses)
+  }
+
+  kept
+}
+
+fn first_at_each_time(offers: [Offer]) -> List<Offer> {
+  claim has_times_of(result, offers) and has_times_of(offers, result)
+
+  var kept = List<Offer>()
+  for at, offer in offers {
+    invariant has_times_of(kept, offers[..at]) and has_times_of(offers, kept)
+
+    if not kept.any(other => other.span == offer.span) { kept.push(offer) }
+  }
+
+  kept
+}
+
 // Returns a schedule if there is one. It prefers each course's earlier offers, and is fastest when
 // the courses with the fewest offers come first.
 pub fn find_schedule(offers: [List<Offer>], courses: [Size]) -> List<Offer>? {
   claim if result is some(schedule) { is_schedule(offers, courses, schedule) }
   claim (result is none) == has_no_schedule(offers, courses)
 
+  // Most students need no search: either their first choices fit, or they have a bottleneck.
+  if first_fit(offers, courses) is some(schedule) { return schedule }
+  start = Progress { matched: 0, busy: [] }
+  if is_hemmed_in(offers, courses, start) { return none }
+
   var dead_ends = Set<Progress>()
-  finish(offers, courses, Progress { matched: 0, busy: [] }, edit dead_ends)
+  finish(offers, courses, start, edit dead_ends)
+}
+
+// Gives each course in turn its earliest offer that's still free, as the search would at first.
+fn first_fit(offers: [List<Offer>], courses: [Size]) -> List<Offer>? {
+  claim if result is some(schedule) { is_schedule(offers, courses, schedule) }
+
+  var schedule = List<Offer>()
+  schedule.reserve(courses.size)
+  for at, course in courses {
+    invariant is_schedule(offers, courses[..at], schedule)
+
+    free = offers[course].first_where(
+      offer => not schedule.any(taken => taken.span.overlaps(offer.span))
+    )
+    schedule.push(try free)
+  }
+
+  schedule
 }
 
 // How many courses have been matched, and the periods that they take. The periods are kept sorted,

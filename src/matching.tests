@@ -56,3 +56,13 @@ test "single periods have a bottleneck just when no choice fits" (courses: FewCo
   spans = offers.map(sections => sections.map(offer => offer.span))
   expect has_bottleneck(spans) == not model_fits(offers)
 }
+
+test "keeping one section at each time changes no schedule" (courses: FewCourses) {
+  offers = courses.map(sections => sections.map(((first, is_double)) => {
+    if is_double { double(first) } else { single(first) }
+  }))
+
+  kept = one_at_each_time(offers.map(sections => sections + sections))
+  expect kept.all(sections => Set.of(sections).size == sections.size)
+  expect match_all(kept) == match_all(offers)
+}

@@ -42,11 +42,11 @@ def time_each_step(school):
 
     with open_board(school) as press:
         with timed(school, "opening"):
-            press(b"", b"every class")
+            press(b"", b"quit")
         if printed.stderr:
-            press(b"\r", b"EN9-1")  # This dismisses the warnings.
+            press(b"\r", b"Abbott")  # This dismisses the warnings.
         with timed(school, "a pick-up"):
-            press(b"\r", b"Moving EN9-1")
+            press(b"\r", b"choose a lane")
         with timed(school, "a drop"):
             press(b"l\r", b"EN9-1: now period")
         with timed(school, "a pin"):
