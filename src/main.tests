@@ -1,9 +1,11 @@
 // These tests run the real main on a simulated machine.
+import file_details
+import io
 import extra/tui
 import server/scenarios {
   CommandResult, HostProcess, becomes_true, read_file, run_command, start_command, write_file,
 }
-import ./helpers { lunch_files, pair_files, tiny_files, with_ames_teaching_both }
+import ./helpers { lunch_files, pair_files, tiny_files, trio_files, with_ames_teaching_both }
 import ./school { Files, nothing_unavailable }
 import ./screen as screens { lane_labels }
 
@@ -391,5 +393,59 @@ test "b waits until the warnings have been read, and its move outlasts a reopeni
     press(process, "b\r", "room R1, unplaced")
     press(process, "b", "ALG-1: now period 2 (+1). Saved.")
     expect screen(reopen(process)).contains("room R1, period 2")
+  })
+}
+
+const trio_timetable = "section,period\nALG-1,1\nBIO-1,1\nCHE-1,2\n"
+
+// The school of three singles, whose cursor starts on ALG-1.
+fn with_trio(scene: fn()) {
+  with_school(trio_files(), () => {
+    write_file(timetable_file, trio_timetable)
+    scene()
+  })
+}
+
+fn expect_mistake_and_no_new_file(mistake: Str) {
+  names = io.list_names("tiny")
+  expect_mistake(mistake)
+  expect io.list_names("tiny") == names
+}
+
+test "Unavailable.csv stops both commands, until there's an unavailable.csv" with scenarios {
+  with_trio(() => {
+    write_file("tiny/Unavailable.csv", "kind,name,period\nteacher,Ames,3\n")
+    expect_mistake_and_no_new_file(
+      "unavailable.csv is missing, but there's a file called Unavailable.csv, which differs only in case"
+    )
+
+    write_file("tiny/unavailable.csv", "kind,name,period\nteacher,Ames,4\n")
+    press(open_tiny_school(), "b", "ALG-1: now period 3 (+2). Saved.")
+  })
+}
+
+test "Timetable.csv in place of timetable.csv stops both commands" with scenarios {
+  with_school(trio_files(), () => {
+    write_file("tiny/Timetable.csv", trio_timetable)
+    expect_mistake_and_no_new_file(
+      "timetable.csv is missing, but there's a file called Timetable.csv, which differs only in case"
+    )
+  })
+}
+
+test "a broken link at unavailable.csv stops both commands, until it's mended" with scenarios {
+  with_trio(() => {
+    file_details.make_symlink("closed.csv", "tiny/unavailable.csv")
+    expect_mistake_and_no_new_file("unavailable.csv is a link that leads nowhere")
+
+    write_file("tiny/closed.csv", "kind,name,period\nteacher,Ames,3\n")
+    press(open_tiny_school(), "b", "ALG-1: now period 4 (+2). Saved.")
+  })
+}
+
+test "a broken link at timetable.csv stops both commands" with scenarios {
+  with_school(trio_files(), () => {
+    file_details.make_symlink("draft-a.csv", "tiny/timetable.csv")
+    expect_mistake_and_no_new_file("timetable.csv is a link that leads nowhere")
   })
 }
