@@ -19,7 +19,23 @@ pub type Snapshot { contents: Frozen<List<u8>?>, layout: Frozen<Layout> }
 
 pub data Opened { board: Board, warnings: List<Mistake>, snapshot: Snapshot }
 
+// The folder was seen to have nothing of this file's name, in any case. A link would be listed.
+spec fn was_absent(folder: Path, sheet: Sheet) -> Bool {
+  any io.list_names(listed) returned names {
+    listed == folder and every name in names { not name.equals_no_case_ascii(sheet.file) }
+  }
+}
+
+spec fn was_read(folder: Path, sheet: Sheet) -> Bool {
+  any io.read(from, _) returned _ { from == sheet_path(folder, sheet) }
+}
+
 pub fn load(folder: Path) -> Opened {
+  // A school opens without one of its files only if that's simply absent.
+  claim if succeeds {
+    every sheet: Sheet { was_read(folder, sheet) or was_absent(folder, sheet) }
+  }
+
   load_timetable(folder, school.parse(Files {
     periods: read_sheet(folder, :periods),
     teachers: read_sheet(folder, :teachers),
@@ -65,10 +81,12 @@ pub Changed is Shown {
   fn text(self) -> LogLine { "timetable.csv has changed" }
 }
 
-spec fn was_read_as(path: Path, contents: List<u8>?) -> Bool {
+spec fn was_read_as(folder: Path, contents: List<u8>?) -> Bool {
+  path = sheet_path(folder, :timetable)
   match contents {
     some(expected) => any io.read(from, _) returned found { from == path and found == expected }
-    none => any io.read(from, _) failed problem { from == path and problem.reason is :missing }
+    none => was_absent(folder, :timetable)
+      and any io.read(from, _) failed problem { from == path and problem.reason is :missing }
   }
 }
 
@@ -91,9 +109,7 @@ pub fn save_timetable(folder: Path, board: Board, edit snapshot: Snapshot) {
 
   // Nothing is written or removed until the file has been read again, and found unchanged.
   claim never uses files except [io.read, io.save, io.remove]
-  claim before io.save(_, _, _) {
-    was_read_as(sheet_path(folder, :timetable), (old snapshot).contents.value)
-  }
+  claim before io.save(_, _, _) { was_read_as(folder, (old snapshot).contents.value) }
 
   claim before io.remove(_, _) { io.save called }
 
