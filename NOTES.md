@@ -18,6 +18,7 @@
 12. A move that `b` makes always raises the number of students who can get every class.
 13. When the board says that there's no better period, no lane would have gained.
 14. A section whose course has no placed section is always shown as clashing for exactly the students who asked for that course.
+15. The board never takes a broken link, or a name in another case, to mean that I have no closed periods or no timetable.
 
 ## Other rules
 - To drop a section is to put it down in a lane. That may be the Unplaced lane, so the cost of canceling it can be previewed too.
@@ -47,12 +48,14 @@
 - timetable.csv's rows follow the order of sections.csv. An unplaced section has a row, with a blank period, only if it has something in an extra cell. A space counts.
 - timetable.csv's pinned column isn't an extra one. A cell there is "yes", in any case, or blank, and is saved as "yes" or empty. Anything else is a mistake, and so is a second such column. The first pin that's saved adds the column at the right, and it stays even if that pin is undone.
 - In unavailable.csv, an unknown kind, name or period is a mistake, as is a name on a school row. A course is known if it has a section or a request. Repeats are harmless. The file may be missing, but if it's there it needs its headings.
+- A link at unavailable.csv or timetable.csv also leads nowhere if it goes round in a circle, or through a file. One that leads out of the folder is refused with "access is denied", whether or not anything is there.
+- If unavailable.csv or timetable.csv is missing, the program has to be able to list the folder, and stops if it can't. Of several names in another case, it gives the first in sorted order. Another spelling beside the right one is ignored.
 - sections.csv may leave out the length column only if it has no extra one, which could be the length under another name.
 - A mistake in a file stops the program with the file and the line, and exit code 1. That includes a section or a period in timetable.csv that no longer exists.
 - At opening, timetable.csv's pinned rows are placed first, in the file's order, and then the others. A section whose teacher or room is booked by then is left unplaced with a warning, as is one in a closed period, or a double that starts in the last period. It blocks no later row. A pinned row that can't be placed, or has no period, is a mistake instead.
 - A move, a pinning or an unpinning that can't be saved isn't made, and timetable.csv is put back as it was. If that fails too, the board says that the file may have the move, and a file that does have it counts as changed. Undo goes back as far as the opening of the board.
 - Only one board can have a folder open. It sees an edit to any of the files only when it's next opened.
-- A drop, a move by `b`, a fill, a pinning, an unpinning or an undo that would save is refused while timetable.csv's bytes differ from those that the board last read or saved, or if the file has appeared or vanished. The board, its undo history and the file stay as they are, and the message says to reopen the board. Browsing, previews and `p` still work.
+- A drop, a move by `b`, a fill, a pinning, an unpinning or an undo that would save is refused while timetable.csv's bytes differ from those that the board last read or saved, or if the file has appeared or vanished. A broken link counts as that, and so does a name in another case where there's no timetable.csv. The board, its undo history and the file stay as they are, and the message says to reopen the board. Browsing, previews and `p` still work.
 - In the 8,000-student sample, opening, `print`, a pick-up, a drop and a pin each take two seconds at most, even if students ask for more classes than the day holds.
 - `sample` refuses a folder that has any of a school's files.
 

@@ -51,6 +51,8 @@ Put these CSV files in a folder, in UTF-8, each with its column names in the fir
 | unavailable.csv | kind, name, period | Optional. Each row closes a period to every section of a teacher, a room, a course or the school. |
 | timetable.csv | section, period, pinned | The board writes this one. A double is listed by its first period. Pinned is yes or blank, and the first pin adds that column. Columns that you add, such as notes, are kept. |
 
+unavailable.csv and timetable.csv may be absent. But if either is a link that leads nowhere, or is missing while another file has its name in another case, such as Unavailable.csv, `open` and `print` stop and say so.
+
 Two student ids that differ only in case, such as aB3 and Ab3, are a mistake in requests.csv, and the program stops and names both. All other names are compared without regard to case. Spaces around an id or a name are ignored.
 
 If you change timetable.csv while the board is open, it refuses every move, fill, pin and undo until you reopen it.
@@ -93,6 +95,7 @@ The proofs are about the school as it was when you opened the board. Reading the
 - **Best period.** A move by `b` raises the number of students who can get every class, and no other lane would have raised it more. It moves just the one section. If `b` shows you a trade instead, that gains too, and no lane beats it. `b` says "No better period" only when no lane would have gained. That it always acts when one would, that a tie goes to the earliest, and finding the section under the cursor, are only tested.
 - **Filling** moves no section that's already placed. The order in which it takes the others, and that none is left unplaced while it has a free, open period, are only tested. Another draft may have had room for more.
 - **Saving.** Only a move, a fill, a pinning, an unpinning or an undo changes the board, and only once it has been saved to timetable.csv. That a save goes through when nothing is wrong, that a failed one leaves the file as it was, and that an undo brings back the right board, are only tested.
+- **Missing files.** A school opens without unavailable.csv or timetable.csv only if nothing in its folder has that name, in any case, not even a broken link. The same holds when a first timetable.csv is saved. That a file which was read is then used, that one which is simply absent is no trouble, and the messages, are only tested.
 - **Your edits.** Each save first reads timetable.csv again, and writes nothing unless it matches the board's own copy. That this copy is always the file as the board last opened or saved it is only tested. An edit that's made during the save itself can still be lost.
 - **Notes.** When a section's row is made ready for saving, it has each of that section's notes, unaltered and in the same column, even if the section is unplaced. Finding the notes in the file, keeping them until the save, and writing the rows out, are only tested.
 - **Class sizes** are counted from a trial seating. It puts a student only in placed sections of courses that they asked for, and never in two at once. A student with no clash gets one section of each request. A section is listed as crowded just when more are seated in it than its room holds. Which courses a student with a clash keeps, that they sit once in each, the preference for roomier sections and the order of the list are only tested. Sizes are an estimate: a better seating may exist, and mending a clash can crowd a section that wasn't listed.
@@ -109,6 +112,7 @@ Everything else, including reading the files, undo, the screen and the printout.
 - The largest trade, of four sections, is tried in windows of many sizes. It's made only if all of it is on the screen.
 - The Crowded page is read with drawn names, in windows down to the narrowest that fits the sections, their periods and their sizes.
 - Periods are drawn with short and long names, and read back from the screen and the printout.
+- unavailable.csv and timetable.csv are tried in drawn cases, on disks where case counts and where it doesn't, and as links that are broken in five ways.
 - Saving is tried with a kill, a power cut, a full disk, and a failure at each step.
 - Days of 20 to 30 single periods are drawn with a known answer, and have to be reported in good time.
 - The printout of an 8,000-student school is checked against a brute-force search. Another, with closed periods and pins, is filled in through the built program. In a third, `b`'s choice is checked against a printout for each period.

@@ -1,5 +1,6 @@
 // A school's folder. This is the only module that touches files.
 import io
+import system
 import ./board { Board }
 import ./school { Files, School, nothing_unavailable }
 import ./sheet { Mistake, Sheet, text_of }
@@ -49,7 +50,7 @@ pub fn load(folder: Path) -> Opened {
 // Until a timetable has been saved, every section is unplaced.
 pub fn load_timetable(folder: Path, take school: School) -> Opened {
   // The board and the snapshot come from one read, so that no edit can fall between them.
-  contents = read_if_there(sheet_path(folder, :timetable))
+  contents = read_optional(folder, :timetable)
   Loaded { board, layout, warnings } = match contents {
     some(saved) => timetable.parse(school, text_of(:timetable, saved))
     none => Loaded { board: Board.new(school), layout: Layout.plain() }
@@ -64,7 +65,41 @@ fn read_sheet(folder: Path, sheet: Sheet) -> Text {
 }
 
 fn read_optional_sheet(folder: Path, sheet: Sheet) -> Text? {
-  text_of(sheet, try read_if_there(sheet_path(folder, sheet)))
+  text_of(sheet, try read_optional(folder, sheet))
+}
+
+// A file can't be found, though the scheduler seems to have meant it to be.
+pub type Mislaid = broken_link(Sheet) | other_case(Sheet, spelling: Text)
+
+pub Mislaid is Shown {
+  fn text(self) -> LogLine {
+    system.unquoted_line(match self {
+      :broken_link(sheet) => "{sheet.file} is a link that leads nowhere"
+      :other_case(sheet, spelling) =>
+        "{sheet.file} is missing, but there's a file called {spelling}, which differs only in case"
+    })
+  }
+}
+
+// Returns none only if the file is simply absent.
+fn read_optional(folder: Path, sheet: Sheet) -> List<u8>? {
+  contents = io.read(sheet_path(folder, sheet)) catch e {
+    // A link can also lead through a file, or round in a circle.
+    if e.reason is :missing | :not_folder | :invalid { check_is_absent(folder, sheet) }
+    if e.reason is :missing { return none }
+    fail e
+  }
+
+  contents
+}
+
+// This is for a file that a read couldn't find. If its name is there, that has to be a link.
+fn check_is_absent(folder: Path, sheet: Sheet) {
+  names = io.list_names(folder)
+  if names.has(sheet.file) { fail Mislaid.broken_link(sheet) }
+  if names.first_where(name => name.equals_no_case_ascii(sheet.file)) is some(spelling) {
+    fail Mislaid.other_case(sheet, spelling)
+  }
 }
 
 // A save failed, and so did putting the earlier file back.
@@ -108,14 +143,21 @@ pub fn save_timetable(folder: Path, board: Board, edit snapshot: Snapshot) {
   }
 
   // Nothing is written or removed until the file has been read again, and found unchanged.
-  claim never uses files except [io.read, io.save, io.remove]
+  claim never uses files except [io.read, io.list_names, io.save, io.remove]
   claim before io.save(_, _, _) { was_read_as(folder, (old snapshot).contents.value) }
 
   claim before io.remove(_, _) { io.save called }
 
   path = sheet_path(folder, :timetable)
   encoded = timetable.encode(board, snapshot.layout.value).into_bytes()
-  earlier = read_if_there(path)
+  earlier = read_optional(folder, :timetable) catch e {
+    match e {
+      // It's a change, too, if the whole folder has gone.
+      Mislaid(_) | io.Error { reason: :missing, .. } => fail Changed {}
+      io.Error(cause) => fail cause
+    }
+  }
+
   if earlier != snapshot.contents.value { fail Changed {} }
   io.save(path, encoded) catch cause {
     restore(path, earlier, encoded) catch _ { fail NotRestored { cause } }
@@ -126,14 +168,10 @@ pub fn save_timetable(folder: Path, board: Board, edit snapshot: Snapshot) {
   snapshot.layout = Frozen.of(snapshot.layout.after_saving(board))
 }
 
-fn read_if_there(path: Path) -> List<u8>? {
-  contents = io.read(path) catch io.Error { reason: :missing, .. } { return none }
-  contents
-}
-
 // Takes back only what the board wrote, since anything else in the file is someone's edit.
 fn restore(path: Path, earlier: List<u8>?, written: List<u8>) {
-  if read_if_there(path) != written { return }
+  found = io.read(path) catch io.Error { reason: :missing, .. } { return }
+  if found != written { return }
   if earlier is some(contents) { io.save(path, contents) } else { io.remove(path) }
 }
 
