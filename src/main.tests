@@ -1,6 +1,7 @@
 // These tests run the real main on a simulated machine.
 import file_details
 import io
+import tasks
 import extra/tui
 import server/scenarios {
   CommandResult, HostProcess, becomes_true, read_file, run_command, start_command, write_file,
@@ -447,5 +448,50 @@ test "a broken link at timetable.csv stops both commands" with scenarios {
   with_school(trio_files(), () => {
     file_details.make_symlink("draft-a.csv", "tiny/timetable.csv")
     expect_mistake_and_no_new_file("timetable.csv is a link that leads nowhere")
+  })
+}
+
+// Types the keys, and returns the screen as it is a second later.
+fn press_and_pause(process: HostProcess, keys: Str) -> Text {
+  process.type_text(keys)
+  _ = tasks.sleep(1s)
+  screen(process)
+}
+
+test "Alt-b, Alt-x and Alt-u change nothing" with scenarios {
+  with_trio(() => {
+    process = open_tiny_school()
+    for keys in ["\x1bb", "\x1bx"] {
+      expect press_and_pause(process, keys).starts_with("1 of 3")
+      expect read_file(timetable_file) == trio_timetable
+    }
+
+    press(process, "b", "Saved.")
+    saved = read_file(timetable_file)
+    expect press_and_pause(process, "\x1bu").contains("ALG-1: Algebra, Ames, room R1, period 3")
+    expect read_file(timetable_file) == saved
+  })
+}
+
+test "Alt-f fills nothing" with scenarios {
+  with_school(trio_files(), () => {
+    write_file(timetable_file, both_in_period_1)
+    expect press_and_pause(open_tiny_school(), "\x1bf").contains("Cruz │CHE-1!")
+    expect read_file(timetable_file) == both_in_period_1
+  })
+}
+
+test "Alt-b puts a section back, but Esc and j are two keys, as are Esc and a later b"
+    with scenarios {
+  with_trio(() => {
+    process = open_tiny_school()
+    press(process, "\rl", "+1 here")
+    expect press_and_pause(process, "\x1bb").contains("\nALG-1: Algebra, Ames, room R1, period 1")
+    press(process, "\rl", "+1 here")
+    expect press_and_pause(process, "\x1bj").contains("\nBIO-1: Biology, Bell, room R2, period 1")
+    expect read_file(timetable_file) == trio_timetable
+
+    _ = press_and_pause(process, "\x1b")
+    press(process, "b", "BIO-1: now period 2 (+2). Saved.")
   })
 }
