@@ -14,7 +14,9 @@ pub fn Screen.new(take board: Board, size: (Int, Int) = (80, 24)) -> Screen {
   Screen { app: App(".", Opened { board, warnings: [], snapshot }), session: ui.Session.new(size) }
 }
 
+// The keys arrive together, a moment after any earlier ones.
 pub fn Screen.press(edit self, keys: Str) -> Frame {
+  @session.advance(1ms)
   @session.send_keys(keys, uses_alt: false)
   @session.render((edit provider) => with ui.View = edit provider { show(edit @app) })
 }
