@@ -33,6 +33,8 @@ Here EN11-1 has been picked up. In period 5 it would trade places (↔) with EN1
 | p | Write the report to report.txt in the school's folder. |
 | q | Quit. |
 
+Alt with b, f, u or x acts as Esc alone, since some terminals send Alt-b and Alt-f for Option with an arrow. A terminal sends the same for Esc followed at once by that letter, so the letter may be lost then too, or if you type both while the board is busy. Press it again. Esc followed at once by any other key is two keys.
+
 On the board, `!` marks a section whose course is part of a clash, `*` one that's likely to be crowded, `•` before its name one that's pinned, and `═══` a double period. `░` shades a period that's closed to the teacher, or to the whole school.
 
 Below the board, a section with a `!` says how many students it clashes for. If its course has no placed section, that's everyone who asked for the course. Otherwise it's the students who are listed under the course on the Clashes page. Each student is listed there only once, so the course may hold up others too. `n` starts with the largest number.
@@ -109,6 +111,7 @@ Everything else, including reading the files, undo, the screen and the printout.
 - Schools are drawn at random, with up to 8 periods, 24 sections and 12 students, and are compared with a slow, plain version of the rules in src/model.tests: their clashes, every possible move, each section's best period and clash count, and their class sizes. Every move is also tried with drawn closed periods and pins, along with the reason for each refusal.
 - Their files are also read with blank rows, extra columns and misnamed columns. Requests are drawn with ids that differ in case and spacing.
 - Whole sessions are typed into those schools, with and without closed periods and pins. They include `b`, undo, fill, a full disk, outside edits to timetable.csv and reopening. They check the number above each lane, each trade that's named, the cards, the headline and every cell of a timetable.csv that has drawn columns and notes.
+- Alt is tried with every letter, from drawn states of the board, and held down in the built program.
 - The largest trade, of four sections, is tried in windows of many sizes. It's made only if all of it is on the screen.
 - The Crowded page is read with drawn names, in windows down to the narrowest that fits the sections, their periods and their sizes.
 - Periods are drawn with short and long names, and read back from the screen and the printout.

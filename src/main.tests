@@ -495,3 +495,20 @@ test "Alt-b puts a section back, but Esc and j are two keys, as are Esc and a la
     press(process, "b", "BIO-1: now period 2 (+2). Saved.")
   })
 }
+
+test "Alt-b only dismisses the warnings, in any window, and even if its two bytes arrive apart"
+    with scenarios {
+  with_school(lunch_files(), () => {
+    saved = "section,period\nALG-1,Lunch\nBIO-1,1\n"
+    write_file(timetable_file, saved)
+    process = open_tiny_school()
+    process.resize(each(1, 80), each(1, 24))
+    process.type_text("\x1b")
+    _ = tasks.sleep(each(0ms, 30ms))
+    _ = press_and_pause(process, "b")
+    expect read_file(timetable_file) == saved
+
+    process.resize(80, 24)
+    press(process, "b", "ALG-1: now period 2 (+1). Saved.")
+  })
+}
