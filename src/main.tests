@@ -512,3 +512,24 @@ test "Alt-b only dismisses the warnings, in any window, and even if its two byte
     press(process, "b", "ALG-1: now period 2 (+1). Saved.")
   })
 }
+
+test "a linked timetable.csv is saved through its link, and an edit to that file is noticed"
+    with scenarios {
+  with_school(trio_files(), () => {
+    draft = "tiny/draft-a.csv"
+    write_file(draft, trio_timetable)
+    file_details.make_symlink("draft-a.csv", "tiny/timetable.csv")
+    first = open_tiny_school()
+    press(first, "b", "ALG-1: now period 3 (+2). Saved.")
+    moved = "section,period\r\nALG-1,3\r\nBIO-1,1\r\nCHE-1,2\r\n"
+    expect read_file(draft) == moved
+
+    write_file(draft, moved + "\n")
+    press(first, "u", changed_message)
+    second = reopen(first)
+    expect screen(second).contains("ALG-1: Algebra, Ames, room R1, period 3")
+    press(second, "x", "Pinned ALG-1. Saved.")
+    expect read_file(draft) == "section,period,pinned\r\nALG-1,3,yes\r\nBIO-1,1,\r\nCHE-1,2,\r\n"
+    expect file_details.link_target("tiny/timetable.csv") == "draft-a.csv".bytes
+  })
+}
