@@ -54,6 +54,7 @@
 - A mistake in a file stops the program with the file and the line, and exit code 1. That includes a section or a period in timetable.csv that no longer exists.
 - At opening, timetable.csv's pinned rows are placed first, in the file's order, and then the others. A section whose teacher or room is booked by then is left unplaced with a warning, as is one in a closed period, or a double that starts in the last period. It blocks no later row. A pinned row that can't be placed, or has no period, is a mistake instead.
 - A move, a pinning or an unpinning that can't be saved isn't made, and timetable.csv is put back as it was. If that fails too, the board says that the file may have the move, and a file that does have it counts as changed. Undo goes back as far as the opening of the board.
+- A link at timetable.csv is followed afresh at each save, even by way of other links or into a subfolder. Pointing it at a draft with other bytes while the board is open counts as a change.
 - Only one board can have a folder open. It sees an edit to any of the files only when it's next opened.
 - A drop, a move by `b`, a fill, a pinning, an unpinning or an undo that would save is refused while timetable.csv's bytes differ from those that the board last read or saved, or if the file has appeared or vanished. A broken link counts as that, and so does a name in another case where there's no timetable.csv. The board, its undo history and the file stay as they are, and the message says to reopen the board. Browsing, previews and `p` still work.
 - In the 8,000-student sample, opening, `print`, a pick-up, a drop and a pin each take two seconds at most, even if students ask for more classes than the day holds.

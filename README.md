@@ -59,6 +59,8 @@ Two student ids that differ only in case, such as aB3 and Ab3, are a mistake in 
 
 If you change timetable.csv while the board is open, it refuses every move, fill, pin and undo until you reopen it.
 
+timetable.csv may be a link to another file in the folder, such as draft-a.csv. The board then saves to that file, notices an edit to it, and leaves the link as it is. A link that leads out of the folder is refused.
+
 These are the times, in seconds, that were measured with the 8,000-student sample. `b` takes as long as a pick-up and a drop together.
 
 | School | Opening | `print` | Pick-up | Drop | Pin |
@@ -96,7 +98,7 @@ The proofs are about the school as it was when you opened the board. Reading the
 - **Drops.** A drop gives just the board and the gain that were previewed. If the lane is refused or the drop can't be saved, the board stays as it was.
 - **Best period.** A move by `b` raises the number of students who can get every class, and no other lane would have raised it more. It moves just the one section. If `b` shows you a trade instead, that gains too, and no lane beats it. `b` says "No better period" only when no lane would have gained. That it always acts when one would, that a tie goes to the earliest, and finding the section under the cursor, are only tested.
 - **Filling** moves no section that's already placed. The order in which it takes the others, and that none is left unplaced while it has a free, open period, are only tested. Another draft may have had room for more.
-- **Saving.** Only a move, a fill, a pinning, an unpinning or an undo changes the board, and only once it has been saved to timetable.csv. That a save goes through when nothing is wrong, that a failed one leaves the file as it was, and that an undo brings back the right board, are only tested.
+- **Saving.** Only a move, a fill, a pinning, an unpinning or an undo changes the board, and only once it has been saved to timetable.csv, or to the file in the folder that it links to. That a save goes through when nothing is wrong, that a link stays as it is, that a failed one leaves the file as it was, and that an undo brings back the right board, are only tested.
 - **Missing files.** A school opens without unavailable.csv or timetable.csv only if nothing in its folder has that name, in any case, not even a broken link. The same holds when a first timetable.csv is saved. That a file which was read is then used, that one which is simply absent is no trouble, and the messages, are only tested.
 - **Your edits.** Each save first reads timetable.csv again, and writes nothing unless it matches the board's own copy. That this copy is always the file as the board last opened or saved it is only tested. An edit that's made during the save itself can still be lost.
 - **Notes.** When a section's row is made ready for saving, it has each of that section's notes, unaltered and in the same column, even if the section is unplaced. Finding the notes in the file, keeping them until the save, and writing the rows out, are only tested.
@@ -116,7 +118,7 @@ Everything else, including reading the files, undo, the screen and the printout.
 - The Crowded page is read with drawn names, in windows down to the narrowest that fits the sections, their periods and their sizes.
 - Periods are drawn with short and long names, and read back from the screen and the printout.
 - unavailable.csv and timetable.csv are tried in drawn cases, on disks where case counts and where it doesn't, and as links that are broken in five ways.
-- Saving is tried with a kill, a power cut, a full disk, and a failure at each step.
+- Saving is tried with a kill, a power cut, a full disk, and a failure at each step. The last is also tried through links.
 - Days of 20 to 30 single periods are drawn with a known answer, and have to be reported in good time.
 - The printout of an 8,000-student school is checked against a brute-force search. Another, with closed periods and pins, is filled in through the built program. In a third, `b`'s choice is checked against a printout for each period.
 - Six 8,000-student schools ask for more classes than the day holds. Three have drawn alternates and closed periods, and their headlines are checked by brute force. In each, opening, `print`, a pick-up, a drop and a pin have to take two seconds at most.

@@ -1,4 +1,5 @@
 // A school's folder. This is the only module that touches files.
+import file_details
 import io
 import system
 import ./board { Board }
@@ -125,12 +126,19 @@ spec fn was_read_as(folder: Path, contents: List<u8>?) -> Bool {
   }
 }
 
+// This is timetable.csv, or the file in the folder that it's a link to.
+spec fn is_timetable_file(folder: Path, path: Path) -> Bool {
+  any file_details.resolve_inside(inside, name, last_link) returned resolved {
+    inside == folder and name == Sheet.timetable.file and last_link is :follow and resolved == path
+  }
+}
+
 // A save can fail at its last sync, when it has already replaced the file. The board then refuses
 // the move, so the earlier file has to be put back.
 pub fn save_timetable(folder: Path, board: Board, edit snapshot: Snapshot) {
   claim if succeeds {
     last io.save(to, contents, is_durable) returned _
-      and to == sheet_path(folder, :timetable)
+      and is_timetable_file(folder, to)
       and contents == timetable.encode(board, (old snapshot).layout.value).bytes
       and is_durable
       and snapshot.contents.value is some(remembered)
@@ -143,12 +151,17 @@ pub fn save_timetable(folder: Path, board: Board, edit snapshot: Snapshot) {
   }
 
   // Nothing is written or removed until the file has been read again, and found unchanged.
-  claim never uses files except [io.read, io.list_names, io.save, io.remove]
+  claim never uses files except [
+    io.read,
+    io.list_names,
+    file_details.resolve_inside,
+    io.save,
+    io.remove,
+  ]
   claim before io.save(_, _, _) { was_read_as(folder, (old snapshot).contents.value) }
 
   claim before io.remove(_, _) { io.save called }
 
-  path = sheet_path(folder, :timetable)
   encoded = timetable.encode(board, snapshot.layout.value).into_bytes()
   earlier = read_optional(folder, :timetable) catch e {
     match e {
@@ -159,6 +172,9 @@ pub fn save_timetable(folder: Path, board: Board, edit snapshot: Snapshot) {
   }
 
   if earlier != snapshot.contents.value { fail Changed {} }
+
+  // io.save would refuse a link here, since the file's name comes from a table.
+  path = file_details.resolve_inside(folder, Sheet.timetable.file, :follow)
   io.save(path, encoded) catch cause {
     restore(path, earlier, encoded) catch _ { fail NotRestored { cause } }
     fail cause

@@ -88,3 +88,53 @@ test "a broken link or a Timetable.csv that appears while the board is open coun
   expect save_timetable(".", opened.board, edit opened.snapshot) fails Changed {}
   expect io.list_names(".") == names
 }
+
+// Links timetable.csv to drafts/a.csv, by way of another link or not.
+fn link_to_a_draft(is_chained: Bool) {
+  create_without(:timetable)
+  io.make_folders("./drafts")
+  io.rename("./aside.csv", "./drafts/a.csv")
+  file_details.make_symlink("a.csv", "./drafts/latest.csv")
+  target: Path = if is_chained { "drafts/latest.csv" } else { "./drafts/../drafts/a.csv" }
+  file_details.make_symlink(target, "./timetable.csv")
+}
+
+fn links() -> List<List<u8>> {
+  [file_details.link_target("./timetable.csv"), file_details.link_target("./drafts/latest.csv")]
+}
+
+test "whichever step fails, a linked file has the move just if it was saved, and its links stay" {
+  link_to_a_draft(is_chained: each(true, false))
+  var opened = load(".")
+  (earlier, earlier_links) = (io.read_text("./drafts/a.csv"), links())
+  opened.board.unplace(0)
+  failing_call: Int? =
+    each(List<Int?>.filled_by(80, call => if call == 0 { none } else { call - 1 }))
+  if failing_call is some(call) { Disk.failing_calls = [call] }
+  var was_saved = true
+  save_timetable(".", opened.board, edit opened.snapshot) catch _ { was_saved = false }
+  Disk.failing_calls = []
+
+  expect was_saved or failing_call is not none
+  expect io.read_text("./drafts/a.csv")
+    == if was_saved { earlier.replace("ALG-1,1\r\n", "") } else { earlier }
+  expect links() == earlier_links
+}
+
+test "a link that leads out of the folder is refused, by a load and by a save" {
+  files = trio_files()
+  create("./school", files, board_of(files, [0, 0, 1]))
+  var opened = load("./school")
+  io.rename("./school/timetable.csv", "./outside.csv")
+  file_details.make_symlink("../outside.csv", "./school/timetable.csv")
+  earlier = io.read("./outside.csv")
+  opened.board.unplace(0)
+
+  expect load("./school") fails io.Error { reason: :denied, .. }
+  expect save_timetable("./school", opened.board, edit opened.snapshot) fails io.Error {
+    reason: :denied,
+    ..,
+  }
+
+  expect io.read("./outside.csv") == earlier
+}
