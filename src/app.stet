@@ -30,6 +30,8 @@ pub type App {
   // The selected rows of the two lists.
   pub clash_row: Size = 0,
   pub crowded_row: Size = 0,
+  // Only the view uses this. It's when the last key arrived, if that was Esc.
+  pub escaped_at: Duration? = none,
   pub readonly cursor: Cell = Cell { row: 0, column: 0 },
   pub readonly carry: Carry? = none,
   pub notice: Notice? = none,

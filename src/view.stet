@@ -1,5 +1,4 @@
 // What the screen shows, and what each key does.
-import bytes { Bytes }
 import extra/term_ui as ui
 import extra/tui { Style }
 import ./app { App, Page }
@@ -22,7 +21,7 @@ const min_spare_width = 13
 
 // This runs again after every key, so the state changes only inside a handler.
 pub fn show(edit app: App) {
-  ignore_alt_letters()
+  ignore_alt_letters(edit app)
   ui.intercept_keys(_ => {
     app.notice = none
     false
@@ -46,29 +45,16 @@ pub fn show(edit app: App) {
   if not app.warnings.is_empty() { warnings_dialog(edit app) }
 }
 
-// When the last key arrived, if it was Esc.
-type LastKey { escaped_at: Duration? = none }
-LastKey is Bytes { is_saved = false }
-
 // A terminal sends Alt-b as Esc and b together, and some send that for Option with an arrow. So a
 // letter that would change the timetable is dropped if it arrives with Esc. Keys that arrive
 // together have the same time, however long each takes to handle.
-fn ignore_alt_letters() {
-  ui.with_state(
-    "keys",
-    "last",
-    LastKey {},
-    bytes.try_decode<LastKey>,
-    bytes.encode_to<LastKey>,
-    (edit last) => {
-      ui.intercept_keys(event => {
-        now = ui.elapsed()
-        has_alt = last.escaped_at == now
-        last.escaped_at = if event is :key(:escape, _) { now } else { none }
-        has_alt and event is :key(:char('b' | 'f' | 'u' | 'x'), :plain)
-      })
-    },
-  )
+fn ignore_alt_letters(edit app: App) {
+  ui.intercept_keys(event => {
+    now = ui.elapsed()
+    has_alt = app.escaped_at == now
+    app.escaped_at = if event is :key(:escape, _) { now } else { none }
+    has_alt and event is :key(:char('b' | 'f' | 'u' | 'x'), :plain)
+  })
 }
 
 fn top_bar(app: App) {
