@@ -1,7 +1,7 @@
 # Notes
 
 ## Open questions
-- Should `b` make a trade without showing it first? It was asked to save its move at once, but a trade would then move sections that I wasn't shown, against rule 5. So where the best lane is a trade, `b` only holds the section over it, and Enter makes the trade. To have that in one key, rule 5 needs an exception for `b`.
+None.
 
 ## Rules that must always hold
 1. No teacher is booked twice in a period, and no room is.
@@ -27,8 +27,9 @@
 - A section that's dropped where its teacher or room is busy trades places with the sections in the way. Each of those, in the order of sections.csv, takes the earliest free, open place that uses a period which the carried section left. If one has none, or the carried section was unplaced, the drop is refused, even where another order would have found room.
 - A lane that's refused gives one reason: the end of the day, or else a closed period, or else a pin, or else a booking. A closed period's reason comes from the first row of unavailable.csv that applies, to either half of a double. A pin's names the first pinned section in sections.csv that's in the way.
 - A section's best period is the lane with the largest gain, of all that picking it up would offer, if that's at least one student. A tie goes to the earliest, even if that's a trade and a later one isn't.
-- Where the best lane is a trade, `b` saves nothing, and it's as if I had picked the section up and carried it there. Otherwise I'm still browsing afterwards, even if the move is refused as a drop would be. "No better period" isn't a step to undo.
+- Rule 5 has no exception for `b`. Where the best lane is a trade, it saves nothing, and it's as if I had picked the section up and carried it there. Otherwise I'm still browsing afterwards, even if the move is refused as a drop would be. "No better period" isn't a step to undo.
 - On a pinned section, `b` says what Enter says. It does nothing on an empty cell, on the lists, or while a section is in hand.
+- On the warnings and the lists too, Alt with b, f, u or x is Esc alone. A letter that's pressed once the screen has answered Esc is never lost.
 - `f` starts with the sections that have the fewest open places in the day, counting booked ones too. Ties follow sections.csv.
 - An empty cell is shaded if a teacher row or a school row closes it, in each of the teacher's rows, and under the cursor too.
 - Only a placed section can be pinned, and a pinned one can't be picked up. `x` does nothing on an empty cell, on the lists, or while a section is in hand.
