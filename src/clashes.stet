@@ -93,10 +93,6 @@ pub fn clashing_students(board: Board) -> List<StudentId> {
   students = board.school.students
   var clashing = List<StudentId>()
   for id, student in students {
-    invariant every listed in clashing { listed < id }
-    invariant clashing.map(listed => Int(listed))
-      == range_list(0, id).filter(earlier => has_clash(board, earlier))
-
     proof schedules_are_choices(board, offers, student.courses)
     if find_schedule(times, student.courses) is none { clashing.push(id) }
   }

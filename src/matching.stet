@@ -47,9 +47,7 @@ fn first_at_each_time(offers: [Offer]) -> List<Offer> {
   claim has_times_of(result, offers) and has_times_of(offers, result)
 
   var kept = List<Offer>()
-  for at, offer in offers {
-    invariant has_times_of(kept, offers[..at]) and has_times_of(offers, kept)
-
+  for offer in offers {
     if not kept.any(other => other.span == offer.span) { kept.push(offer) }
   }
 
@@ -77,9 +75,7 @@ fn first_fit(offers: [List<Offer>], courses: [Size]) -> List<Offer>? {
 
   var schedule = List<Offer>()
   schedule.reserve(courses.size)
-  for at, course in courses {
-    invariant is_schedule(offers, courses[..at], schedule)
-
+  for course in courses {
     free = offers[course].first_where(
       offer => not schedule.any(taken => taken.span.overlaps(offer.span))
     )

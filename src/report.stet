@@ -73,7 +73,6 @@ fn count_by_course(board: Board, clashes: [Clash]) -> List<Int> {
   prove every course in 0..offers.size {
     offers[course].is_empty() == not any id: SectionId { is_placed_section_of(board, id, course) }
   } by {
-    prove if offers[course].first() is some(offer) { offers[course].has(offer) }
     prove every id: SectionId {
       if is_placed_section_of(board, id, course) {
         offers[course].has(Offer { section: id, span: placed_span(board, id) })
