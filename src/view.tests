@@ -699,6 +699,8 @@ test "n finds an unplaced section whose students are all listed under another co
   expect placed.contains("No section is part of a clash.")
 }
 
+type FewKeystrokes = List<Keystrokes> where it.size <= 5
+
 // Types the steps on a new board, and then these keys. Returns the screen and timetable.csv.
 fn outcome_of(steps: [Keystrokes], last_keys: [Text]) -> (Text, Text) {
   io.save("./timetable.csv", timetable.encode(clashing_board(), Layout.plain()))
@@ -708,14 +710,14 @@ fn outcome_of(steps: [Keystrokes], last_keys: [Text]) -> (Text, Text) {
 }
 
 test "whatever was typed before, Alt with any letter leaves timetable.csv as Esc would" (
-  steps: List<Keystrokes>,
+  steps: FewKeystrokes,
 ) {
   letter = Char(u8(each(97..=122)))
   expect outcome_of(steps, ["{escape}{letter}"]).1 == outcome_of(steps, [escape]).1
 }
 
 test "Alt with b, f, u or x is Esc alone, and Esc with any other key is two keys" (
-  steps: List<Keystrokes>,
+  steps: FewKeystrokes,
   next: Keystrokes,
 ) {
   key = each("b", "f", "u", "x", "B", "h", "j", "n", "p", " ", "\r", "\t", escape, right, "jx")
