@@ -53,6 +53,8 @@ pub fn pair_files() -> Files {
   }
 }
 
+pub const both_in_period_1 = "section,period\nALG-1,1\nBIO-1,1\n"
+
 // Three singles with their own teachers and rooms. Every student asks for Algebra and one other.
 pub fn trio_files(closed: Str = "") -> Files {
   Files {
@@ -64,6 +66,8 @@ pub fn trio_files(closed: Str = "") -> Files {
     unavailable: "kind,name,period\n{closed}",
   }
 }
+
+pub const trio_timetable = "section,period\nALG-1,1\nBIO-1,1\nCHE-1,2\n"
 
 // The pair, in a day whose lunch is closed. These rows follow the lunch's in unavailable.csv.
 pub fn lunch_files(closed: Str = "") -> Files {
@@ -93,6 +97,9 @@ pub fn board_of(files: Files, lanes: List<Lane>) -> Board {
 }
 
 pub fn tiny_board(lanes: List<Lane>) -> Board { board_of(tiny_files(), lanes) }
+
+// Band and the only placed section of Algebra are both in period 3.
+pub fn clashing_board() -> Board { tiny_board([0, 2, 3, 2, none]) }
 
 // Makes a board from generated input, by trying each placement and going on if it's refused.
 pub fn tiny_board_after(attempts: [(TinySection, TinyPeriod)]) -> Board {

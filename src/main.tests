@@ -6,23 +6,26 @@ import extra/tui
 import server/scenarios {
   CommandResult, HostProcess, becomes_true, read_file, run_command, start_command, write_file,
 }
-import ./helpers { lunch_files, pair_files, tiny_files, trio_files, with_ames_teaching_both }
+import ./helpers {
+  both_in_period_1, lunch_files, pair_files, tiny_files, trio_files, trio_timetable,
+  with_ames_teaching_both,
+}
 import ./school { Files, nothing_unavailable }
 import ./screen as screens { lane_labels }
 
-// Runs a test's commands on a machine that has this school in tiny/. If it closes no period, it has
-// no unavailable.csv.
-fn with_school(tiny: Files, scene: fn()) {
-  files: [(Str, [u8])] = [
-    ("tiny/periods.csv", tiny.periods),
-    ("tiny/teachers.csv", tiny.teachers),
-    ("tiny/rooms.csv", tiny.rooms),
-    ("tiny/sections.csv", tiny.sections),
-    ("tiny/requests.csv", tiny.requests),
+// Runs a test's commands on a machine that has this school in school/. If it closes no period, it
+// has no unavailable.csv.
+fn with_school(files: Files, scene: fn()) {
+  on_disk: [(Str, [u8])] = [
+    ("school/periods.csv", files.periods),
+    ("school/teachers.csv", files.teachers),
+    ("school/rooms.csv", files.rooms),
+    ("school/sections.csv", files.sections),
+    ("school/requests.csv", files.requests),
   ]
-  scenarios.run(main, autostart: false, files: files, () => {
-    if tiny.unavailable != nothing_unavailable {
-      write_file("tiny/unavailable.csv", tiny.unavailable)
+  scenarios.run(main, autostart: false, files: on_disk, () => {
+    if files.unavailable != nothing_unavailable {
+      write_file("school/unavailable.csv", files.unavailable)
     }
 
     scene()
@@ -42,17 +45,16 @@ test "a made-up school can be printed" with scenarios {
 
 test "a sample never replaces a school's files" with scenarios {
   with_tiny_school(() => {
-    expect run_command("sample tiny").exit_code == 1
-    expect read_file("tiny/periods.csv") == tiny_files().periods
-    expect read_file("tiny/timetable.csv") is none
+    expect run_command("sample school").exit_code == 1
+    expect read_file("school/periods.csv") == tiny_files().periods
+    expect read_file(timetable_file) is none
   })
 }
 
 test "a mistake in a file stops the command" with scenarios {
   with_tiny_school(() => {
-    write_file("tiny/teachers.csv", "teacher\nAdams\nChen\n")
-    stderr = "period-board: sections.csv, line 3: \"Baker\" isn't in teachers.csv\n"
-    expect run_command("print tiny") == CommandResult { exit_code: 1, stderr }
+    write_file("school/teachers.csv", "teacher\nAdams\nChen\n")
+    expect_mistake(`sections.csv, line 3: "Baker" isn't in teachers.csv`)
     expect run_command("print nowhere").stderr.contains("no such file or folder")
   })
 }
@@ -60,16 +62,15 @@ test "a mistake in a file stops the command" with scenarios {
 test "a file that isn't UTF-8 is reported with the line that's at fault" with scenarios {
   name = each("periods", "teachers", "rooms", "sections", "requests", "unavailable", "timetable")
   with_tiny_school(() => {
-    write_file("tiny/{name}.csv", concat(["a\r\nb\r\nFran", [0xe7], "ais\r\n"]))
-    stderr = "period-board: {name}.csv, line 3: this isn't UTF-8, so save the file as CSV UTF-8\n"
-    expect run_command("print tiny") == CommandResult { exit_code: 1, stderr }
+    write_file("school/{name}.csv", concat(["a\r\nb\r\nFran", [0xe7], "ais\r\n"]))
+    expect_mistake("{name}.csv, line 3: this isn't UTF-8, so save the file as CSV UTF-8")
   })
 }
 
 test "a double booking in the file is reported, and isn't printed" with scenarios {
   with_tiny_school(() => {
-    write_file("tiny/timetable.csv", "section,period\nBAND,1\nART,1\n")
-    printed = run_command("print tiny")
+    write_file(timetable_file, "section,period\nBAND,1\nART,1\n")
+    printed = run_command("print school")
     expect printed.stderr.contains("ART is left unplaced")
     expect printed.stdout.contains("Period 1\n  BAND  Band  Baker  Hall\n\n")
   })
@@ -81,8 +82,8 @@ fn screen(process: HostProcess) -> Text {
   pane.frame(0).text()
 }
 
-fn open_tiny_school() -> HostProcess {
-  process = start_command("open tiny", has_terminal: true)
+fn open_school() -> HostProcess {
+  process = start_command("open school", has_terminal: true)
   expect becomes_true(1s, () => screen(process).contains("can get every class"))
   process
 }
@@ -90,7 +91,7 @@ fn open_tiny_school() -> HostProcess {
 test "q quits, Ctrl-C and SIGTERM interrupt, and each puts the screen back" with scenarios {
   exit_code = each(0, 130, 143)
   with_tiny_school(() => {
-    process = open_tiny_school()
+    process = open_school()
     match exit_code {
       0 => process.type_text("q")
       130 => process.type_text("\x03")
@@ -104,7 +105,7 @@ test "q quits, Ctrl-C and SIGTERM interrupt, and each puts the screen back" with
 
 test "it says so if there's no terminal" with scenarios {
   with_tiny_school(() => {
-    opened = run_command("open tiny")
+    opened = run_command("open school")
     expect opened.exit_code == 1 and opened.stderr.contains("can't use the terminal")
   })
 }
@@ -117,34 +118,34 @@ fn press(process: HostProcess, keys: Str, expected: Str) {
 
 test "a second board is refused while one is open, but the report can be printed" with scenarios {
   with_tiny_school(() => {
-    first = open_tiny_school()
+    first = open_school()
     press(first, "\rl\r", "Saved")
-    second = run_command("open tiny")
+    second = run_command("open school")
     expect second.exit_code == 1 and second.stderr.contains("already open")
-    expect run_command("print tiny").stdout.contains("Period 1\n  CHEM")
+    expect run_command("print school").stdout.contains("Period 1\n  CHEM")
     press(first, "\rl\r", "periods 2-3")
   })
 }
 
 test "a move is still there after the board is killed" with scenarios {
   with_tiny_school(() => {
-    first = open_tiny_school()
+    first = open_school()
     press(first, "\rl\r", "Saved")
     first.signal(:kill)
     _ = first.wait_for_exit(1s)
-    expect screen(open_tiny_school()).contains("room Lab, periods 1-2")
+    expect screen(open_school()).contains("room Lab, periods 1-2")
   })
 }
 
 test "a trade that's typed ahead of the screen is made, and is there at the next opening"
     with scenarios {
   with_tiny_school(() => {
-    write_file("tiny/timetable.csv", "section,period\nCHEM,1\nART,3\n")
-    first = open_tiny_school()
+    write_file(timetable_file, "section,period\nCHEM,1\nART,3\n")
+    first = open_school()
     press(first, "\rl\r", "CHEM: now periods 2-3")
     first.signal(:kill)
     _ = first.wait_for_exit(1s)
-    press(open_tiny_school(), "h", "ART: Art, Adams, room Hall, period 1")
+    press(open_school(), "h", "ART: Art, Adams, room Hall, period 1")
   })
 }
 
@@ -152,22 +153,22 @@ test "a change of teacher that unplaces a section is announced, and isn't saved 
     with scenarios {
   with_tiny_school(() => {
     saved = "section,period\nCHEM,1\nBAND,2\n"
-    write_file("tiny/timetable.csv", saved)
-    write_file("tiny/sections.csv", tiny_files().sections.replace("Baker", "Adams"))
-    process = open_tiny_school()
+    write_file(timetable_file, saved)
+    write_file("school/sections.csv", tiny_files().sections.replace("Baker", "Adams"))
+    process = open_school()
     expect screen(process).contains("BAND is left unplaced, as Adams teaches CHEM in periods 1-2.")
     press(process, "\rh", "BAND: Band, Adams, room Hall, unplaced")
-    expect read_file("tiny/timetable.csv") == saved
+    expect read_file(timetable_file) == saved
   })
 }
 
-const timetable_file = "tiny/timetable.csv"
+const timetable_file = "school/timetable.csv"
 const changed_message = "Not moved, as timetable.csv has changed. Quit and reopen the board."
 
 test "a drop and an undo are refused while timetable.csv has an edit" with scenarios {
   with_school(pair_files(), () => {
-    write_file(timetable_file, "section,period\nALG-1,1\nBIO-1,1\n")
-    process = open_tiny_school()
+    write_file(timetable_file, both_in_period_1)
+    process = open_school()
     press(process, "\rl\r", "Saved.")
     saved = read_file(timetable_file) else panic("it was just saved")
     edited = saved.replace("BIO-1,1", "BIO-1,3")
@@ -190,7 +191,7 @@ test "a drop and an undo are refused while timetable.csv has an edit" with scena
 
 test "a timetable.csv that has appeared or vanished counts as changed" with scenarios {
   with_school(pair_files(), () => {
-    first = open_tiny_school()
+    first = open_school()
     write_file(timetable_file, "section,period\nBIO-1,3\n")
     press(first, "f", changed_message)
     expect read_file(timetable_file) == "section,period\nBIO-1,3\n"
@@ -207,14 +208,14 @@ test "a timetable.csv that has appeared or vanished counts as changed" with scen
 fn reopen(process: HostProcess) -> HostProcess {
   process.type_text("q")
   expect process.wait_for_exit(1s) == 0
-  open_tiny_school()
+  open_school()
 }
 
 test "an edit to one of the other files doesn't stop a move" with scenarios {
   with_school(pair_files(), () => {
-    process = open_tiny_school()
+    process = open_school()
     for name in ["periods", "teachers", "rooms", "sections", "requests", "unavailable"] {
-      write_file("tiny/{name}.csv", "")
+      write_file("school/{name}.csv", "")
     }
 
     press(process, "\rl\r", "ALG-1: now period 1 (0). Saved.")
@@ -226,7 +227,7 @@ test "notes stay with their sections through a drop, a reopening and an undo" wi
     headings = "note,section,period,note"
     biology = `"lab, ""wet""",BIO-1,1,`
     write_file(timetable_file, "{headings}\n{biology}\nask first,ALG-1,1,007\n")
-    first = open_tiny_school()
+    first = open_school()
     press(first, "\rh\r", "Saved.")
     unplaced = "{headings}\r\nask first,ALG-1,,007\r\n{biology}\r\n"
     expect read_file(timetable_file) == unplaced
@@ -240,38 +241,29 @@ test "notes stay with their sections through a drop, a reopening and an undo" wi
 }
 
 test "a section that the load left unplaced keeps its note" with scenarios {
-  with_school(
-    Files { ..pair_files(), sections: pair_files().sections.replace("Bell", "Ames") },
-    () => {
-      write_file(timetable_file, "section,period,note\nALG-1,1,\nBIO-1,1,keep early\n")
-      process = open_tiny_school()
-      expect screen(process).contains("BIO-1 is left unplaced")
-      press(process, "\r\rh\r", "ALG-1: now unplaced")
-      expect read_file(timetable_file) == "section,period,note\r\nBIO-1,,keep early\r\n"
-    },
-  )
+  with_school(with_ames_teaching_both(pair_files()), () => {
+    write_file(timetable_file, "section,period,note\nALG-1,1,\nBIO-1,1,keep early\n")
+    process = open_school()
+    expect screen(process).contains("BIO-1 is left unplaced")
+    press(process, "\r\rh\r", "ALG-1: now unplaced")
+    expect read_file(timetable_file) == "section,period,note\r\nBIO-1,,keep early\r\n"
+  })
 }
 
 test "two student ids that differ only in case are refused, but spaces don't count" with scenarios {
   requests = "student,course\naB3,Algebra\ns1,Algebra\n"
   with_school(Files { ..pair_files(), requests: requests + "Ab3,Biology\n" }, () => {
-    write_file(timetable_file, "section,period\nALG-1,1\nBIO-1,1\n")
-    mistake = `requests.csv, line 4: student "Ab3" differs only in case from "aB3" on line 2`
-    for command in ["print tiny", "open tiny"] {
-      expect run_command(command)
-        == CommandResult { exit_code: 1, stderr: "period-board: {mistake}\n" }
-    }
+    write_file(timetable_file, both_in_period_1)
+    expect_mistake(`requests.csv, line 4: student "Ab3" differs only in case from "aB3" on line 2`)
 
-    write_file("tiny/requests.csv", requests + " aB3 ,BIOLOGY\n")
-    printed = run_command("print tiny").stdout
+    write_file("school/requests.csv", requests + " aB3 ,BIOLOGY\n")
+    printed = run_command("print school").stdout
     expect printed.starts_with("1 of 2 students") and printed.contains("1 student: aB3\n")
   })
 }
 
-const both_in_period_1 = "section,period\nALG-1,1\nBIO-1,1\n"
-
 fn expect_mistake(mistake: Str) {
-  for command in ["print tiny", "open tiny"] {
+  for command in ["print school", "open school"] {
     expect run_command(command)
       == CommandResult { exit_code: 1, stderr: "period-board: {mistake}\n" }
   }
@@ -293,11 +285,11 @@ test "a mistake in unavailable.csv stops both commands" with scenarios {
 test "a repeated row of unavailable.csv changes nothing" with scenarios {
   with_school(lunch_files(), () => {
     write_file(timetable_file, both_in_period_1)
-    printed = run_command("print tiny")
-    first = open_tiny_school()
+    printed = run_command("print school")
+    first = open_school()
     shown = screen(first)
-    write_file("tiny/unavailable.csv", lunch_files("school,,lunch").unavailable)
-    expect run_command("print tiny") == printed and screen(reopen(first)) == shown
+    write_file("school/unavailable.csv", lunch_files("school,,lunch").unavailable)
+    expect run_command("print school") == printed and screen(reopen(first)) == shown
   })
 }
 
@@ -305,10 +297,10 @@ test "a section in a closed period is left unplaced, and blocks no later row" wi
   with_school(with_ames_teaching_both(lunch_files("course,Algebra,1")), () => {
     write_file(timetable_file, "section,period,note\nALG-1,1,ask first\nBIO-1,1,\n")
     warning = "ALG-1 is left unplaced, as Algebra is unavailable in period 1"
-    printed = run_command("print tiny")
+    printed = run_command("print school")
     expect printed.exit_code == 0 and printed.stdout.contains("Period 1\n  BIO-1")
     expect printed.stderr == "period-board: timetable.csv, line 2: {warning}\n"
-    process = open_tiny_school()
+    process = open_school()
     expect screen(process).contains(warning)
   })
 }
@@ -318,7 +310,7 @@ test "f starts with the section that has the fewest open places" with scenarios 
   var files = with_ames_teaching_both(lunch_files(closed))
   files.sections.add("\nCHE-1,Chemistry,Ames,R1,1")
   with_school(files, () => {
-    process = open_tiny_school()
+    process = open_school()
     press(process, "x", "ALG-1 is unplaced")
     expect read_file(timetable_file) is none
     press(process, "f", "Placed 3 sections")
@@ -330,7 +322,7 @@ test "a pinned row is placed before an earlier one that isn't" with scenarios {
   with_school(with_ames_teaching_both(lunch_files()), () => {
     write_file(timetable_file, "section,period,Pinned\nALG-1,1,\nBIO-1,1,YES\n")
     warning = "line 2: ALG-1 is left unplaced, as Ames teaches BIO-1 in period 1"
-    printed = run_command("print tiny")
+    printed = run_command("print school")
     expect printed.exit_code == 0 and printed.stderr == "period-board: timetable.csv, {warning}\n"
     expect printed.stdout.contains("Period 1\n  BIO-1  Biology  Ames  R2  pinned\n")
   })
@@ -353,7 +345,7 @@ test "a pin that can't be kept or read stops both commands" with scenarios {
 test "the first pin adds its column at the right, and that stays after an undo" with scenarios {
   with_school(with_ames_teaching_both(lunch_files("course,Algebra,1")), () => {
     write_file(timetable_file, "section,period,note\nALG-1,1,ask first\nBIO-1,1,\n")
-    process = open_tiny_school()
+    process = open_school()
     press(process, "\rlx", "Pinned BIO-1. Saved.")
     pinned = "section,period,note,pinned\r\nALG-1,,ask first,\r\nBIO-1,1,,yes\r\n"
     expect read_file(timetable_file) == pinned
@@ -365,7 +357,7 @@ test "the first pin adds its column at the right, and that stays after an undo" 
 test "a pin outlasts a reopening and a refused unpinning, and stops a trade" with scenarios {
   with_school(with_ames_teaching_both(lunch_files()), () => {
     write_file(timetable_file, "section,period\nALG-1,1\nBIO-1,2\n")
-    first = open_tiny_school()
+    first = open_school()
     press(first, "lx", "Pinned BIO-1")
 
     second = reopen(first)
@@ -390,14 +382,12 @@ test "a pin outlasts a reopening and a refused unpinning, and stops a trade" wit
 test "b waits until the warnings have been read, and its move outlasts a reopening" with scenarios {
   with_school(lunch_files(), () => {
     write_file(timetable_file, "section,period\nALG-1,Lunch\nBIO-1,1\n")
-    process = open_tiny_school()
+    process = open_school()
     press(process, "b\r", "room R1, unplaced")
     press(process, "b", "ALG-1: now period 2 (+1). Saved.")
     expect screen(reopen(process)).contains("room R1, period 2")
   })
 }
-
-const trio_timetable = "section,period\nALG-1,1\nBIO-1,1\nCHE-1,2\n"
 
 // The school of three singles, whose cursor starts on ALG-1.
 fn with_trio(scene: fn()) {
@@ -408,26 +398,26 @@ fn with_trio(scene: fn()) {
 }
 
 fn expect_mistake_and_no_new_file(mistake: Str) {
-  names = io.list_names("tiny")
+  names = io.list_names("school")
   expect_mistake(mistake)
-  expect io.list_names("tiny") == names
+  expect io.list_names("school") == names
 }
 
 test "Unavailable.csv stops both commands, until there's an unavailable.csv" with scenarios {
   with_trio(() => {
-    write_file("tiny/Unavailable.csv", "kind,name,period\nteacher,Ames,3\n")
+    write_file("school/Unavailable.csv", "kind,name,period\nteacher,Ames,3\n")
     expect_mistake_and_no_new_file(
       "unavailable.csv is missing, but there's a file called Unavailable.csv, which differs only in case"
     )
 
-    write_file("tiny/unavailable.csv", "kind,name,period\nteacher,Ames,4\n")
-    press(open_tiny_school(), "b", "ALG-1: now period 3 (+2). Saved.")
+    write_file("school/unavailable.csv", "kind,name,period\nteacher,Ames,4\n")
+    press(open_school(), "b", "ALG-1: now period 3 (+2). Saved.")
   })
 }
 
 test "Timetable.csv in place of timetable.csv stops both commands" with scenarios {
   with_school(trio_files(), () => {
-    write_file("tiny/Timetable.csv", trio_timetable)
+    write_file("school/Timetable.csv", trio_timetable)
     expect_mistake_and_no_new_file(
       "timetable.csv is missing, but there's a file called Timetable.csv, which differs only in case"
     )
@@ -436,17 +426,17 @@ test "Timetable.csv in place of timetable.csv stops both commands" with scenario
 
 test "a broken link at unavailable.csv stops both commands, until it's mended" with scenarios {
   with_trio(() => {
-    file_details.make_symlink("closed.csv", "tiny/unavailable.csv")
+    file_details.make_symlink("closed.csv", "school/unavailable.csv")
     expect_mistake_and_no_new_file("unavailable.csv is a link that leads nowhere")
 
-    write_file("tiny/closed.csv", "kind,name,period\nteacher,Ames,3\n")
-    press(open_tiny_school(), "b", "ALG-1: now period 4 (+2). Saved.")
+    write_file("school/closed.csv", "kind,name,period\nteacher,Ames,3\n")
+    press(open_school(), "b", "ALG-1: now period 4 (+2). Saved.")
   })
 }
 
 test "a broken link at timetable.csv stops both commands" with scenarios {
   with_school(trio_files(), () => {
-    file_details.make_symlink("draft-a.csv", "tiny/timetable.csv")
+    file_details.make_symlink("draft-a.csv", timetable_file)
     expect_mistake_and_no_new_file("timetable.csv is a link that leads nowhere")
   })
 }
@@ -460,7 +450,7 @@ fn press_and_pause(process: HostProcess, keys: Str) -> Text {
 
 test "Alt-b, Alt-x and Alt-u change nothing" with scenarios {
   with_trio(() => {
-    process = open_tiny_school()
+    process = open_school()
     for keys in ["\x1bb", "\x1bx"] {
       expect press_and_pause(process, keys).starts_with("1 of 3")
       expect read_file(timetable_file) == trio_timetable
@@ -476,7 +466,7 @@ test "Alt-b, Alt-x and Alt-u change nothing" with scenarios {
 test "Alt-f fills nothing" with scenarios {
   with_school(trio_files(), () => {
     write_file(timetable_file, both_in_period_1)
-    expect press_and_pause(open_tiny_school(), "\x1bf").contains("Cruz │CHE-1!")
+    expect press_and_pause(open_school(), "\x1bf").contains("Cruz │CHE-1!")
     expect read_file(timetable_file) == both_in_period_1
   })
 }
@@ -484,7 +474,7 @@ test "Alt-f fills nothing" with scenarios {
 test "Alt-b puts a section back, but Esc and j are two keys, as are Esc and a later b"
     with scenarios {
   with_trio(() => {
-    process = open_tiny_school()
+    process = open_school()
     press(process, "\rl", "+1 here")
     expect press_and_pause(process, "\x1bb").contains("\nALG-1: Algebra, Ames, room R1, period 1")
     press(process, "\rl", "+1 here")
@@ -501,7 +491,7 @@ test "Alt-b only dismisses the warnings, in any window, and even if its two byte
   with_school(lunch_files(), () => {
     saved = "section,period\nALG-1,Lunch\nBIO-1,1\n"
     write_file(timetable_file, saved)
-    process = open_tiny_school()
+    process = open_school()
     process.resize(each(1, 80), each(1, 24))
     process.type_text("\x1b")
     _ = tasks.sleep(each(0ms, 30ms))
@@ -516,10 +506,10 @@ test "Alt-b only dismisses the warnings, in any window, and even if its two byte
 test "a linked timetable.csv is saved through its link, and an edit to that file is noticed"
     with scenarios {
   with_school(trio_files(), () => {
-    draft = "tiny/draft-a.csv"
+    draft = "school/draft-a.csv"
     write_file(draft, trio_timetable)
-    file_details.make_symlink("draft-a.csv", "tiny/timetable.csv")
-    first = open_tiny_school()
+    file_details.make_symlink("draft-a.csv", timetable_file)
+    first = open_school()
     press(first, "b", "ALG-1: now period 3 (+2). Saved.")
     moved = "section,period\r\nALG-1,3\r\nBIO-1,1\r\nCHE-1,2\r\n"
     expect read_file(draft) == moved
@@ -530,6 +520,6 @@ test "a linked timetable.csv is saved through its link, and an edit to that file
     expect screen(second).contains("ALG-1: Algebra, Ames, room R1, period 3")
     press(second, "x", "Pinned ALG-1. Saved.")
     expect read_file(draft) == "section,period,pinned\r\nALG-1,3,yes\r\nBIO-1,1,\r\nCHE-1,2,\r\n"
-    expect file_details.link_target("tiny/timetable.csv") == "draft-a.csv".bytes
+    expect file_details.link_target(timetable_file) == "draft-a.csv".bytes
   })
 }

@@ -46,14 +46,6 @@ test "a move to a free place is always allowed, and moves nothing else" (
   expect moved.after.lanes == placed.lanes and moved.swapped == []
 }
 
-test "every move in a drawn school is previewed as the plain rules say" (seed: Int) {
-  expect_previews_to_match(draw_school(seed))
-}
-
-test "with closed periods and pins too, every move is as the plain rules say" (seed: Int) {
-  expect_previews_to_match(draw_restricted_school(seed))
-}
-
 fn refusal_of(board: Board, id: SectionId, lane: Lane) -> Refusal {
   _ = preview(board, id, lane) catch refusal { return refusal }
   panic("the move was allowed")
@@ -83,6 +75,10 @@ fn expect_previews_to_match(model: Model) {
   }
 }
 
+test "every move in a drawn school is previewed as the plain rules say" (seed: Int) {
+  expect_previews_to_match(draw_school(seed))
+}
+
 // The test above shows little unless the drawn schools have the hard cases.
 test "the drawn schools have gains, losses, refusals and trades of up to four sections" {
   var kinds = Set<Text>()
@@ -107,6 +103,11 @@ test "the drawn schools have gains, losses, refusals and trades of up to four se
     == ["0 traded", "1 traded", "2 traded", "3 traded", "4 traded", "helps and hurts", "refused"]
 }
 
+test "with closed periods and pins too, every move is as the plain rules say" (seed: Int) {
+  expect_previews_to_match(draw_restricted_school(seed))
+}
+
+// The test above shows little unless the closed periods and pins get in the way.
 test "the drawn schools have lanes with several reasons, and trades that a closure diverts" {
   var kinds = Set<Text>()
   for seed in 0..300 {

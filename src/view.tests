@@ -4,8 +4,8 @@ import system { FakeDisk }
 import extra/tui { Frame }
 import ./board { Board }
 import ./helpers {
-  board_of, lunch_files, pair_files, tiny_board, tiny_files, trio_files, with_ames_teaching_both,
-  with_double_biology,
+  board_of, clashing_board, trio_timetable, lunch_files, pair_files, tiny_board, tiny_files,
+  trio_files, with_ames_teaching_both, with_double_biology,
 }
 import ./sample
 import ./school { Files }
@@ -18,8 +18,13 @@ const down = "\x1b[B"
 const right = "\x1b[C"
 const escape = "\x1b"
 
-// Band and the only placed section of Algebra are both in period 3.
-fn clashing_board() -> Board { tiny_board([0, 2, 3, 2, none]) }
+// Shows `clashing_board`, with a timetable.csv to match.
+fn open_clashing_board(size: (Int, Int) = (80, 24)) -> Screen {
+  io.save("./timetable.csv", timetable.encode(clashing_board(), Layout.plain()))
+  Screen(clashing_board(), size)
+}
+
+fn saved_text() -> Text { io.read_text("./timetable.csv") }
 
 test "the board has a row for each teacher, with a double across two lanes and clashes marked" {
   var screen = Screen(clashing_board(), (56, 12))
@@ -57,7 +62,7 @@ test "a school with no sections can be shown" {
 }
 
 fn saved_lanes() -> List<Size?> {
-  timetable.parse(school.parse(tiny_files()), io.read_text("./timetable.csv")).board.lanes
+  timetable.parse(school.parse(tiny_files()), saved_text()).board.lanes
 }
 
 // From the start, these keys go to ALG-1 and pick it up.
@@ -188,8 +193,7 @@ table Keystrokes | keys: Str {
 test "whatever is typed, the board is the saved one and each drop gains what it showed" (
   steps: List<Keystrokes>,
 ) {
-  io.save("./timetable.csv", timetable.encode(clashing_board(), Layout.plain()))
-  var screen = Screen(clashing_board())
+  var screen = open_clashing_board()
   for step in steps {
     before = screen.app.report.served()
     shown = if screen.app.carry is some(held) and held.outcome() is :allowed(previewed) {
@@ -243,8 +247,7 @@ test "f places the unplaced sections, and one undo takes them all back" {
 }
 
 test "a power cut leaves the old timetable or the new one, and the new one if it was shown" {
-  io.save("./timetable.csv", timetable.encode(clashing_board(), Layout.plain()))
-  var screen = Screen(clashing_board())
+  var screen = open_clashing_board()
   Disk.power_loss_after = each(0..10)
   was_accepted = screen.press(pick_up_algebra + "l\r").text().contains("Saved.")
   Disk.restart(each(0..10))
@@ -253,8 +256,7 @@ test "a power cut leaves the old timetable or the new one, and the new one if it
 }
 
 test "whichever step of a save fails, the board on the screen is the one in the file" {
-  io.save("./timetable.csv", timetable.encode(clashing_board(), Layout.plain()))
-  var screen = Screen(clashing_board())
+  var screen = open_clashing_board()
   _ = screen.press(pick_up_algebra + "l\r")
   Disk.failing_calls = [each(0..40)]
   was_accepted = screen.press(each("\rh\r", "u", "f")).text().contains("Saved.")
@@ -278,8 +280,7 @@ test "a refused move leaves a timetable that was written by hand as it was, and 
 }
 
 test "if a refused move can't be taken out of the file again, the board says so" {
-  io.save("./timetable.csv", timetable.encode(clashing_board(), Layout.plain()))
-  var screen = Screen(clashing_board(), (160, 24))
+  var screen = open_clashing_board((160, 24))
   Disk.failing_calls = [each(0..40), each(0..40)]
   text = screen.press(pick_up_algebra + "l\r").text()
   Disk.failing_calls = []
@@ -371,12 +372,8 @@ test "a crowded section's name, period and size are whole in any window that has
 }
 
 test "the word period is added only to a short name" {
-  files = Files {
-    ..pair_files(),
-    periods: "period\nPeriod 1\nPeriod 2\nLunch\n4A\n5",
-    sections: pair_files().sections.replace("R2,1", "R2,2"),
-  }
-
+  periods = "period\nPeriod 1\nPeriod 2\nLunch\n4A\n5"
+  files = with_double_biology(Files { ..pair_files(), periods })
   var screen = Screen(board_of(files, [3, 0]), (120, 24))
   titles: List<Str> = ["Period 1", "Period 2", "Lunch", "Period 4A", "Period 5"]
   expect screen.app.report.printout().lines().filter(line => titles.has(line)) == titles
@@ -500,15 +497,14 @@ test "x does nothing on an empty cell, on a list, or with a section in hand" {
 }
 
 test "whichever step of its save fails, a first pin that's refused adds no column" {
-  io.save("./timetable.csv", timetable.encode(clashing_board(), Layout.plain()))
-  var screen = Screen(clashing_board())
+  var screen = open_clashing_board()
   Disk.failing_calls = [each(0..40)]
   was_accepted = screen.press("x").text().contains("Saved.")
   Disk.failing_calls = []
   expect screen.app.board().is_pinned[0] == was_accepted
-  expect io.read_text("./timetable.csv").contains("CHEM,1,yes") == was_accepted
+  expect saved_text().contains("CHEM,1,yes") == was_accepted
   expect screen.press("f").text().contains("Saved.")
-  expect io.read_text("./timetable.csv").contains("pinned") == was_accepted
+  expect saved_text().contains("pinned") == was_accepted
 }
 
 test "n skips pinned sections, and says so if only those clash" {
@@ -554,15 +550,13 @@ test "a pinned card is marked, and a full one gives its border to the mark" {
   expect not screen.press("j").text().contains("pinned")
 }
 
-const trio_timetable = "section,period\nALG-1,1\nBIO-1,1\nCHE-1,2\n"
-
 // The cursor starts on ALG-1.
 fn open_trio(files: Files = trio_files(), saved: Str = trio_timetable) -> Screen {
   io.save("./timetable.csv", saved)
   Screen(timetable.parse(school.parse(files), saved).board)
 }
 
-fn saved_rows() -> Text { io.read_text("./timetable.csv").lines()[1..].join(" ") }
+fn saved_rows() -> Text { saved_text().lines()[1..].join(" ") }
 
 test "b sends a section to the earliest of its best periods, and one u undoes that" {
   var screen = open_trio()
@@ -588,7 +582,7 @@ test "b passes over the periods that are closed" {
 test "if no lane gains, b says so, and there's nothing to undo" {
   var screen = open_trio()
   expect screen.press("jjlb").text().contains("No better period for CHE-1.")
-  expect io.read_text("./timetable.csv") == trio_timetable
+  expect saved_text() == trio_timetable
   expect screen.press("u").text().contains("There's no move to undo.")
 }
 
@@ -619,7 +613,7 @@ test "b is refused while timetable.csv has an edit, and leaves nothing in hand" 
   shown = screen.press("b").text()
   expect shown.contains("Not moved, as timetable.csv has changed. Quit and reopen the board.")
   expect shown.starts_with("1 of 3") and screen.app.carry is none
-  expect io.read_text("./timetable.csv") == trio_timetable + "\n"
+  expect saved_text() == trio_timetable + "\n"
 }
 
 test "b is refused if its move can't be saved, and can be tried again" {
@@ -635,7 +629,7 @@ test "b does nothing on an empty cell, on a list, or with a section in hand" {
   var screen = open_trio()
   before = screen.press(each("l", "\t", "\t\t", "\r", "\rl")).text()
   expect screen.press("b").text() == before
-  expect io.read_text("./timetable.csv") == trio_timetable
+  expect saved_text() == trio_timetable
 }
 
 // Ames also has a section in period 3. For ALG-1, that lane ties with period 4, which is free.
@@ -703,10 +697,9 @@ type FewKeystrokes = List<Keystrokes> where it.size <= 5
 
 // Types the steps on a new board, and then these keys. Returns the screen and timetable.csv.
 fn outcome_of(steps: [Keystrokes], last_keys: [Text]) -> (Text, Text) {
-  io.save("./timetable.csv", timetable.encode(clashing_board(), Layout.plain()))
-  var screen = Screen(clashing_board())
+  var screen = open_clashing_board()
   for keys in steps.map(step => "{step.keys}") + last_keys { _ = screen.press(keys) }
-  (screen.press("").text(), io.read_text("./timetable.csv"))
+  (screen.press("").text(), saved_text())
 }
 
 test "whatever was typed before, Alt with any letter leaves timetable.csv as Esc would" (
