@@ -5,7 +5,7 @@ import io
 import random { Rng }
 import system { FakeDisk }
 import ./model { Class, Model, draw_restricted_school, draw_school }
-import ./screen { Screen }
+import ./view { Screen }
 
 with Fs, Disk, FileInfo, FileControl = FakeDisk.new()
 

@@ -1,38 +1,14 @@
-// These tests run the real main on a simulated machine.
+// The commands themselves. What the board does once it's open is tested in features/.
 import file_details
 import io
 import tasks
-import extra/tui
-import server/scenarios {
-  CommandResult, HostProcess, becomes_true, read_file, run_command, start_command, write_file,
-}
+import server/scenarios { CommandResult, HostProcess, read_file, run_command, write_file }
 import ./helpers {
   both_in_period_1, lunch_files, pair_files, tiny_files, trio_files, trio_timetable,
   with_ames_teaching_both,
 }
-import ./school { Files, nothing_unavailable }
-import ./screen as screens { lane_labels }
-
-// Runs a test's commands on a machine that has this school in school/. If it closes no period, it
-// has no unavailable.csv.
-fn with_school(files: Files, scene: fn()) {
-  on_disk: [(Str, [u8])] = [
-    ("school/periods.csv", files.periods),
-    ("school/teachers.csv", files.teachers),
-    ("school/rooms.csv", files.rooms),
-    ("school/sections.csv", files.sections),
-    ("school/requests.csv", files.requests),
-  ]
-  scenarios.run(main, autostart: false, files: on_disk, () => {
-    if files.unavailable != nothing_unavailable {
-      write_file("school/unavailable.csv", files.unavailable)
-    }
-
-    scene()
-  })
-}
-
-fn with_tiny_school(scene: fn()) { with_school(tiny_files(), scene) }
+import ./school { Files }
+import ./view { lane_labels }
 
 test "a made-up school can be printed" with scenarios {
   with_tiny_school(() => {
@@ -76,18 +52,6 @@ test "a double booking in the file is reported, and isn't printed" with scenario
   })
 }
 
-fn screen(process: HostProcess) -> Text {
-  var pane = tui.Pane.new(80, 24, 0)
-  _ = pane.push(process.terminal_output().bytes)
-  pane.frame(0).text()
-}
-
-fn open_school() -> HostProcess {
-  process = start_command("open school", has_terminal: true)
-  expect becomes_true(1s, () => screen(process).contains("can get every class"))
-  process
-}
-
 test "q quits, Ctrl-C and SIGTERM interrupt, and each puts the screen back" with scenarios {
   exit_code = each(0, 130, 143)
   with_tiny_school(() => {
@@ -99,7 +63,7 @@ test "q quits, Ctrl-C and SIGTERM interrupt, and each puts the screen back" with
     }
 
     expect process.wait_for_exit(1s) == exit_code
-    expect screen(process).is_blank()
+    expect screen_of(process).is_blank()
   })
 }
 
@@ -108,12 +72,6 @@ test "it says so if there's no terminal" with scenarios {
     opened = run_command("open school")
     expect opened.exit_code == 1 and opened.stderr.contains("can't use the terminal")
   })
-}
-
-// Types the keys, and waits for the screen to show the text.
-fn press(process: HostProcess, keys: Str, expected: Str) {
-  process.type_text(keys)
-  expect becomes_true(1s, () => screen(process).contains(expected))
 }
 
 test "a second board is refused while one is open, but the report can be printed" with scenarios {
@@ -127,28 +85,6 @@ test "a second board is refused while one is open, but the report can be printed
   })
 }
 
-test "a move is still there after the board is killed" with scenarios {
-  with_tiny_school(() => {
-    first = open_school()
-    press(first, "\rl\r", "Saved")
-    first.signal(:kill)
-    _ = first.wait_for_exit(1s)
-    expect screen(open_school()).contains("room Lab, periods 1-2")
-  })
-}
-
-test "a trade that's typed ahead of the screen is made, and is there at the next opening"
-    with scenarios {
-  with_tiny_school(() => {
-    write_file(timetable_file, "section,period\nCHEM,1\nART,3\n")
-    first = open_school()
-    press(first, "\rl\r", "CHEM: now periods 2-3")
-    first.signal(:kill)
-    _ = first.wait_for_exit(1s)
-    press(open_school(), "h", "ART: Art, Adams, room Hall, period 1")
-  })
-}
-
 test "a change of teacher that unplaces a section is announced, and isn't saved yet"
     with scenarios {
   with_tiny_school(() => {
@@ -156,97 +92,10 @@ test "a change of teacher that unplaces a section is announced, and isn't saved 
     write_file(timetable_file, saved)
     write_file("school/sections.csv", tiny_files().sections.replace("Baker", "Adams"))
     process = open_school()
-    expect screen(process).contains("BAND is left unplaced, as Adams teaches CHEM in periods 1-2.")
+    expect screen_of(process)
+      .contains("BAND is left unplaced, as Adams teaches CHEM in periods 1-2.")
     press(process, "\rh", "BAND: Band, Adams, room Hall, unplaced")
     expect read_file(timetable_file) == saved
-  })
-}
-
-const timetable_file = "school/timetable.csv"
-const changed_message = "Not moved, as timetable.csv has changed. Quit and reopen the board."
-
-test "a drop and an undo are refused while timetable.csv has an edit" with scenarios {
-  with_school(pair_files(), () => {
-    write_file(timetable_file, both_in_period_1)
-    process = open_school()
-    press(process, "\rl\r", "Saved.")
-    saved = read_file(timetable_file) else panic("it was just saved")
-    edited = saved.replace("BIO-1,1", "BIO-1,3")
-    write_file(timetable_file, edited)
-
-    press(process, "\rl", "0 here: 1 would get every class")
-    press(process, "\r", changed_message)
-    press(process, "\x1b", "u undo")
-    press(process, "u", changed_message)
-    expect screen(process).contains("ALG-1: Algebra, Ames, room R1, period 2")
-    press(process, "jh", "BIO-1: Biology, Bell, room R2, period 1")
-    press(process, "p", "The report is ready")
-    expect read_file(timetable_file) == edited
-
-    write_file(timetable_file, saved)
-    press(process, "u", "Undid the move of ALG-1. Saved.")
-    expect read_file(timetable_file) == "section,period\r\nALG-1,1\r\nBIO-1,1\r\n"
-  })
-}
-
-test "a timetable.csv that has appeared or vanished counts as changed" with scenarios {
-  with_school(pair_files(), () => {
-    first = open_school()
-    write_file(timetable_file, "section,period\nBIO-1,3\n")
-    press(first, "f", changed_message)
-    expect read_file(timetable_file) == "section,period\nBIO-1,3\n"
-
-    second = reopen(first)
-    press(second, "f", "Placed 1 section")
-    press(second, "jlll", "BIO-1: Biology, Bell, room R2, period 3")
-    scenarios.main_host().edit_disk(disk => { _ = disk.files.swap_remove(timetable_file) })
-    press(second, "u", changed_message)
-    expect read_file(timetable_file) is none
-  })
-}
-
-fn reopen(process: HostProcess) -> HostProcess {
-  process.type_text("q")
-  expect process.wait_for_exit(1s) == 0
-  open_school()
-}
-
-test "an edit to one of the other files doesn't stop a move" with scenarios {
-  with_school(pair_files(), () => {
-    process = open_school()
-    for name in ["periods", "teachers", "rooms", "sections", "requests", "unavailable"] {
-      write_file("school/{name}.csv", "")
-    }
-
-    press(process, "\rl\r", "ALG-1: now period 1 (0). Saved.")
-  })
-}
-
-test "notes stay with their sections through a drop, a reopening and an undo" with scenarios {
-  with_school(pair_files(), () => {
-    headings = "note,section,period,note"
-    biology = `"lab, ""wet""",BIO-1,1,`
-    write_file(timetable_file, "{headings}\n{biology}\nask first,ALG-1,1,007\n")
-    first = open_school()
-    press(first, "\rh\r", "Saved.")
-    unplaced = "{headings}\r\nask first,ALG-1,,007\r\n{biology}\r\n"
-    expect read_file(timetable_file) == unplaced
-
-    second = reopen(first)
-    press(second, "\rll\r", "Saved.")
-    expect read_file(timetable_file) == "{headings}\r\nask first,ALG-1,2,007\r\n{biology}\r\n"
-    press(second, "u", "Undid")
-    expect read_file(timetable_file) == unplaced
-  })
-}
-
-test "a section that the load left unplaced keeps its note" with scenarios {
-  with_school(with_ames_teaching_both(pair_files()), () => {
-    write_file(timetable_file, "section,period,note\nALG-1,1,\nBIO-1,1,keep early\n")
-    process = open_school()
-    expect screen(process).contains("BIO-1 is left unplaced")
-    press(process, "\r\rh\r", "ALG-1: now unplaced")
-    expect read_file(timetable_file) == "section,period,note\r\nBIO-1,,keep early\r\n"
   })
 }
 
@@ -260,13 +109,6 @@ test "two student ids that differ only in case are refused, but spaces don't cou
     printed = run_command("print school").stdout
     expect printed.starts_with("1 of 2 students") and printed.contains("1 student: aB3\n")
   })
-}
-
-fn expect_mistake(mistake: Str) {
-  for command in ["print school", "open school"] {
-    expect run_command(command)
-      == CommandResult { exit_code: 1, stderr: "period-board: {mistake}\n" }
-  }
 }
 
 test "a mistake in unavailable.csv stops both commands" with scenarios {
@@ -287,9 +129,9 @@ test "a repeated row of unavailable.csv changes nothing" with scenarios {
     write_file(timetable_file, both_in_period_1)
     printed = run_command("print school")
     first = open_school()
-    shown = screen(first)
+    shown = screen_of(first)
     write_file("school/unavailable.csv", lunch_files("school,,lunch").unavailable)
-    expect run_command("print school") == printed and screen(reopen(first)) == shown
+    expect run_command("print school") == printed and screen_of(reopen(first)) == shown
   })
 }
 
@@ -301,7 +143,7 @@ test "a section in a closed period is left unplaced, and blocks no later row" wi
     expect printed.exit_code == 0 and printed.stdout.contains("Period 1\n  BIO-1")
     expect printed.stderr == "period-board: timetable.csv, line 2: {warning}\n"
     process = open_school()
-    expect screen(process).contains(warning)
+    expect screen_of(process).contains(warning)
   })
 }
 
@@ -361,10 +203,10 @@ test "a pin outlasts a reopening and a refused unpinning, and stops a trade" wit
     press(first, "lx", "Pinned BIO-1")
 
     second = reopen(first)
-    expect screen(second).contains("│•BIO-1")
+    expect screen_of(second).contains("│•BIO-1")
     press(second, "l\r", "BIO-1 is pinned")
     press(second, "h\rl", "Not here: BIO-1 is pinned")
-    expect lane_labels(screen(second)) == "-1, now, no, no, 0, 0"
+    expect lane_labels(screen_of(second)) == "-1, now, no, no, 0, 0"
     press(second, "\x1b", "x pin")
     edited = (read_file(timetable_file) else panic("it was saved")) + "\n"
     write_file(timetable_file, edited)
@@ -375,7 +217,7 @@ test "a pin outlasts a reopening and a refused unpinning, and stops a trade" wit
     third = reopen(second)
     press(third, "lx", "Unpinned BIO-1")
     press(third, "h\r", "Moving ALG-1")
-    expect lane_labels(screen(third)) == "-1, now, 0 ↔, no, 0, 0"
+    expect lane_labels(screen_of(third)) == "-1, now, 0 ↔, no, 0, 0"
   })
 }
 
@@ -385,15 +227,7 @@ test "b waits until the warnings have been read, and its move outlasts a reopeni
     process = open_school()
     press(process, "b\r", "room R1, unplaced")
     press(process, "b", "ALG-1: now period 2 (+1). Saved.")
-    expect screen(reopen(process)).contains("room R1, period 2")
-  })
-}
-
-// The school of three singles, whose cursor starts on ALG-1.
-fn with_trio(scene: fn()) {
-  with_school(trio_files(), () => {
-    write_file(timetable_file, trio_timetable)
-    scene()
+    expect screen_of(reopen(process)).contains("room R1, period 2")
   })
 }
 
@@ -445,7 +279,7 @@ test "a broken link at timetable.csv stops both commands" with scenarios {
 fn press_and_pause(process: HostProcess, keys: Str) -> Text {
   process.type_text(keys)
   _ = tasks.sleep(1s)
-  screen(process)
+  screen_of(process)
 }
 
 test "Alt-b, Alt-x and Alt-u change nothing" with scenarios {
@@ -500,26 +334,5 @@ test "Alt-b only dismisses the warnings, in any window, and even if its two byte
 
     process.resize(80, 24)
     press(process, "b", "ALG-1: now period 2 (+1). Saved.")
-  })
-}
-
-test "a linked timetable.csv is saved through its link, and an edit to that file is noticed"
-    with scenarios {
-  with_school(trio_files(), () => {
-    draft = "school/draft-a.csv"
-    write_file(draft, trio_timetable)
-    file_details.make_symlink("draft-a.csv", timetable_file)
-    first = open_school()
-    press(first, "b", "ALG-1: now period 3 (+2). Saved.")
-    moved = "section,period\r\nALG-1,3\r\nBIO-1,1\r\nCHE-1,2\r\n"
-    expect read_file(draft) == moved
-
-    write_file(draft, moved + "\n")
-    press(first, "u", changed_message)
-    second = reopen(first)
-    expect screen(second).contains("ALG-1: Algebra, Ames, room R1, period 3")
-    press(second, "x", "Pinned ALG-1. Saved.")
-    expect read_file(draft) == "section,period,pinned\r\nALG-1,3,yes\r\nBIO-1,1,\r\nCHE-1,2,\r\n"
-    expect file_details.link_target(timetable_file) == "draft-a.csv".bytes
   })
 }

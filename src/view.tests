@@ -4,27 +4,13 @@ import system { FakeDisk }
 import extra/tui { Frame }
 import ./board { Board }
 import ./helpers {
-  board_of, clashing_board, trio_timetable, lunch_files, pair_files, tiny_board, tiny_files,
-  trio_files, with_ames_teaching_both, with_double_biology,
+  board_of, clashing_board, lunch_files, pair_files, tiny_board, tiny_files, trio_files,
+  trio_timetable, with_ames_teaching_both, with_double_biology,
 }
 import ./sample
 import ./school { Files }
-import ./screen { Screen, lane_labels }
-import ./timetable { Layout }
 
 with Fs, Disk, FileInfo, FileControl = FakeDisk.new()
-
-const down = "\x1b[B"
-const right = "\x1b[C"
-const escape = "\x1b"
-
-// Shows `clashing_board`, with a timetable.csv to match.
-fn open_clashing_board(size: (Int, Int) = (80, 24)) -> Screen {
-  io.save("./timetable.csv", timetable.encode(clashing_board(), Layout.plain()))
-  Screen(clashing_board(), size)
-}
-
-fn saved_text() -> Text { io.read_text("./timetable.csv") }
 
 test "the board has a row for each teacher, with a double across two lanes and clashes marked" {
   var screen = Screen(clashing_board(), (56, 12))
@@ -60,13 +46,6 @@ test "a school with no sections can be shown" {
     Screen(board_of(Files { ..tiny_files(), sections: "section,course,teacher,room" }, []))
   expect screen.press("jl").text().contains("0 of 3 students")
 }
-
-fn saved_lanes() -> List<Size?> {
-  timetable.parse(school.parse(tiny_files()), saved_text()).board.lanes
-}
-
-// From the start, these keys go to ALG-1 and pick it up.
-const pick_up_algebra = "ljj\r"
 
 test "each lane shows its gain or loss before the drop, which then saves the move" {
   var screen = Screen(clashing_board(), (56, 12))
@@ -148,17 +127,6 @@ test "a drop that would book a teacher twice is refused, with the reason" {
   expect screen.app.board().lanes == clashing_board().lanes
 }
 
-test "a move that can't be saved isn't made, and can be tried again" {
-  var screen = Screen(clashing_board())
-  Fs.free_bytes = 0
-  expect screen.press(pick_up_algebra + "l\r").text().contains("Not moved, as it can't be saved")
-  expect screen.app.board().lanes == clashing_board().lanes
-
-  Fs.free_bytes = 1 << 20
-  _ = screen.press("\r")
-  expect saved_lanes() == [0, 2, 3, 3, none]
-}
-
 test "a screen of any size can be drawn" (columns: u8, rows: u8) {
   var screen = Screen(clashing_board(), (Int(columns), Int(rows)))
   _ = screen.press("\rlllhhhh\r\t\t")
@@ -171,23 +139,6 @@ test "u undoes each move in turn, with any trade, and saves that" {
   expect screen.press("u").text().contains("Undid the move of BAND")
   expect screen.press("uu").text().contains("no move to undo")
   expect saved_lanes() == clashing_board().lanes
-}
-
-table Keystrokes | keys: Str {
-  up             | "k"
-  down           | "j"
-  left           | "h"
-  right          | "l"
-  enter          | "\r"
-  escape         | "\x1b"
-  undo           | "u"
-  next           | "n"
-  fill           | "f"
-  best           | "b"
-  pin            | "x"
-  tab            | "\t"
-  carry_left     | "\rh"
-  carry_right    | "\rl"
 }
 
 test "whatever is typed, the board is the saved one and each drop gains what it showed" (
@@ -244,47 +195,6 @@ test "f places the unplaced sections, and one undo takes them all back" {
   expect screen.press("f").text().contains("no unplaced section")
   _ = screen.press("u")
   expect saved_lanes() == [0, none, none, none, none]
-}
-
-test "a power cut leaves the old timetable or the new one, and the new one if it was shown" {
-  var screen = open_clashing_board()
-  Disk.power_loss_after = each(0..10)
-  was_accepted = screen.press(pick_up_algebra + "l\r").text().contains("Saved.")
-  Disk.restart(each(0..10))
-  expect saved_lanes() == [0, 2, 3, 3, none]
-    or (not was_accepted and saved_lanes() == clashing_board().lanes)
-}
-
-test "whichever step of a save fails, the board on the screen is the one in the file" {
-  var screen = open_clashing_board()
-  _ = screen.press(pick_up_algebra + "l\r")
-  Disk.failing_calls = [each(0..40)]
-  was_accepted = screen.press(each("\rh\r", "u", "f")).text().contains("Saved.")
-  Disk.failing_calls = []
-  expect was_accepted == (screen.app.board().lanes != [0, 2, 3, 3, none])
-  expect saved_lanes() == screen.app.board().lanes
-  Disk.restart(0)
-  expect saved_lanes() == screen.app.board().lanes
-}
-
-test "a refused move leaves a timetable that was written by hand as it was, and makes none" {
-  if each(true, false) {
-    io.save("./timetable.csv", "section,period,note\nCHEM,1,ask Adams\n")
-  }
-
-  earlier = copy Fs.files.get("timetable.csv")
-  var screen = Screen(tiny_board([0]))
-  Disk.failing_calls = [each(0..40)]
-  was_accepted = screen.press("\rl\r").text().contains("Saved.")
-  expect was_accepted == (Fs.files.get("timetable.csv") != earlier)
-}
-
-test "if a refused move can't be taken out of the file again, the board says so" {
-  var screen = open_clashing_board((160, 24))
-  Disk.failing_calls = [each(0..40), each(0..40)]
-  text = screen.press(pick_up_algebra + "l\r").text()
-  Disk.failing_calls = []
-  expect saved_lanes() == screen.app.board().lanes or text.contains("The file may have the move")
 }
 
 test "a large class's size doesn't cut its section's name short" {
@@ -549,14 +459,6 @@ test "a pinned card is marked, and a full one gives its border to the mark" {
   expect screen.press("xk").text().contains("About 2 students for 2 seats  • pinned")
   expect not screen.press("j").text().contains("pinned")
 }
-
-// The cursor starts on ALG-1.
-fn open_trio(files: Files = trio_files(), saved: Str = trio_timetable) -> Screen {
-  io.save("./timetable.csv", saved)
-  Screen(timetable.parse(school.parse(files), saved).board)
-}
-
-fn saved_rows() -> Text { saved_text().lines()[1..].join(" ") }
 
 test "b sends a section to the earliest of its best periods, and one u undoes that" {
   var screen = open_trio()
