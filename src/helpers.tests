@@ -78,6 +78,9 @@ pub fn lunch_files(closed: Str = "") -> Files {
   }
 }
 
+// Rows for `lunch_files`. Two of them close period 3 to ALG-1.
+pub const part_time_ames = "teacher,Ames,4\nroom,R1,3\nTeacher, ames ,3"
+
 pub fn with_ames_teaching_both(files: Files) -> Files {
   Files { ..files, sections: files.sections.replace("Bell", "Ames") }
 }

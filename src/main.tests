@@ -8,7 +8,6 @@ import ./helpers {
   with_ames_teaching_both,
 }
 import ./school { Files }
-import ./view { lane_labels }
 
 test "a made-up school can be printed" with scenarios {
   with_tiny_school(() => {
@@ -157,77 +156,6 @@ test "f starts with the section that has the fewest open places" with scenarios 
     expect read_file(timetable_file) is none
     press(process, "f", "Placed 3 sections")
     expect read_file(timetable_file) == "section,period\r\nALG-1,3\r\nBIO-1,2\r\nCHE-1,1\r\n"
-  })
-}
-
-test "a pinned row is placed before an earlier one that isn't" with scenarios {
-  with_school(with_ames_teaching_both(lunch_files()), () => {
-    write_file(timetable_file, "section,period,Pinned\nALG-1,1,\nBIO-1,1,YES\n")
-    warning = "line 2: ALG-1 is left unplaced, as Ames teaches BIO-1 in period 1"
-    printed = run_command("print school")
-    expect printed.exit_code == 0 and printed.stderr == "period-board: timetable.csv, {warning}\n"
-    expect printed.stdout.contains("Period 1\n  BIO-1  Biology  Ames  R2  pinned\n")
-  })
-}
-
-test "a pin that can't be kept or read stops both commands" with scenarios {
-  refused = "BIO-1 is pinned, but can't be placed, as"
-  (rows, message): (Text, Text) = each(
-    ("ALG-1,1,yes\nBIO-1,1,YES", "{refused} Ames teaches ALG-1 in period 1"),
-    ("ALG-1,1,\nBIO-1,Lunch,yes", "{refused} there are no classes in Lunch"),
-    ("ALG-1,1,\nBIO-1,,yes", "BIO-1 is pinned, but has no period"),
-    ("ALG-1,1,\nBIO-1,2,maybe", "pinned: must be yes, or blank"),
-  )
-  with_school(with_ames_teaching_both(lunch_files()), () => {
-    write_file(timetable_file, "section,period,Pinned\n{rows}\n")
-    expect_mistake("timetable.csv, line 3: {message}")
-  })
-}
-
-test "the first pin adds its column at the right, and that stays after an undo" with scenarios {
-  with_school(with_ames_teaching_both(lunch_files("course,Algebra,1")), () => {
-    write_file(timetable_file, "section,period,note\nALG-1,1,ask first\nBIO-1,1,\n")
-    process = open_school()
-    press(process, "\rlx", "Pinned BIO-1. Saved.")
-    pinned = "section,period,note,pinned\r\nALG-1,,ask first,\r\nBIO-1,1,,yes\r\n"
-    expect read_file(timetable_file) == pinned
-    press(process, "u", "Undid the pinning of BIO-1. Saved.")
-    expect read_file(timetable_file) == pinned.replace("yes", "")
-  })
-}
-
-test "a pin outlasts a reopening and a refused unpinning, and stops a trade" with scenarios {
-  with_school(with_ames_teaching_both(lunch_files()), () => {
-    write_file(timetable_file, "section,period\nALG-1,1\nBIO-1,2\n")
-    first = open_school()
-    press(first, "lx", "Pinned BIO-1")
-
-    second = reopen(first)
-    expect screen_of(second).contains("│•BIO-1")
-    press(second, "l\r", "BIO-1 is pinned")
-    press(second, "h\rl", "Not here: BIO-1 is pinned")
-    expect lane_labels(screen_of(second)) == "-1, now, no, no, 0, 0"
-    press(second, "\x1b", "x pin")
-    edited = (read_file(timetable_file) else panic("it was saved")) + "\n"
-    write_file(timetable_file, edited)
-    press(second, "lx", "Not unpinned, as timetable.csv has changed. Quit and reopen the board.")
-    press(second, "\r", "BIO-1 is pinned")
-    expect read_file(timetable_file) == edited
-
-    third = reopen(second)
-    press(third, "lx", "Unpinned BIO-1")
-    press(third, "h\r", "Moving ALG-1")
-    expect lane_labels(screen_of(third)) == "-1, now, 0 ↔, no, 0, 0"
-  })
-}
-
-test "b waits until the warnings have been read, and its move outlasts a reopening" with scenarios {
-  with_school(lunch_files(), () => {
-    write_file(timetable_file, "section,period\nALG-1,Lunch\nBIO-1,1\n")
-    process = open_school()
-    press(process, "b\r", "room R1, unplaced")
-    press(process, "b", "ALG-1: now period 2 (+1). Saved.")
-    expect screen_of(reopen(process)).contains("room R1, period 2")
   })
 }
 

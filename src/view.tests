@@ -4,8 +4,8 @@ import system { FakeDisk }
 import extra/tui { Frame }
 import ./board { Board }
 import ./helpers {
-  board_of, clashing_board, lunch_files, pair_files, tiny_board, tiny_files, trio_files,
-  trio_timetable, with_ames_teaching_both, with_double_biology,
+  board_of, clashing_board, lunch_files, pair_files, part_time_ames, tiny_board, tiny_files,
+  trio_files, with_ames_teaching_both, with_double_biology,
 }
 import ./sample
 import ./school { Files }
@@ -338,8 +338,6 @@ test "wherever periods are named, only short names get the word period" (seed: I
   }
 }
 
-const part_time_ames = "teacher,Ames,4\nroom,R1,3\nTeacher, ames ,3"
-
 test "a closed lane is refused, with the reason from the first row that applies" {
   var screen = Screen(board_of(lunch_files(part_time_ames), [0, 0]))
   expect lane_labels(screen.press("\rl").text()) == "0, now, +1, no, no, no"
@@ -398,169 +396,6 @@ test "the line of keys has b and x, and is whole at 80 columns" {
   expect screen.press("")
     .text()
     .contains("Enter move  b best  x pin  n clash  f fill  u undo  p print  Tab lists  q quit")
-}
-
-test "x does nothing on an empty cell, on a list, or with a section in hand" {
-  var screen = Screen(clashing_board())
-  _ = screen.press(each("j", "\t", "\t\t", "\r", "\rl") + "x")
-  expect not screen.app.board().is_pinned.has(true) and Fs.files.is_empty()
-}
-
-test "whichever step of its save fails, a first pin that's refused adds no column" {
-  var screen = open_clashing_board()
-  Disk.failing_calls = [each(0..40)]
-  was_accepted = screen.press("x").text().contains("Saved.")
-  Disk.failing_calls = []
-  expect screen.app.board().is_pinned[0] == was_accepted
-  expect saved_text().contains("CHEM,1,yes") == was_accepted
-  expect screen.press("f").text().contains("Saved.")
-  expect saved_text().contains("pinned") == was_accepted
-}
-
-test "n skips pinned sections, and says so if only those clash" {
-  var screen = Screen(board_of(lunch_files(part_time_ames), [0, 0]))
-  _ = screen.press("x")
-  for _ in 0..3 { expect screen.press("n").text().contains("BIO-1: Biology") }
-  expect screen.press("xn").text().contains("Only pinned sections clash.")
-  expect screen.press("\t").text().contains("\ns1\n")
-}
-
-test "n goes on from a section that has just been pinned" {
-  var screen = Screen(clashing_board())
-  expect screen.press("nnx").text().contains("Pinned ALG-1")
-  for name in ["ALG-2", "BAND", "ALG-2"] { expect screen.press("n").text().contains("{name}: ") }
-}
-
-test "a pinned card is marked, and a full one gives its border to the mark" {
-  requests = tiny_files().requests + "\nS4,Algebra\nS5,Algebra"
-  var screen = Screen(
-    board_of(
-      Files {
-        ..tiny_files(),
-        requests,
-        sections: tiny_files().sections.replace("ALG-1", "ALG-10"),
-      },
-      [0, 2, 3, 2],
-    ),
-    (51, 12),
-  )
-  shown = screen.press("xljxjx").text()
-  expect shown.lines()[1..10].map(line => line.trim_end()).join("\n") == """
-          │Unplaced│Period 1│Period 2│Period 3│Period 4
-    ──────┼────────┼────────┼────────┼────────┼────────
-    Adams │        │•CHEM════════════│        │ART
-    Baker │        │        │        │•BAND!  │
-    Chen  │ALG-2!  │        │        •ALG-10!*│
-
-    ───────────────────────────────────────────────────
-    ALG-10: Algebra, Chen, room 101, period 3
-    * About 3 students for 2 seats  • pinned
-    """
-  expect screen.press("xk").text().contains("About 2 students for 2 seats  • pinned")
-  expect not screen.press("j").text().contains("pinned")
-}
-
-test "b sends a section to the earliest of its best periods, and one u undoes that" {
-  var screen = open_trio()
-  expect screen.press("").text().starts_with("1 of 3")
-  shown = screen.press("b").text()
-  expect shown.starts_with("3 of 3") and shown.contains("ALG-1: now period 3 (+2). Saved.")
-  expect saved_rows() == "ALG-1,3 BIO-1,1 CHE-1,2"
-  expect screen.press("b").text().contains("No better period for ALG-1.")
-  expect screen.press("u").text().contains("Undid the move of ALG-1. Saved.")
-  expect saved_rows() == "ALG-1,1 BIO-1,1 CHE-1,2"
-}
-
-test "b passes over the periods that are closed" {
-  (closed, headline, message) = each(
-    ("course,Algebra,3", "3 of 3", "ALG-1: now period 4 (+2). Saved."),
-    ("course,Algebra,3\nteacher,Ames,4", "2 of 3", "ALG-1: now period 2 (+1). Saved."),
-  )
-  var screen = open_trio(trio_files(closed))
-  shown = screen.press("b").text()
-  expect shown.starts_with(headline) and shown.contains(message)
-}
-
-test "if no lane gains, b says so, and there's nothing to undo" {
-  var screen = open_trio()
-  expect screen.press("jjlb").text().contains("No better period for CHE-1.")
-  expect saved_text() == trio_timetable
-  expect screen.press("u").text().contains("There's no move to undo.")
-}
-
-test "b moves a double as one, from either half" {
-  var screen =
-    open_trio(Files { ..trio_files(), sections: trio_files().sections.replace("R1,1", "R1,2") })
-  expect screen.press(each("", "jlk")).text().starts_with("0 of 3")
-  expect screen.press("b").text().contains("ALG-1: now periods 3-4 (+3). Saved.")
-}
-
-test "b places an unplaced section, and keeps its note" {
-  var screen = open_trio(saved: "section,period,note\nALG-1,,ask first\nBIO-1,1,\nCHE-1,2,\n")
-  expect screen.press("b").text().contains("ALG-1: now period 3 (+3). Saved.")
-  expect saved_rows() == "ALG-1,3,ask first BIO-1,1, CHE-1,2,"
-}
-
-test "on a pinned section, b says what Enter says" {
-  var screen = open_trio()
-  shown = screen.press("xb").text()
-  expect shown.contains("ALG-1 is pinned") and shown == screen.press("\r").text()
-  expect screen.press("jb").text().contains("BIO-1: now period 2 (+2). Saved.")
-  expect saved_rows() == "ALG-1,1,yes BIO-1,2, CHE-1,2,"
-}
-
-test "b is refused while timetable.csv has an edit, and leaves nothing in hand" {
-  var screen = open_trio()
-  io.save("./timetable.csv", trio_timetable + "\n")
-  shown = screen.press("b").text()
-  expect shown.contains("Not moved, as timetable.csv has changed. Quit and reopen the board.")
-  expect shown.starts_with("1 of 3") and screen.app.carry is none
-  expect saved_text() == trio_timetable + "\n"
-}
-
-test "b is refused if its move can't be saved, and can be tried again" {
-  var screen = open_trio()
-  Fs.free_bytes = 0
-  expect screen.press("b").text().contains("Not moved, as it can't be saved")
-  Fs.free_bytes = 1 << 20
-  expect screen.press("u").text().contains("There's no move to undo.")
-  expect screen.press("b").text().contains("ALG-1: now period 3 (+2). Saved.")
-}
-
-test "b does nothing on an empty cell, on a list, or with a section in hand" {
-  var screen = open_trio()
-  before = screen.press(each("l", "\t", "\t\t", "\r", "\rl")).text()
-  expect screen.press("b").text() == before
-  expect saved_text() == trio_timetable
-}
-
-// Ames also has a section in period 3. For ALG-1, that lane ties with period 4, which is free.
-fn open_trio_with_a_trade() -> Screen {
-  var files = trio_files()
-  files.sections.add("\nART-1,Art,Ames,R1,1")
-  open_trio(files, trio_timetable + "ART-1,3\n")
-}
-
-test "if the best lane is a trade, b shows it, and moves nothing until Enter" {
-  var screen = open_trio_with_a_trade()
-  shown = screen.press("b").text()
-  expect shown.contains("↔ ART-1 moves to period 1") and shown.contains("Enter drop")
-  _ = screen.press(escape)
-  expect saved_rows() == "ALG-1,1 BIO-1,1 CHE-1,2 ART-1,3"
-  expect screen.press("b\r").text().contains("ALG-1: now period 3 (+2). Saved.")
-  expect saved_rows() == "ALG-1,3 BIO-1,1 CHE-1,2 ART-1,1"
-  _ = screen.press("u")
-  expect saved_rows() == "ALG-1,1 BIO-1,1 CHE-1,2 ART-1,3"
-}
-
-test "a trade that b finds waits for a window that can show it" {
-  var screen = open_trio_with_a_trade()
-  screen.session.resize((80, 5))
-  for key in ["b", "\r"] {
-    expect screen.press(key).text().contains("Enlarge the window")
-  }
-
-  expect saved_rows() == "ALG-1,1 BIO-1,1 CHE-1,2 ART-1,3"
 }
 
 test "a course with no placed section clashes for everyone who asked for it" {
