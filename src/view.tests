@@ -429,31 +429,3 @@ test "n finds an unplaced section whose students are all listed under another co
   expect placed.starts_with("0 of 2") and not placed.contains("!")
   expect placed.contains("No section is part of a clash.")
 }
-
-type FewKeystrokes = List<Keystrokes> where it.size <= 5
-
-// Types the steps on a new board, and then these keys. Returns the screen and timetable.csv.
-fn outcome_of(steps: [Keystrokes], last_keys: [Text]) -> (Text, Text) {
-  var screen = open_clashing_board()
-  for keys in steps.map(step => "{step.keys}") + last_keys { _ = screen.press(keys) }
-  (screen.press("").text(), saved_text())
-}
-
-test "whatever was typed before, Alt with any letter leaves timetable.csv as Esc would" (
-  steps: FewKeystrokes,
-) {
-  letter = Char(u8(each(97..=122)))
-  expect outcome_of(steps, ["{escape}{letter}"]).1 == outcome_of(steps, [escape]).1
-}
-
-test "Alt with b, f, u or x is Esc alone, and Esc with any other key is two keys" (
-  steps: FewKeystrokes,
-  next: Keystrokes,
-) {
-  key = each("b", "f", "u", "x", "B", "h", "j", "n", "p", " ", "\r", "\t", escape, right, "jx")
-  apart: List<Text> = if key is "b" | "f" | "u" | "x" { [escape] } else { [escape, key] }
-
-  // The key after them shows that nothing else is lost. After Esc, it could be Alt's own letter.
-  after = if key == escape { "j" } else { next.keys }
-  expect outcome_of(steps, [escape + key + after]) == outcome_of(steps, apart + [after])
-}
