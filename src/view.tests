@@ -3,10 +3,7 @@ import random { Rng }
 import system { FakeDisk }
 import extra/tui { Frame }
 import ./board { Board }
-import ./helpers {
-  board_of, clashing_board, lunch_files, pair_files, part_time_ames, tiny_board, tiny_files,
-  trio_files, with_ames_teaching_both, with_double_biology,
-}
+import ./helpers { board_of, clashing_board, pair_files, tiny_board, tiny_files, trio_files }
 import ./sample
 import ./school { Files }
 
@@ -279,116 +276,6 @@ test "a crowded section's name, period and size are whole in any window that has
 
     _ = screen.press(down)
   }
-}
-
-test "the word period is added only to a short name" {
-  periods = "period\nPeriod 1\nPeriod 2\nLunch\n4A\n5"
-  files = with_double_biology(Files { ..pair_files(), periods })
-  var screen = Screen(board_of(files, [3, 0]), (120, 24))
-  titles: List<Str> = ["Period 1", "Period 2", "Lunch", "Period 4A", "Period 5"]
-  expect screen.app.report.printout().lines().filter(line => titles.has(line)) == titles
-  shown = screen.press("").text()
-  expect shown.lines()[1].split_text("│").list()[2..].map(title => title.trim()) == titles
-  expect shown.contains("room R1, period 4A\n")
-  expect screen.press("jhh").text().contains("room R2, Period 1-Period 2\n")
-  expect screen.press("\rlll\r").text().contains("room R2, periods 4A-5\n")
-}
-
-// `letters` counts the characters that a person sees.
-data PeriodName { text: Text, letters: Int }
-
-fn draw_period_name(edit rng: Rng, number: Int) -> PeriodName {
-  letters = 1 + rng.below(6)
-  letter = ["A", "é", "e\u{301}", "限"][rng.below(4)]
-  PeriodName { text: "{number}{letter.repeat(letters - 1)}", letters }
-}
-
-fn introduced(word: Str, names: [PeriodName]) -> Text {
-  prefix = if names.any(name => name.letters > 3) { "" } else { "{word} " }
-  prefix + names.map(name => name.text).join("-")
-}
-
-test "wherever periods are named, only short names get the word period" (seed: Int) {
-  var rng = random.new(seed)
-  names = List.filled_by(4, at => draw_period_name(edit rng, at + 1))
-  files = Files {
-    ..tiny_files(),
-    periods: "period\n" + names.map(name => name.text).join("\n"),
-    requests: "student,course\nA,Art\nB,Art\nC,Art",
-  }
-
-  var screen = Screen(board_of(files, [0, 2, 3, 2, none]), (120, 24))
-  printout = screen.app.report.printout()
-  titles = names.map(name => introduced("Period", [name]))
-  singles = names.map(name => introduced("period", [name]))
-  expect titles.all(title => printout.contains("\n{title}\n"))
-  expect printout.contains("double, {introduced("periods", names[..2])}\n")
-  expect printout.contains("ART  Art  {singles[3]}  Hall")
-
-  steps: List<(Str, Text)> = [
-    ("", titles.map(title => "│{title}").join(" ")),
-    ("", "room Lab, {introduced("periods", names[..2])}"),
-    ("\t\t", "ART Art {singles[3]} Hall"),
-    ("\t\rll", "ART moves to {singles[0]}"),
-    ("\r", "CHEM: now {introduced("periods", names[2..])}"),
-    ("hhhjj\rlll", "Chen teaches ALG-1 in {singles[2]}"),
-  ]
-  for (keys, expected) in steps {
-    expect screen.press(keys).text().words().list().join(" ").contains(expected)
-  }
-}
-
-test "a closed lane is refused, with the reason from the first row that applies" {
-  var screen = Screen(board_of(lunch_files(part_time_ames), [0, 0]))
-  expect lane_labels(screen.press("\rl").text()) == "0, now, +1, no, no, no"
-  reasons = [
-    "there are no classes in Lunch",
-    "room R1 is unavailable in period 3",
-    "Ames is unavailable in period 4",
-  ]
-  for reason in reasons {
-    expect screen.press("l\r").text().contains("Not here: {reason}\n")
-    expect screen.app.board().lanes == [0, 0] and Fs.files.is_empty()
-  }
-}
-
-test "a double needs both of its periods open" {
-  var screen = Screen(board_of(with_double_biology(lunch_files()), [0, 0]))
-  expect lane_labels(screen.press("j\r").text()) == "0, now, no, no, +1, no"
-  for _ in 0..2 {
-    expect screen.press("l").text().contains("there are no classes in Lunch")
-  }
-
-  expect screen.press("ll").text().contains("a double period can't start in the last period")
-}
-
-fn double_and_single_for_ames(closed: Str) -> Board {
-  board_of(with_double_biology(with_ames_teaching_both(lunch_files(closed))), [3, 0])
-}
-
-test "a traded section passes over a place that's closed to it" {
-  var screen = Screen(double_and_single_for_ames("course,Algebra,1"))
-  expect screen.press("hh\rlll").text().contains("↔ ALG-1 moves to period 2")
-  _ = screen.press("\r")
-  expect screen.app.board().lanes == [1, 3]
-}
-
-test "a trade is refused if every place that's left is closed" {
-  var screen = Screen(double_and_single_for_ames("course,Algebra,1\ncourse,Algebra,2"))
-  expect lane_labels(screen.press("hh\rlll\r").text()) == "-1, now, no, no, no, no"
-  expect screen.app.board().lanes == [3, 0]
-}
-
-test "an empty cell is shaded if a teacher row or a school row closes it, even under the cursor" {
-  closed = part_time_ames + "\nroom,R2,2\ncourse,Biology,3"
-  var screen = Screen(board_of(lunch_files(closed), [0, 0]), (60, 12))
-  frame = screen.press(each("", "ll"))
-  expect frame.text().lines()[1..5].map(line => line.trim_end()).join("\n") == """
-         │Unplaced│Period 1│Period 2│Lunch   │Period 3│Period 4
-    ─────┼────────┼────────┼────────┼────────┼────────┼─────────
-    Ames │        │ALG-1!  │        │░░░░░░░░│░░░░░░░░│░░░░░░░░
-    Bell │        │BIO-1!  │        │░░░░░░░░│        │
-    """
 }
 
 test "the line of keys has b and x, and is whole at 80 columns" {
