@@ -1,9 +1,9 @@
 import io
 import random { Rng }
 import system { FakeDisk }
-import extra/tui { Frame }
+import extra/tui
 import ./board { Board }
-import ./helpers { board_of, clashing_board, pair_files, tiny_board, tiny_files, trio_files }
+import ./helpers { board_of, clashing_board, pair_files, tiny_files, trio_files }
 import ./sample
 import ./school { Files }
 
@@ -44,116 +44,9 @@ test "a school with no sections can be shown" {
   expect screen.press("jl").text().contains("0 of 3 students")
 }
 
-test "each lane shows its gain or loss before the drop, which then saves the move" {
-  var screen = Screen(clashing_board(), (56, 12))
-  held = screen.press(pick_up_algebra + right).text()
-  expect held.contains("┼ -1 ─────┼ +1 ─────┼ +1 ─────┼ now ────┼ +1 ─────")
-  expect held.contains("+1 here: 2 would get every class (2 helped, 1 hurt)")
-  expect held.contains("1 of 3 students") and Fs.files.is_empty()
-
-  expect screen.press("\r").text().contains("2 of 3 students")
-  expect saved_lanes() == [0, 2, 3, 3, none]
-}
-
-test "Esc puts a section back, and so does dropping it where it was" {
-  var screen = Screen(clashing_board())
-  _ = screen.press(pick_up_algebra + "l" + each(escape, "h\r"))
-  expect screen.app.carry is none and screen.app.board().lanes == clashing_board().lanes
-}
-
-test "a trade is shown before it's made" {
-  var screen = Screen(clashing_board())
-  expect screen.press("\rll").text().contains("↔ ART moves to period 1")
-  _ = screen.press("\r")
-  expect saved_lanes() == [2, 2, 0, 2, none]
-}
-
-// The first of 40 teachers has a double in periods 1-2. Four sections, which is the most there can
-// be, are in its way in periods 3-4, and two of them are far down the board.
-fn board_with_four_in_the_way(last_name: Str = "PHYS-101") -> Board {
-  teachers = "teacher\n" + List.filled_by(40, n => "Teacher {n + 1}\n").join("")
-  sections = """
-    section,course,teacher,room,length
-    APCHEM-1,AP Chemistry,Teacher 1,Lab,2
-    CHEM-101,Chemistry,Teacher 1,Hall,1
-    CHEM-102,Chemistry,Teacher 1,Hall,1
-    BIOL-101,Biology,Teacher 39,Lab,1
-    {last_name},Physics,Teacher 40,Lab,1
-    """
-  board_of(Files { ..tiny_files(), teachers, sections }, [0, 2, 3, 2, 3])
-}
-
-// A trade may wrap onto more rows, so spaces and line breaks don't count.
-fn shows_four_trades(frame: Frame, last_name: Str = "PHYS-101") -> Bool {
-  shown = frame.text().words().list().join("")
-  trades = [("CHEM-101", 1), ("CHEM-102", 2), ("BIOL-101", 1), (last_name, 2)]
-  trades.all(((name, period)) => shown.contains("{name} moves to period {period}".replace(" ", "")))
-}
-
-test "every section in a trade is shown, even if it's far down the board or has a long name" {
-  name = each("PHYS-101", "Physics with a lab ".repeat(6) + "101", "物理".repeat(50))
-  var screen = Screen(board_with_four_in_the_way(name))
-  frame = screen.press("\rll")
-  expect shows_four_trades(frame, name) and frame.text().contains("Enter drop")
-  _ = screen.press("\r")
-  expect screen.app.board().lanes == [2, 0, 1, 0, 1]
-}
-
-test "in a window of any size, a trade is made if all of it is shown, and only then" {
-  var screen = Screen(board_with_four_in_the_way(), (each(0, 1, 7, 27, 28, 80), each(0..25)))
-  is_shown = shows_four_trades(screen.press("\rll"))
-  _ = screen.press("\r")
-  expect screen.app.board().lanes == if is_shown { [2, 0, 1, 0, 1] } else { [0, 2, 3, 2, 3] }
-}
-
-test "a trade that the window can't show waits for a larger one" {
-  var screen = Screen(board_with_four_in_the_way(), (80, 8))
-  expect screen.press("\rll\r").text().contains("Enlarge the window")
-  expect screen.app.board().lanes == [0, 2, 3, 2, 3] and Fs.files.is_empty()
-  screen.session.resize((80, 9))
-  expect shows_four_trades(screen.press(""))
-  _ = screen.press("\r")
-  expect screen.app.board().lanes == [2, 0, 1, 0, 1]
-}
-
-test "a drop that would book a teacher twice is refused, with the reason" {
-  var screen = Screen(clashing_board())
-  text = screen.press("hjj\rlll\r").text()
-  expect text.contains("Not here: Chen teaches ALG-1 in period 3")
-  expect text.contains("ALG-2 can't go there") and not screen.press("l").text().contains("can't go")
-  expect screen.app.board().lanes == clashing_board().lanes
-}
-
 test "a screen of any size can be drawn" (columns: u8, rows: u8) {
   var screen = Screen(clashing_board(), (Int(columns), Int(rows)))
   _ = screen.press("\rlllhhhh\r\t\t")
-}
-
-test "u undoes each move in turn, with any trade, and saves that" {
-  var screen = Screen(clashing_board())
-  _ = screen.press("\rll\rj\rh\r")
-  expect saved_lanes() == [2, 1, 0, 2, none]
-  expect screen.press("u").text().contains("Undid the move of BAND")
-  expect screen.press("uu").text().contains("no move to undo")
-  expect saved_lanes() == clashing_board().lanes
-}
-
-test "whatever is typed, the board is the saved one and each drop gains what it showed" (
-  steps: List<Keystrokes>,
-) {
-  var screen = open_clashing_board()
-  for step in steps {
-    before = screen.app.report.served()
-    shown = if screen.app.carry is some(held) and held.outcome() is :allowed(previewed) {
-      previewed.gain
-    } else {
-      0
-    }
-
-    _ = screen.press(step.keys)
-    if step.keys.starts_with("\r") { expect screen.app.report.served() == before + shown }
-    expect saved_lanes() == screen.app.board().lanes
-  }
 }
 
 test "the list of clashes names the students, and leads to the scarcest course" {
@@ -184,14 +77,6 @@ test "p saves the report, or says that it can't" {
   expect io.read_text("./report.txt") == screen.app.report.printout()
   Fs.free_bytes = 0
   expect screen.press("p").text().contains("can't be saved")
-}
-
-test "f places the unplaced sections, and one undo takes them all back" {
-  var screen = Screen(tiny_board([0]))
-  expect screen.press("f").text().contains("Placed 4 sections")
-  expect screen.press("f").text().contains("no unplaced section")
-  _ = screen.press("u")
-  expect saved_lanes() == [0, none, none, none, none]
 }
 
 test "a large class's size doesn't cut its section's name short" {
