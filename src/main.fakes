@@ -1,4 +1,5 @@
 // Runs the real main on a simulated machine, for tests that say `with scenarios`.
+import tasks
 import extra/tui
 import server/scenarios {
   CommandResult, HostProcess, becomes_true, run_command, start_command, write_file,
@@ -7,6 +8,7 @@ import ./helpers { tiny_files, trio_files, trio_timetable }
 import ./school { Files, nothing_unavailable }
 
 pub const timetable_file = "school/timetable.csv"
+pub const report_file = "school/report.txt"
 pub const changed_message = "Not moved, as timetable.csv has changed. Quit and reopen the board."
 
 // Runs a test's commands on a machine that has this school in school/. If it closes no period, it
@@ -57,9 +59,13 @@ pub fn open_school() -> HostProcess {
   process
 }
 
-pub fn reopen(process: HostProcess) -> HostProcess {
+pub fn quit(process: HostProcess) {
   process.type_text("q")
   expect process.wait_for_exit(1s) == 0
+}
+
+pub fn reopen(process: HostProcess) -> HostProcess {
+  quit(process)
   open_school()
 }
 
@@ -67,4 +73,17 @@ pub fn reopen(process: HostProcess) -> HostProcess {
 pub fn press(process: HostProcess, keys: Str, expected: Str) {
   process.type_text(keys)
   expect becomes_true(1s, () => screen_of(process).contains(expected))
+}
+
+// Types the keys, and returns the screen as it is a second later.
+pub fn press_and_pause(process: HostProcess, keys: Str) -> Text {
+  process.type_text(keys)
+  _ = tasks.sleep(1s)
+  screen_of(process)
+}
+
+// Each of these keys has to leave the screen as it is.
+pub fn expect_no_effect(process: HostProcess, keys: [Str]) {
+  shown = screen_of(process)
+  for key in keys { expect press_and_pause(process, key) == shown }
 }

@@ -1,16 +1,9 @@
 // Alt with a letter that would change the timetable acts as Esc alone.
 import tasks
-import server/scenarios { HostProcess, read_file, write_file }
+import server/scenarios { read_file, write_file }
 import ../helpers { both_in_period_1, lunch_files, trio_files, trio_timetable }
-import ../main { open_school, press, screen_of, timetable_file, with_school, with_trio }
+import ../main { open_school, press, press_and_pause, timetable_file, with_school, with_trio }
 import ../view { Keystrokes, escape, open_clashing_board, right, saved_text }
-
-// Types the keys, and returns the screen as it is a second later.
-fn press_and_pause(process: HostProcess, keys: Str) -> Text {
-  process.type_text(keys)
-  _ = tasks.sleep(1s)
-  screen_of(process)
-}
 
 test "Alt-b, Alt-x and Alt-u change nothing" with scenarios {
   with_trio(() => {

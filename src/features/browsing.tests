@@ -1,9 +1,9 @@
 // What the board shows while nothing is in hand, and the keys that only look around.
 import io
 import extra/term_ui as ui
-import ../helpers { board_of, clashing_board, tiny_files }
+import ../helpers { board_of, clashing_board, tiny_files, trio_files }
 import ../school { Files }
-import ../view { Screen, down, right }
+import ../view { Screen, down, escape, open_trio, page_down, page_up, right, shift_tab, up }
 
 test "the board has a row for each teacher, with a double across two lanes and clashes marked"
     with view {
@@ -49,6 +49,45 @@ test "a small screen scrolls to the cursor" with view {
   frame = screen.press("ljj")
   expect ui.highlighted_text(frame).words().list() == ["Board", "ALG-1!"]
     and frame.text().contains("←↑")
+}
+
+test "Page Up and Page Down go ten rows, and stop at the ends of the board" with view {
+  var files = Files {
+    ..trio_files(),
+    teachers: "teacher\n",
+    rooms: "room,seats\n",
+    sections: "section,course,teacher,room\n",
+  }
+
+  for n in 1..=25 {
+    files.teachers.add("T{n}\n")
+    files.rooms.add("R{n},30\n")
+    files.sections.add("S{n},Algebra,T{n},R{n}\n")
+  }
+
+  var screen = Screen(board_of(files, List<Size?>.filled(25, 0)))
+  steps = [
+    ("", 1),
+    (page_down, 11),
+    (page_down, 21),
+    (page_down, 25),
+    (page_up, 15),
+    (up, 14),
+    (page_up, 4),
+    (page_up, 1),
+  ]
+  for (key, n) in steps { expect screen.press(key).text().contains("\nS{n}: Algebra") }
+}
+
+test "Shift-Tab and Tab go round the pages, and Esc returns to the board as it was" with view {
+  var screen = open_trio()
+  board = screen.press("").text()
+  expect board.contains("\nALG-1: Algebra")
+  expect screen.press(shift_tab).text().contains("No section is likely to be crowded.")
+  clashes = screen.press(shift_tab).text()
+  expect clashes.contains("Courses that don't fit together")
+  expect screen.press("\t\t\t").text() == clashes
+  expect screen.press(escape).text() == board
 }
 
 test "a school with no sections can be shown" with view {

@@ -2,13 +2,25 @@
 import ../helpers { board_of, clashing_board, trio_files }
 import ../sample
 import ../school { Files }
-import ../view { Screen, open_trio }
+import ../view { Screen, down, open_trio }
 
 test "the list of clashes names the students, and leads to the scarcest course" with view {
   var screen = Screen(clashing_board())
   text = screen.press("\t").text()
   expect text.contains("2 Band (3) + Algebra (3)") and text.contains("S1, S2")
   expect screen.press("\r").text().contains("BAND: Band, Baker")
+}
+
+test "the list of clashes goes by the arrows, and can't lead to a course with no section"
+    with view {
+  var screen = open_trio(Files { ..trio_files(), requests: trio_files().requests + "s4,Art\n" })
+  listed = screen.press("\t").text()
+  (_, some(below)) = listed.cut_text("Algebra (1) + Biology (1)") else panic("it isn't listed")
+  expect below.contains("Art (no sections)") and below.contains("\ns1, s2\n")
+  expect screen.press("j").text() == listed
+  expect screen.press(down).text().contains("\ns4\n")
+  expect screen.press("\r").text().contains("Art has no section in sections.csv.")
+  expect screen.app.page is :clashes
 }
 
 test "n goes round the sections that are part of a clash" with view {

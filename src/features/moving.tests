@@ -1,7 +1,12 @@
 // Picking a section up and dropping it, filling the board, and undoing.
-import ../helpers { clashing_board, tiny_board }
+import server/scenarios { read_file }
+import ../helpers { clashing_board, tiny_board, trio_timetable }
+import ../main {
+  expect_no_effect, open_school, press, quit, report_file, timetable_file, with_trio,
+}
 import ../view {
-  Keystrokes, Screen, escape, open_clashing_board, pick_up_algebra, right, saved_lanes,
+  Keystrokes, Screen, down, escape, open_clashing_board, open_trio, pick_up_algebra, right,
+  saved_lanes,
 }
 
 test "each lane shows its gain or loss before the drop, which then saves the move" with view {
@@ -21,6 +26,17 @@ test "Esc puts a section back, and so does dropping it where it was" with view {
   expect screen.app.carry is none and screen.app.board().lanes == clashing_board().lanes
 }
 
+test "with a section in hand, the other keys do nothing, and q quits without saving"
+    with scenarios {
+  with_trio(() => {
+    process = open_school()
+    press(process, "\rl", "+1 here")
+    expect_no_effect(process, ["\t", "p", "u", "f", "n", down])
+    quit(process)
+    expect read_file(timetable_file) == trio_timetable and read_file(report_file) is none
+  })
+}
+
 test "a drop that would book a teacher twice is refused, with the reason" with view {
   var screen = Screen(clashing_board())
   text = screen.press("hjj\rlll\r").text()
@@ -35,6 +51,12 @@ test "f places the unplaced sections, and one undo takes them all back" with vie
   expect screen.press("f").text().contains("no unplaced section")
   _ = screen.press("u")
   expect saved_lanes() == [0, none, none, none, none]
+}
+
+test "f and its undo both say how many sections were placed" with view {
+  var screen = open_trio(saved: "section,period\nCHE-1,2\n")
+  expect screen.press("f").text().contains("Placed 2 sections, as a rough draft. Saved.")
+  expect screen.press("u").text().contains("Undid the placing of 2 sections. Saved.")
 }
 
 test "u undoes each move in turn, with any trade, and saves that" with view {

@@ -4,8 +4,8 @@ import io
 import server/scenarios { read_file, run_command, write_file }
 import ../helpers { both_in_period_1, pair_files, tiny_files, trio_files, trio_timetable }
 import ../main {
-  expect_mistake, open_school, press, screen_of, timetable_file, with_school, with_tiny_school,
-  with_trio,
+  expect_mistake, expect_no_effect, open_school, press, quit, report_file, screen_of,
+  timetable_file, with_school, with_tiny_school, with_trio,
 }
 import ../school { Files }
 
@@ -57,6 +57,18 @@ test "a change of teacher that unplaces a section is announced, and isn't saved 
       .contains("BAND is left unplaced, as Adams teaches CHEM in periods 1-2.")
     press(process, "\rh", "BAND: Band, Adams, room Hall, unplaced")
     expect read_file(timetable_file) == saved
+  })
+}
+
+test "while a warning is shown, the board's keys do nothing, and q quits without saving"
+    with scenarios {
+  with_trio(() => {
+    write_file("school/unavailable.csv", trio_files("teacher,Ames,1").unavailable)
+    process = open_school()
+    expect screen_of(process).contains("ALG-1 is left unplaced")
+    expect_no_effect(process, ["f", "x", "p", "\t"])
+    quit(process)
+    expect read_file(timetable_file) == trio_timetable and read_file(report_file) is none
   })
 }
 

@@ -1,8 +1,10 @@
 // The board never saves over a change that something else has made to timetable.csv.
+import file_details
+import io
 import server/scenarios { read_file, write_file }
-import ../helpers { both_in_period_1, pair_files }
+import ../helpers { both_in_period_1, pair_files, trio_files, trio_timetable }
 import ../main {
-  changed_message, open_school, press, reopen, screen_of, timetable_file, with_school,
+  changed_message, open_school, press, reopen, screen_of, timetable_file, with_school, with_trio,
 }
 
 test "a drop and an undo are refused while timetable.csv has an edit" with scenarios {
@@ -53,5 +55,35 @@ test "an edit to one of the other files doesn't stop a move" with scenarios {
     }
 
     press(process, "\rl\r", "ALG-1: now period 1 (0). Saved.")
+  })
+}
+
+fn link_timetable_to(draft: Path) {
+  io.remove("school/timetable.csv")
+  file_details.make_symlink(draft, "school/timetable.csv")
+}
+
+test "a link can be pointed at another draft, but only one with the same bytes" with scenarios {
+  with_school(trio_files(), () => {
+    for draft in ["school/draft-a.csv", "school/draft-b.csv"] { write_file(draft, trio_timetable) }
+    link_timetable_to("draft-a.csv")
+    process = open_school()
+    link_timetable_to("draft-b.csv")
+    press(process, "b", "ALG-1: now period 3 (+2). Saved.")
+
+    link_timetable_to("draft-a.csv")
+    press(process, "u", changed_message)
+    expect read_file("school/draft-a.csv") == trio_timetable
+    expect read_file("school/draft-b.csv") == "section,period\r\nALG-1,3\r\nBIO-1,1\r\nCHE-1,2\r\n"
+  })
+}
+
+test "if the whole folder is removed, nothing is saved, and it isn't made again" with scenarios {
+  with_trio(() => {
+    process = open_school()
+    io.remove_tree("school")
+    press(process, "b", changed_message)
+    press(process, "p", "\nThe report can't be saved:")
+    expect not io.exists("school")
   })
 }

@@ -7,7 +7,7 @@ import ../main {
   expect_mistake, open_school, press, reopen, screen_of, timetable_file, with_school,
 }
 import ../school { Files }
-import ../view { Screen, lane_labels, open_clashing_board, saved_text }
+import ../view { Screen, lane_labels, open_clashing_board, open_trio, saved_rows, saved_text }
 
 test "a pinned card is marked, and a full one gives its border to the mark" with view {
   requests = tiny_files().requests + "\nS4,Algebra\nS5,Algebra"
@@ -42,6 +42,21 @@ test "x does nothing on an empty cell, on a list, or with a section in hand" wit
   var screen = Screen(clashing_board())
   _ = screen.press(each("j", "\t", "\t\t", "\r", "\rl") + "x")
   expect not screen.app.board().is_pinned.has(true) and Fs.files.is_empty()
+}
+
+test "undoing an unpinning pins the section again" with view {
+  var screen = open_trio()
+  expect screen.press("xxu").text().contains("Undid the unpinning of ALG-1. Saved.")
+  expect saved_rows() == "ALG-1,1,yes BIO-1,1, CHE-1,2,"
+  expect screen.press("\r").text().contains("ALG-1 is pinned. Press x to unpin it.")
+}
+
+test "an undo that's refused says what it would have done to the pin" with view {
+  (keys, message) = each(("x", "Not unpinned, as"), ("xx", "Not pinned, as"))
+  var screen = open_trio()
+  _ = screen.press(keys)
+  Fs.free_bytes = 0
+  expect screen.press("u").text().contains(message)
 }
 
 test "a pin outlasts a reopening and a refused unpinning, and stops a trade" with scenarios {
