@@ -1,15 +1,13 @@
 #!/usr/bin/env python3
 """Holds Alt keys down in a large school. Here, unlike in a simulation, each key takes some time."""
-import os
-import subprocess
 from pathlib import Path
 
-from terminal import open_board
+from program import make_large_sample, open_board
 
 TIMETABLE = Path("alt/timetable.csv")
 
 # With EN9-1 off the board, b and f both have a move to make. Each Alt key follows a slow pick-up.
-subprocess.run([os.environ["PROGRAM"], "sample", "alt", "--students", "8000"], check=True)
+make_large_sample("alt")
 before = "\n".join(row for row in TIMETABLE.read_text().splitlines() if not row.startswith("EN9-"))
 TIMETABLE.write_text(before)
 with open_board("alt") as press:

@@ -1,23 +1,13 @@
 #!/usr/bin/env python3
 """Prints a very large school with a random timetable, and checks the report by brute force."""
-import csv
-import os
 import random
 import re
-import subprocess
 from collections import defaultdict
 
-PROGRAM = os.environ["PROGRAM"]
-STUDENTS = 8000
+from program import STUDENTS, make_large_sample, rows, run_print
 
-
-def rows(name):
-    with open(f"large/{name}.csv", newline="") as file:
-        return list(csv.DictReader(file))
-
-
-subprocess.run([PROGRAM, "sample", "large", "--students", str(STUDENTS)], check=True)
-sections = {row["section"]: row for row in rows("sections")}
+make_large_sample("large")
+sections = {row["section"]: row for row in rows("large", "sections")}
 
 # Squeezing each course into three periods asks for many double bookings, and causes many clashes.
 random.seed(1)
@@ -27,9 +17,7 @@ with open("large/timetable.csv", "w") as file:
     for name, section in sections.items():
         file.write(f"{name},{random.choice(starts[section['course']])}\n")
 
-report = subprocess.run(
-    [PROGRAM, "print", "large"], check=True, capture_output=True, text=True, timeout=60
-).stdout
+report = run_print("large").stdout
 timetable, clashes = report.split("\nCLASHES\n")
 
 periods_of = defaultdict(set)
@@ -53,7 +41,7 @@ def fits(courses, busy):
 
 
 requests = defaultdict(list)
-for row in rows("requests"):
+for row in rows("large", "requests"):
     requests[row["student"]].append(row["course"])
 expected = sorted(student for student, courses in requests.items() if not fits(courses, set()))
 

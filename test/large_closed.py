@@ -1,20 +1,12 @@
 #!/usr/bin/env python3
 """Fills in a very large school that has closed periods and pins, and checks what's saved."""
 import csv
-import os
 import random
-import subprocess
 
-from terminal import open_board
+from program import make_large_sample, open_board, rows
 
-PROGRAM = os.environ["PROGRAM"]
 DAY = ["1", "2", "3", "4", "Lunch", "5", "6", "7"]
 KINDS = ["teacher", "room", "course"]
-
-
-def rows(name):
-    with open(f"closed/{name}.csv", newline="") as file:
-        return list(csv.DictReader(file))
 
 
 def write(name, lines):
@@ -22,8 +14,8 @@ def write(name, lines):
         csv.writer(file).writerows(lines)
 
 
-subprocess.run([PROGRAM, "sample", "closed", "--students", "8000"], check=True)
-sections = {row["section"]: row for row in rows("sections")}
+make_large_sample("closed")
+sections = {row["section"]: row for row in rows("closed", "sections")}
 
 # Every teacher, room and course loses a period.
 random.seed(1)
@@ -43,7 +35,7 @@ def is_open(row):
 
 before = [
     {**row, "pinned": "yes" if is_open(row) and random.random() < 0.3 else ""}
-    for row in rows("timetable")
+    for row in rows("closed", "timetable")
 ]
 write("timetable", [before[0].keys(), *(row.values() for row in before)])
 
@@ -51,7 +43,7 @@ with open_board("closed") as press:
     press(b"", b"unavailable")
     press(b"\rf", b"Saved.")
 
-after = rows("timetable")
+after = rows("closed", "timetable")
 assert all(map(is_open, after))
 assert len(after) > sum(map(is_open, before)) + 100
 assert [row for row in after if row["pinned"]] == [row for row in before if row["pinned"]]

@@ -1,18 +1,14 @@
 #!/usr/bin/env python3
 """Times the board in very large schools whose students ask for more than the day holds."""
 import contextlib
-import csv
-import os
 import random
 import shutil
-import subprocess
 import time
 from collections import defaultdict
 
-from terminal import open_board
+from program import STUDENTS, make_large_sample, open_board, rows, run_print
 
-PROGRAM = os.environ["PROGRAM"]
-STUDENTS = [f"S{number:03}" for number in range(1, 8001)]
+STUDENT_IDS = [f"S{number:03}" for number in range(1, STUDENTS + 1)]
 MAX_SECONDS = 2
 
 
@@ -28,17 +24,15 @@ def timed(school, step):
 def make_school(school, requests=(), closed=()):
     """Copies the sample, with more rows in requests.csv and unavailable.csv."""
     shutil.copytree("sample", school)
-    for name, rows in [("requests", requests), ("unavailable", closed)]:
+    for name, lines in [("requests", requests), ("unavailable", closed)]:
         with open(f"{school}/{name}.csv", "a") as file:
-            file.writelines(f"{row}\n" for row in rows)
+            file.writelines(f"{line}\n" for line in lines)
 
 
 def time_each_step(school):
     """Returns the printout from before the drop."""
     with timed(school, "print"):
-        printed = subprocess.run(
-            [PROGRAM, "print", school], check=True, capture_output=True, text=True, timeout=60
-        )
+        printed = run_print(school)
 
     with open_board(school) as press:
         with timed(school, "opening"):
@@ -53,11 +47,6 @@ def time_each_step(school):
             press(b"x", b"Pinned")
 
     return printed.stdout
-
-
-def rows(school, name):
-    with open(f"{school}/{name}.csv", newline="") as file:
-        return list(csv.DictReader(file))
 
 
 def count_served(school):
@@ -83,9 +72,9 @@ def count_served(school):
     return sum(map(fits, requests.values()))
 
 
-subprocess.run([PROGRAM, "sample", "sample", "--students", str(len(STUDENTS))], check=True)
-drawing = [f"{student},Drawing" for student in STUDENTS]
-woodwork = [f"{student},Woodwork" for student in STUDENTS]
+make_large_sample("sample")
+drawing = [f"{student},Drawing" for student in STUDENT_IDS]
+woodwork = [f"{student},Woodwork" for student in STUDENT_IDS]
 for school, requests, closed, served in [
     ("drawing", drawing, [], "5,193"),
     ("woodwork", drawing + woodwork, [], "1,702"),
@@ -101,7 +90,7 @@ for seed, max_alternates, closed_to_all, hemmed_in in [(1, 4, 0, 0), (2, 1, 2, 0
     random.seed(seed)
     requests = [
         f"{student},{course}"
-        for student in STUDENTS
+        for student in STUDENT_IDS
         for course in random.sample(courses, random.randint(0, max_alternates))
     ]
     closed = [f"school,,{period}" for period in random.sample([2, 3, 4, 6, 7], closed_to_all)]
