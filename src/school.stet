@@ -124,9 +124,7 @@ fn Loader.read_periods(edit self, text: Str) {
     @periods.push(row.period)
   }
 
-  if @periods.is_empty() {
-    fail Mistake { sheet: :periods, line: 1, message: "it lists no periods" }
-  }
+  if @periods.is_empty() { fail Mistake(:periods, 1, "it lists no periods") }
 }
 
 fn Loader.read_teachers(edit self, text: Str) {
@@ -135,9 +133,7 @@ fn Loader.read_teachers(edit self, text: Str) {
     @teachers.push(row.teacher)
   }
 
-  if @teachers.is_empty() {
-    fail Mistake { sheet: :teachers, line: 1, message: "it lists no teachers" }
-  }
+  if @teachers.is_empty() { fail Mistake(:teachers, 1, "it lists no teachers") }
 }
 
 fn Loader.read_rooms(edit self, text: Str) {
@@ -169,7 +165,7 @@ fn Loader.read_requests(edit self, text: Str) {
     if not is_same_spelling(row.student, first.student.name) {
       earlier = "\"{unicode.trim(first.student.name)}\" on line {first.line}"
       message = "student \"{unicode.trim(row.student)}\" differs only in case from {earlier}"
-      fail Mistake { sheet: :requests, line, message }
+      fail Mistake(:requests, line, message)
     }
 
     first.student.courses.push_unique(course)
@@ -197,28 +193,25 @@ fn Loader.read_unavailable(edit self, text: Str) {
 
 fn Loader.scope_of(self, row: UnavailableRow, line: Int) -> Scope {
   kind = UnavailableKind.from_name(unicode.name_key(row.kind))
-    else fail unavailable_mistake(line, "kind: must be teacher, room, course or school")
+    else fail Mistake(:unavailable, line, "kind: must be teacher, room, course or school")
   name = row.name else {
     if kind is :school { return :school }
-    fail unavailable_mistake(line, "name: can't be blank on a {kind.name} row")
+    fail Mistake(:unavailable, line, "name: can't be blank on a {kind.name} row")
   }
 
   match kind {
     :teacher => :teacher(@teacher_names.position(name, :unavailable, line))
     :room => :room(@room_names.position(name, :unavailable, line))
     :course => {
-      course = @course_ids.get(unicode.name_key(name)) else fail unavailable_mistake(
+      course = @course_ids.get(unicode.name_key(name)) else fail Mistake(
+        :unavailable,
         line,
         "\"{name}\" isn't a course in sections.csv or requests.csv",
       )
       :course(course)
     }
-    :school => fail unavailable_mistake(line, "name: must be blank on a school row")
+    :school => fail Mistake(:unavailable, line, "name: must be blank on a school row")
   }
-}
-
-fn unavailable_mistake(line: Int, take message: Text) -> Mistake {
-  Mistake { sheet: :unavailable, line, message }
 }
 
 fn Loader.finish(take self) -> School {

@@ -18,6 +18,10 @@ const optional_columns: [Str] = ["length", "pinned"]
 // Something that's wrong in a file, in words that the scheduler can act on.
 pub data Mistake { sheet: Sheet, line: Int, message: Text }
 
+pub fn Mistake.new(sheet: Sheet, line: Int, take message: Text) -> Mistake {
+  Mistake { sheet, line, message }
+}
+
 pub Mistake is Shown {
   fn text(self) -> LogLine {
     system.unquoted_line("{@sheet.file}, line {@line}: {@message}")
@@ -34,7 +38,7 @@ fn is_name(text: Str) -> Bool {
 pub fn text_of(sheet: Sheet, contents: [u8]) -> Text {
   if contents.find_invalid_utf8() is some(at) {
     line = contents[..at].count(byte => byte == '\n') + 1
-    fail Mistake { sheet, line, message: "this isn't UTF-8, so save the file as CSV UTF-8" }
+    fail Mistake(sheet, line, "this isn't UTF-8, so save the file as CSV UTF-8")
   }
 
   contents.utf8() else panic("it has no invalid byte")
@@ -44,11 +48,7 @@ pub fn text_of(sheet: Sheet, contents: [u8]) -> Text {
 pub fn read_rows<T: csv.Csv + Owned>(sheet: Sheet, text: Str) -> List<(Int, T)> {
   decode_rows<T>(sheet, text) catch e {
     fail match e {
-      csv.ParseError(error) => Mistake {
-        sheet,
-        line: error.line,
-        message: "{error.kind.message()}",
-      }
+      csv.ParseError(error) => Mistake(sheet, error.line, "{error.kind.message()}")
       Mistake(mistake) => mistake
     }
   }
@@ -69,9 +69,7 @@ fn decode_rows<T: csv.Csv + Owned>(sheet: Sheet, text: Str) -> List<(Int, T)> {
   var rows = List<(Int, T)>()
   while reader.next() {
     line = lines[rows.size]
-    row = reader.decode<T>(options) catch e {
-      fail Mistake { sheet, line, message: "{e.column}: {e.message}" }
-    }
+    row = reader.decode<T>(options) catch e { fail Mistake(sheet, line, "{e.column}: {e.message}") }
 
     rows.push((line, row))
   }
@@ -120,7 +118,7 @@ fn check_columns(sheet: Sheet, line: Size, names: [Text], wanted: [Text]) {
   for column in wanted {
     is_optional = optional_columns.has(column) and not (column == "length" and has_extra_column)
     if not names.has(column) and not is_optional {
-      fail Mistake { sheet, line, message: "there's no column called \"{column}\"" }
+      fail Mistake(sheet, line, "there's no column called \"{column}\"")
     }
   }
 }
@@ -133,9 +131,7 @@ pub fn Names.new(home: Sheet) -> Names { Names { home, positions: Map() } }
 
 pub fn Names.define(edit self, name: Str, line: Int) {
   key = unicode.name_key(name)
-  if @positions.has(key) {
-    fail Mistake { sheet: @home, line, message: "\"{name}\" is listed twice" }
-  }
+  if @positions.has(key) { fail Mistake(@home, line, "\"{name}\" is listed twice") }
 
   @positions[key] = @positions.size
 }
@@ -143,5 +139,5 @@ pub fn Names.define(edit self, name: Str, line: Int) {
 // Looks up a name that's used on this line of another sheet.
 pub fn Names.position(self, name: Str, sheet: Sheet, line: Int) -> Size {
   @positions.get(unicode.name_key(name))
-    else fail Mistake { sheet, line, message: "\"{name}\" isn't in {@home.file}" }
+    else fail Mistake(sheet, line, "\"{name}\" isn't in {@home.file}")
 }

@@ -124,7 +124,10 @@ pub fn parse(take school: School, text: Str) -> Loaded {
   var placements = List<Placement>(), listed = Set<SectionId>()
   for at, (line, row) in rows {
     id = school.section_names.position(row.section, :timetable, line)
-    if not listed.add(id) { fail mistake_at(line, "\"{row.section}\" is listed twice") }
+    if not listed.add(id) {
+      fail Mistake(:timetable, line, "\"{row.section}\" is listed twice")
+    }
+
     if layout.has_note(cells[at]) { layout.noted_rows[id] = cells[at] }
 
     is_pinned = unicode.name_key(row.pinned) == "yes"
@@ -132,7 +135,7 @@ pub fn parse(take school: School, text: Str) -> Loaded {
       first = school.period_names.position(period, :timetable, line)
       placements.push(Placement { id, first, is_pinned, spelling: row.section, line })
     } else if is_pinned {
-      fail mistake_at(line, "{row.section} is pinned, but has no period")
+      fail Mistake(:timetable, line, "{row.section} is pinned, but has no period")
     }
   }
 
@@ -148,20 +151,20 @@ fn place_all(edit board: Board, placements: [Placement]) -> List<Mistake> {
     board.place(row.id, row.first) catch refusal {
       reason = board.explain(row.id, refusal)
       if row.is_pinned {
-        fail mistake_at(row.line, "{row.spelling} is pinned, but can't be placed, as {reason}")
+        fail Mistake(
+          :timetable,
+          row.line,
+          "{row.spelling} is pinned, but can't be placed, as {reason}",
+        )
       }
 
-      warnings.push(mistake_at(row.line, "{row.spelling} is left unplaced, as {reason}"))
+      warnings.push(Mistake(:timetable, row.line, "{row.spelling} is left unplaced, as {reason}"))
     }
 
     if row.is_pinned { board.set_pinned(row.id, true) }
   }
 
   warnings
-}
-
-fn mistake_at(line: Int, take message: Text) -> Mistake {
-  Mistake { sheet: :timetable, line, message }
 }
 
 pub fn encode(board: Board, earlier: Layout) -> Text {
