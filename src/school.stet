@@ -3,7 +3,7 @@
 import csv
 import unicode
 import ./closure { Closure, Scope }
-import ./sheet { Mistake, Name, Names, read_rows }
+import ./sheet { Mistake, Name, Names, SheetReader, read_rows }
 import ./span { Length, Period, Span }
 
 // These are positions in a School's lists.
@@ -144,7 +144,11 @@ fn Loader.read_rooms(edit self, text: Str) {
 }
 
 fn Loader.read_sections(edit self, text: Str) {
-  for (line, row) in read_rows<SectionRow>(:sections, text) {
+  var reader = SheetReader(:sections, text)
+
+  // Where the length is left out, an extra column may be the length under another name.
+  optional: List<Str> = if reader.has_extra_column<SectionRow>() { [] } else { ["length"] }
+  for (line, row) in reader.rows<SectionRow>(optional) {
     @section_names.define(row.section, line)
     teacher = @teacher_names.position(row.teacher, :sections, line)
     room = @room_names.position(row.room, :sections, line)

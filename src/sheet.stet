@@ -13,8 +13,6 @@ pub table Sheet | file: Str {
   timetable     | "timetable.csv"
 }
 
-const optional_columns: [Str] = ["length", "pinned"]
-
 // Something that's wrong in a file, in words that the scheduler can act on.
 pub data Mistake { sheet: Sheet, line: Int, message: Text }
 
@@ -46,81 +44,113 @@ pub fn text_of(sheet: Sheet, contents: [u8]) -> Text {
 
 // Returns each row that isn't blank, with its line number. Other columns than T's are ignored.
 pub fn read_rows<T: csv.Csv + Owned>(sheet: Sheet, text: Str) -> List<(Int, T)> {
-  decode_rows<T>(sheet, text) catch e {
-    fail match e {
-      csv.ParseError(error) => Mistake(sheet, error.line, "{error.kind.message()}")
-      Mistake(mistake) => mistake
+  var reader = SheetReader(sheet, text)
+  reader.rows<T>(optional: [])
+}
+
+// A file whose headings have been read, for a caller that needs them as well as the rows.
+pub type SheetReader {
+  sheet: Sheet,
+  source: csv.Reader,
+  pub readonly headings: List<Text>,
+  // The headings, without regard to case or spaces.
+  column_names: List<Text>,
+  heading_line: Int,
+}
+
+pub fn SheetReader.new(sheet: Sheet, text: Str) -> SheetReader {
+  var source = csv.reader(text, ',')
+  has_headings = next_filled_row(sheet, edit source)
+  headings = if has_headings { copy source.row } else { [] }
+  column_names = headings.map(heading => unicode.name_key(heading))
+  heading_line = if has_headings { source.line } else { 1 }
+  SheetReader { sheet, source, headings, column_names, heading_line }
+}
+
+pub fn SheetReader.find_column(self, name: Str) -> Size? {
+  @column_names.find_where(found => found == name)
+}
+
+pub fn SheetReader.column(self, name: Str) -> Size {
+  @find_column(name) else fail Mistake(@sheet, @heading_line, "there's no column called \"{name}\"")
+}
+
+pub fn SheetReader.has_extra_column<T: csv.Csv>(self) -> Bool {
+  wanted = csv.column_names<T>()
+  @column_names.any(name => not wanted.has(name))
+}
+
+// Like `read_rows`, but the file may lack the columns in `optional`.
+pub fn SheetReader.rows<T: csv.Csv + Owned>(edit self, optional: [Str]) -> List<(Int, T)> {
+  @decode<T, Int>(optional, source => source.line)
+}
+
+// A row as it's written, with a cell for each heading.
+pub data WrittenRow { line: Int, cells: List<Text> }
+
+// Like `rows`, for a file that has to be written back with its extra columns.
+pub fn SheetReader.rows_as_written<T: csv.Csv + Owned>(
+  edit self,
+  optional: [Str],
+) -> List<(WrittenRow, T)> {
+  @decode<T, WrittenRow>(optional, source => WrittenRow { line: source.line, cells: source.row })
+}
+
+// Returns each row's record, beside what `keep` took from that row of the file.
+fn SheetReader.decode<T: csv.Csv + Owned, Kept: Owned>(
+  edit self,
+  optional: [Str],
+  keep: fn(csv.Reader) -> Kept,
+) -> List<(Kept, T)> {
+  columns = @columns_for(csv.column_names<T>(), optional)
+
+  // A reader of records would refuse some blank rows and extra columns, so it gets a copy without.
+  var tidied = csv.Writer.for_programs(','), origins = List<(Int, Kept)>()
+  tidied.write_row(columns.map(column => @column_names[column]))
+  while next_filled_row(@sheet, edit @source) {
+    if @source.row.size != @headings.size {
+      fail csv_mistake(@sheet, @source.line, :wrong_cell_count)
     }
+
+    for column in columns { tidied.write_cell(@source.row[column]) }
+    tidied.end_row()
+    origins.push((@source.line, keep(@source)))
   }
-}
 
-// Returns the headings, and the cells of each row that `read_rows` gives, just as they're written.
-pub fn read_cells(text: Str) -> (List<Text>, List<List<Text>>) {
-  var reader = csv.reader(text, ','), rows = List<List<Text>>()
-  headings = if next_filled_row(edit reader) { copy reader.row } else { [] }
-  while next_filled_row(edit reader) { rows.push(reader.row) }
-  (headings, rows)
-}
+  text = tidied.take_text()
+  options = csv.RecordOptions { allow_missing: optional, trim_cells: true }
+  var records = csv.named_reader(text, ',') catch e { fail csv_mistake(@sheet, e.line, e.kind) }
+  var rows = List<(Kept, T)>()
+  for (line, kept) in take origins {
+    _ = records.next() catch e { fail csv_mistake(@sheet, line, e.kind) }
+    record = records.decode<T>(options) catch e {
+      fail Mistake(@sheet, line, "{e.column}: {e.message}")
+    }
 
-fn decode_rows<T: csv.Csv + Owned>(sheet: Sheet, text: Str) -> List<(Int, T)> {
-  (tidied, lines) = tidy(sheet, text, csv.column_names<T>())
-  var reader = csv.named_reader(tidied, ',')
-  options = csv.RecordOptions { allow_missing: optional_columns, trim_cells: true }
-  var rows = List<(Int, T)>()
-  while reader.next() {
-    line = lines[rows.size]
-    row = reader.decode<T>(options) catch e { fail Mistake(sheet, line, "{e.column}: {e.message}") }
-
-    rows.push((line, row))
+    rows.push((kept, record))
   }
 
   rows
 }
 
-// Returns the file without its blank rows or its other columns, since a reader of records would
-// refuse some of those. It also returns the line that each row below the column names came from.
-fn tidy(sheet: Sheet, text: Str, wanted: [Text]) -> (Text, List<Int>) {
-  var reader = csv.reader(text, ',')
-  has_header = next_filled_row(edit reader)
-  names = if has_header { reader.row.map(name => unicode.name_key(name)) } else { [] }
-  check_columns(sheet, if has_header { reader.line } else { 1 }, names, wanted)
-
-  kept = wanted.filter_map(name => names.find(name))
-  var writer = csv.Writer.for_programs(','), lines = List<Int>()
-  writer.write_row(kept.map(column => names[column]))
-  while next_filled_row(edit reader) {
-    if reader.row.size != names.size {
-      fail csv.ParseError { line: reader.line, kind: :wrong_cell_count }
-    }
-
-    writer.write_row(kept.map(column => reader.row[column]))
-    lines.push(reader.line)
+fn SheetReader.columns_for(self, wanted: [Text], optional: [Str]) -> List<Size> {
+  if wanted.any(name => @column_names.count(found => found == name) > 1) {
+    fail csv_mistake(@sheet, @heading_line, :duplicate_column)
   }
 
-  (writer.take_text(), lines)
+  wanted.filter_map(name => if optional.has(name) { @find_column(name) } else { @column(name) })
 }
 
-fn next_filled_row(edit reader: csv.Reader) -> Bool {
-  while reader.next() {
-    if not reader.row.all(cell => cell.is_blank()) { return true }
+fn next_filled_row(sheet: Sheet, edit source: csv.Reader) -> Bool {
+  while (source.next() catch e { fail csv_mistake(sheet, e.line, e.kind) }) {
+    if not source.row.all(cell => cell.is_blank()) { return true }
   }
 
   false
 }
 
-fn check_columns(sheet: Sheet, line: Size, names: [Text], wanted: [Text]) {
-  if wanted.any(column => names.count(name => name == column) > 1) {
-    fail csv.ParseError { line, kind: :duplicate_column }
-  }
-
-  // Where the length is left out, an extra column may be the length under another name.
-  has_extra_column = names.any(name => not wanted.has(name))
-  for column in wanted {
-    is_optional = optional_columns.has(column) and not (column == "length" and has_extra_column)
-    if not names.has(column) and not is_optional {
-      fail Mistake(sheet, line, "there's no column called \"{column}\"")
-    }
-  }
+fn csv_mistake(sheet: Sheet, line: Int, kind: csv.ErrorKind) -> Mistake {
+  Mistake(sheet, line, "{kind.message()}")
 }
 
 // The names that one sheet defines, with their positions. Case doesn't count, so that a teacher

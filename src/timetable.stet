@@ -4,7 +4,7 @@ import csv
 import unicode
 import ./board { Board }
 import ./school { School, SectionId }
-import ./sheet { Mistake, Name, read_cells, read_rows }
+import ./sheet { Mistake, Name, SheetReader, WrittenRow }
 import ./span { Period }
 
 type PinCell = Text where unicode.name_key(it) is "yes" | "", "must be yes, or blank"
@@ -31,18 +31,15 @@ pub type Layout {
   has_byte_order_mark: Bool = false,
 }
 
-fn Layout.new(take headings: List<Text>) -> Layout {
-  names = headings.map(heading => unicode.name_key(heading))
+// The layout of a new file.
+pub fn Layout.plain() -> Layout {
   Layout {
-    headings,
-    section_column: names.find("section") else panic("the columns have been checked"),
-    period_column: names.find("period") else panic("the columns have been checked"),
-    pin_column: if names.find("pinned") is some(at) { :found(at) } else { :missing },
+    headings: ["section", "period"],
+    section_column: 0,
+    period_column: 1,
+    pin_column: :missing,
   }
 }
-
-// The layout of a new file.
-pub fn Layout.plain() -> Layout { Layout(["section", "period"]) }
 
 // The first pin adds its column, which then stays.
 pub fn Layout.after_saving(self, board: Board) -> Layout {
@@ -116,19 +113,24 @@ pub data Loaded {
 data Placement { id: SectionId, first: Period, is_pinned: Bool, spelling: Name, line: Int }
 
 pub fn parse(take school: School, text: Str) -> Loaded {
-  rows = read_rows<PlacementRow>(:timetable, text)
-  (headings, cells) = read_cells(text)
-  var layout = Layout(headings)
-  layout.has_byte_order_mark = headings.size > 2 and text.starts_with(byte_order_mark)
+  var reader = SheetReader(:timetable, text)
+  rows = reader.rows_as_written<PlacementRow>(optional: ["pinned"])
+  var layout = Layout {
+    headings: reader.headings,
+    section_column: reader.column("section"),
+    period_column: reader.column("period"),
+    pin_column: if reader.find_column("pinned") is some(at) { :found(at) } else { :missing },
+    has_byte_order_mark: reader.headings.size > 2 and text.starts_with(byte_order_mark),
+  }
 
   var placements = List<Placement>(), listed = Set<SectionId>()
-  for at, (line, row) in rows {
+  for (WrittenRow { line, cells }, row) in rows {
     id = school.section_names.position(row.section, :timetable, line)
     if not listed.add(id) {
       fail Mistake(:timetable, line, "\"{row.section}\" is listed twice")
     }
 
-    if layout.has_note(cells[at]) { layout.noted_rows[id] = cells[at] }
+    if layout.has_note(cells) { layout.noted_rows[id] = cells }
 
     is_pinned = unicode.name_key(row.pinned) == "yes"
     if row.period is some(period) {
