@@ -14,76 +14,79 @@ PlacementRow is csv.Csv { is_saved = true }
 
 const byte_order_mark = "\u{feff}"
 
-type PinColumn =
-  | missing
-  | found(at: Size)
-  | added  // It's to the right of the columns that were read.
-
 // What a save keeps of the file that was read. A note is any text in an extra column.
 pub type Layout {
   headings: List<Text>,
   section_column: Size,
   period_column: Size,
-  pin_column: PinColumn,
+  pin_column: Size?,
   // The row of each section that has a note, as it was read.
   noted_rows: Map<SectionId, List<Text>> = Map(),
   // Without its mark, a spreadsheet would garble the accents in a note.
   has_byte_order_mark: Bool = false,
 }
+  // A column that's added at the right is clear of every note.
+  claim every _, noted in @noted_rows { noted.size <= @headings.size }
 
 // The layout of a new file.
 pub fn Layout.plain() -> Layout {
-  Layout {
-    headings: ["section", "period"],
-    section_column: 0,
-    period_column: 1,
-    pin_column: :missing,
-  }
+  Layout { headings: ["section", "period"], section_column: 0, period_column: 1, pin_column: none }
 }
 
 // The first pin adds its column, which then stays.
 pub fn Layout.after_saving(self, board: Board) -> Layout {
   claim identical(result, self)
-    or (@pin_column is :missing and identical(result, Layout { ..self, pin_column: :added }))
+    or (@pin_column is none and identical(result, Layout {
+      ..self,
+      headings: @headings + ["pinned"],
+      pin_column: @headings.size,
+    }))
 
-  is_first_pin = @pin_column is :missing and board.is_pinned.has(true)
-  Layout { ..copy self, pin_column: if is_first_pin { :added } else { @pin_column } }
+  var saved = copy self
+  if @pin_column is none and board.is_pinned.has(true) {
+    saved.pin_column = @headings.size
+    saved.headings.push("pinned")
+  }
+
+  saved
 }
 
 fn Layout.is_extra(self, column: Size) -> Bool {
-  column != @section_column and column != @period_column and @pin_column != :found(column)
+  column != @section_column and column != @period_column and @pin_column != column
 }
 
-fn Layout.has_note(self, cells: [Text]) -> Bool {
-  for column, cell in cells {
-    if @is_extra(column) and not cell.is_empty() { return true }
-  }
+// Keeps a section's row, if it has a note.
+fn Layout.keep_notes(edit self, id: SectionId, cells: [Text]) {
+  require cells.size == @headings.size
 
-  false
+  for column, cell in cells {
+    if @is_extra(column) and not cell.is_empty() {
+      @noted_rows[id] = copy cells
+      return
+    }
+  }
 }
 
 fn Layout.row_for(self, board: Board, id: SectionId) -> List<Text>? {
   // Placed or not, a section keeps each of its notes, in the same column.
   claim if @noted_rows.get(id) is some(noted) {
-    result is some(row)
-      and row.size == noted.size + Int(@pin_column is :added)
-      and every column, cell in noted {
-        column == @section_column
-          or column == @period_column
-          or @pin_column == :found(column)
-          or row[column] == cell
-      }
+    result is some(row) and row.size == @headings.size and every column, cell in noted {
+      column == @section_column
+        or column == @period_column
+        or @pin_column == column
+        or row[column] == cell
+    }
   }
 
   // Where there's a column for pins, it says whether the section is pinned.
   claim if board.is_pinned[id] { result is not none }
-  claim if result is some(row) and @pin_column is not :missing {
-    column = if @pin_column is :found(at) { at } else { row.size - 1 }
+  claim if result is some(row) and @pin_column is some(column) {
     (row[column] == "yes") == board.is_pinned[id]
   }
 
   if board.lanes[id] is none and not @noted_rows.has(id) { return none }
-  var cells = copy @noted_rows.get(id) else List<Text>.filled(@headings.size, "")
+  var cells = copy @noted_rows.get(id) else List<Text>()
+  cells.grow_to(@headings.size, "")
   cells[@section_column] = board.school.sections[id].name
   cells[@period_column] = if board.lanes[id] is some(first) {
     board.school.periods[first]
@@ -91,11 +94,8 @@ fn Layout.row_for(self, board: Board, id: SectionId) -> List<Text>? {
     ""
   }
 
-  pin: Text = if board.is_pinned[id] { "yes" } else { "" }
-  match @pin_column {
-    :missing => {}
-    :found(at) => cells[at] = pin
-    :added => cells.push(pin)
+  if @pin_column is some(column) {
+    cells[column] = if board.is_pinned[id] { "yes" } else { "" }
   }
 
   cells
@@ -119,7 +119,7 @@ pub fn parse(take school: School, text: Str) -> Loaded {
     headings: reader.headings,
     section_column: reader.column("section"),
     period_column: reader.column("period"),
-    pin_column: if reader.find_column("pinned") is some(at) { :found(at) } else { :missing },
+    pin_column: reader.find_column("pinned"),
     has_byte_order_mark: reader.headings.size > 2 and text.starts_with(byte_order_mark),
   }
 
@@ -130,7 +130,7 @@ pub fn parse(take school: School, text: Str) -> Loaded {
       fail Mistake(:timetable, line, "\"{row.section}\" is listed twice")
     }
 
-    if layout.has_note(cells) { layout.noted_rows[id] = cells }
+    layout.keep_notes(id, cells)
 
     is_pinned = unicode.name_key(row.pinned) == "yes"
     if row.period is some(period) {
@@ -172,9 +172,7 @@ fn place_all(edit board: Board, placements: [Placement]) -> List<Mistake> {
 pub fn encode(board: Board, earlier: Layout) -> Text {
   layout = earlier.after_saving(board)
   var writer = csv.Writer.for_programs(',')
-  writer.write_row(
-    if layout.pin_column is :added { layout.headings + ["pinned"] } else { layout.headings }
-  )
+  writer.write_row(layout.headings)
   for id in board.school.section_ids() {
     if layout.row_for(board, id) is some(row) { writer.write_row(row) }
   }
