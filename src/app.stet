@@ -1,6 +1,7 @@
 // What the scheduler is looking at and doing. This module knows nothing about keys or the screen.
 import ./board { Board, pins_hold }
 import ./carry { Carry, best_column_is_best, no_drop_beats }
+import ./change { Change, Step }
 import ./clashes { students_with_clashes }
 import ./draft
 import ./folder { Changed, Opened, Snapshot }
@@ -15,11 +16,8 @@ pub type Page = board | clashes | crowded
 // A message that stays until the next key.
 pub type Notice = done(Text) | problem(Text)
 
-// The board as it was before a change. Undoing it puts the cursor on `moved`.
-data EarlierBoard { board: Board, moved: SectionId, change: Text }
-
-// A change can be undone, and is then named by its description.
-type Step = change(description: Text) | undo
+// The board as it was before a change.
+data EarlierBoard { board: Board, change: Change }
 
 // The App is copied for every key, so its large parts are Frozen.
 pub type App {
@@ -221,9 +219,7 @@ fn App.make_move(edit self, id: SectionId, previewed: Preview) {
   claim identical(@report.board, previewed.after) or identical(@report, old @report)
   claim if old @carry is none { @carry is none }
 
-  name = @school().sections[id].name
-  if not @adopt(previewed.after, id, :change("the move of {name}")) { return }
-  @notice = :done("{name}: now {@board().whereabouts(id)} ({previewed.signed_gain()}). Saved.")
+  @adopt(previewed.after, :make(:move(id, previewed.gain)))
 }
 
 pub fn App.fill(edit self) {
@@ -235,14 +231,12 @@ pub fn App.fill(edit self) {
 
   filled = draft.fill(@board())
   placed = @school().section_ids().filter(id => filled.lanes[id] != @board().lanes[id])
-  moved = placed.first() else {
+  first = placed.first() else {
     @notice = :problem("There's no unplaced section that has a free period.")
     return
   }
 
-  count = placed.size.with_noun("section")
-  if not @adopt(filled, moved, :change("the placing of {count}")) { return }
-  @notice = :done("Placed {count}, as a rough draft. Saved.")
+  @adopt(filled, :make(:fill(first, placed.size)))
 }
 
 pub fn App.toggle_pin(edit self) {
@@ -258,9 +252,7 @@ pub fn App.toggle_pin(edit self) {
   was_pinned = @board().is_pinned[id]
   var toggled = copy @board()
   toggled.set_pinned(id, not was_pinned)
-  change = "the {if was_pinned { "unpinning" } else { "pinning" }} of {name}"
-  if not @adopt(toggled, id, :change(change)) { return }
-  @notice = :done("{if was_pinned { "Unpinned" } else { "Pinned" }} {name}. Saved.")
+  @adopt(toggled, :make(if was_pinned { :unpin(id) } else { :pin(id) }))
 }
 
 pub fn App.undo(edit self) {
@@ -269,44 +261,36 @@ pub fn App.undo(edit self) {
     return
   }
 
-  if not @adopt(earlier.board, earlier.moved, :undo) { return }
-  @notice = :done("Undid {earlier.change}. Saved.")
+  @adopt(earlier.board, :undo(earlier.change))
 }
 
-// Changes to another board, but only once it has been saved. Returns false if it couldn't be.
-fn App.adopt(edit self, board: Board, moved: SectionId, step: Step) -> Bool {
+// Changes to another board, but only once it has been saved.
+fn App.adopt(edit self, board: Board, step: Step) {
   proved require pins_hold(@report.board, board)
-  proved require if step is :undo {
+  proved require if step is :undo(_) {
     @history.last() is some(earlier) and identical(earlier.board, board)
   }
 
   // A panic puts the App back as it was, but not the file. So the report is worked out first.
   report = Report(board)
   folder.save_timetable(@folder, board, edit @snapshot) catch e {
-    verb = change_verb(@board().is_pinned[moved], board.is_pinned[moved])
     @notice = :problem(match e {
-      Changed(_) => "Not {verb}, as {e}. Quit and reopen the board."
-      else => "Not {verb}, as it can't be saved: {e}"
+      Changed(_) => "{step.refusal()}, as {e}. Quit and reopen the board."
+      else => "{step.refusal()}, as it can't be saved: {e}"
     })
 
-    return false
+    return
   }
 
   match step {
-    :change(change) => @history.push(Frozen.of(EarlierBoard { board: @board(), moved, change }))
-    :undo => _ = @history.pop()
+    :make(change) => @history.push(Frozen.of(EarlierBoard { board: @board(), change }))
+    :undo(_) => _ = @history.pop()
   }
 
   @report = Frozen.of(report)
   @carry = none
-  @select(moved)
-  true
-}
-
-table change_verb(was_pinned: Bool, is_pinned: Bool) -> Str {
-  false | true  => "pinned"
-  true  | false => "unpinned"
-  _     | _     => "moved"
+  @select(step.section())
+  @notice = :done("{step.summary(@board())}. Saved.")
 }
 
 pub fn App.print_report(edit self) {

@@ -4,6 +4,7 @@ import extra/tui { Frame, Style }
 import ./carry { Carry, Outcome }
 import ./closure { is_closed_to_teacher }
 import ./grid { Cell, Grid, lane_at }
+import ./moves { signed }
 import ./report { Report }
 import ./school { School, Section, SectionId }
 
@@ -115,8 +116,8 @@ pub fn paint_carrying(edit frame: Frame, report: Report, held: Carry) {
 fn outcome_label(outcome: Outcome) -> Text {
   match outcome {
     :stays => "now"
-    :allowed(previewed) if previewed.swapped.is_empty() => previewed.signed_gain()
-    :allowed(previewed) => "{previewed.signed_gain()} ↔"
+    :allowed(previewed) if previewed.swapped.is_empty() => signed(previewed.gain)
+    :allowed(previewed) => "{signed(previewed.gain)} ↔"
     :refused(_) => "no"
   }
 }

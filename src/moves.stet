@@ -27,8 +27,9 @@ pub data Preview {
 // The students who had a clash, and would have none.
 pub fn Preview.helped(self) -> Int { @gain + @hurt }
 
-pub fn Preview.signed_gain(self) -> Text {
-  if @gain > 0 { "+{@gain}" } else { "{@gain}" }
+// Writes a gain as in "+2", "0" or "-1".
+pub fn signed(gain: Int) -> Text {
+  if gain > 0 { "+{gain}" } else { "{gain}" }
 }
 
 pub fn preview(board: Board, id: SectionId, lane: Lane) -> Preview {

@@ -4,7 +4,7 @@ import extra/tui { Style }
 import ./app { App, Page }
 import ./carry { Carry, Outcome }
 import ./lanes
-import ./moves { Preview }
+import ./moves { Preview, signed }
 import ./school { SectionId }
 
 const rows_per_page = 10
@@ -183,7 +183,7 @@ fn drop_details(app: App, held: Carry) {
 fn gain_sentence(app: App, previewed: Preview) -> Text {
   served = (app.report.served() + previewed.gain).with_commas()
   changes = "{previewed.helped()} helped, {previewed.hurt} hurt"
-  "{previewed.signed_gain()} here: {served} would get every class ({changes})"
+  "{signed(previewed.gain)} here: {served} would get every class ({changes})"
 }
 
 fn section_summary(app: App, id: SectionId) -> Text {
