@@ -28,8 +28,6 @@ pub type App {
   // The selected rows of the two lists.
   pub clash_row: Size = 0,
   pub crowded_row: Size = 0,
-  // Only the view uses this. It's when the last key arrived, if that was Esc.
-  pub escaped_at: Duration? = none,
   pub readonly cursor: Cell = Cell { row: 0, column: 0 },
   pub readonly carry: Carry? = none,
   pub notice: Notice? = none,
@@ -293,7 +291,7 @@ fn App.adopt(edit self, board: Board, step: Step) {
   @notice = :done("{step.summary(@board())}. Saved.")
 }
 
-pub fn App.print_report(edit self) {
+pub fn App.save_report(edit self) {
   path = folder.save_report(@folder, @report.printout()) catch e {
     @notice = :problem("The report can't be saved: {e}")
     return

@@ -13,6 +13,7 @@ import ./report { Report }
 import ./sample
 import ./school
 import ./view
+import ./view/alt_keys { AltFilter }
 
 // Plans which classes meet in which period.
 type Command =
@@ -33,12 +34,15 @@ SampleOptions is cli.Cli
 // How long the program has to finish after a signal such as SIGTERM.
 const time_to_stop = 5s
 
+// What lasts from one key to the next.
+data State { app: App, alt_filter: AltFilter = AltFilter() }
+
 // Takes over the terminal, runs the view until it ends, and then puts the terminal back.
-fn run_on_screen(edit app: App) -> ui.Ending {
+fn run_on_screen(edit state: State) -> ui.Ending {
   options = ui.Options { uses_mouse: false, uses_alt: false }
   (ending, received) = terminal.full_screen(time_to_stop, screen => with ScreenIo = screen.io() {
-    ui.run(edit app, options, (edit draft, edit provider) => with ui.View = edit provider {
-      view.show(edit draft)
+    ui.run(edit state, options, (edit draft, edit provider) => with ui.View = edit provider {
+      view.show(edit draft.app, edit draft.alt_filter)
     })
   })
 
@@ -50,8 +54,8 @@ fn run_on_screen(edit app: App) -> ui.Ending {
 fn open_board(path: Path) -> u8 {
   _lock = folder.reserve(path)
     else return io.report(1, "period-board: this school is already open on another board")
-  var app = App(path, folder.load(path))
-  ending = run_on_screen(edit app) catch e {
+  var state = State { app: App(path, folder.load(path)) }
+  ending = run_on_screen(edit state) catch e {
     return io.report(1, "period-board: can't use the terminal: {e}")
   }
 

@@ -10,7 +10,7 @@ import ./timetable { Layout }
 
 with Fs, Disk, FileInfo, FileControl = FakeDisk.new()
 
-pub data Screen { app: App, session: ui.Session }
+pub data Screen { app: App, session: ui.Session, alt_filter: AltFilter = AltFilter() }
 
 // Shows this board, whatever ./timetable.csv has placed.
 pub fn Screen.new(take board: Board, size: (Int, Int) = (80, 24)) -> Screen {
@@ -22,7 +22,9 @@ pub fn Screen.new(take board: Board, size: (Int, Int) = (80, 24)) -> Screen {
 pub fn Screen.press(edit self, keys: Str) -> Frame {
   @session.advance(1ms)
   @session.send_keys(keys, uses_alt: false)
-  @session.render((edit provider) => with ui.View = edit provider { show(edit @app) })
+  @session.render((edit provider) => with ui.View = edit provider {
+    show(edit @app, edit @alt_filter)
+  })
 }
 
 // Returns what's written above each lane while a section is in hand, as in "0, now, +1, no".

@@ -6,6 +6,7 @@ import ./carry { Carry, Outcome }
 import ./lanes
 import ./moves { Preview, signed }
 import ./school { SectionId }
+import ./view/alt_keys { AltFilter }
 
 const rows_per_page = 10
 const list_keys = "↑↓ choose  Enter find on the board  p print  Tab next page  Esc board  q quit"
@@ -20,8 +21,8 @@ const rows_around_trades = 4
 const min_spare_width = 13
 
 // This runs again after every key, so the state changes only inside a handler.
-pub fn show(edit app: App) {
-  ignore_alt_letters(edit app)
+pub fn show(edit app: App, edit alt_filter: AltFilter) {
+  alt_filter.drop_alt_letters()
   ui.intercept_keys(_ => {
     app.notice = none
     false
@@ -38,23 +39,11 @@ pub fn show(edit app: App) {
     if ui.is_pressed(:tab) { app.turn_page(1) }
     if ui.is_pressed(:tab, mods: :shift) { app.turn_page(-1) }
     if ui.is_pressed(:escape) { app.show_board() }
-    if ui.is_pressed(:char('p')) { app.print_report() }
+    if ui.is_pressed(:char('p')) { app.save_report() }
   }
 
   if ui.is_pressed(:char('q')) { ui.quit() }
   if not app.warnings.is_empty() { warnings_dialog(edit app) }
-}
-
-// A terminal sends Alt-b as Esc and b together, and some send that for Option with an arrow. So a
-// letter that would change the timetable is dropped if it arrives with Esc. Keys that arrive
-// together have the same time, however long each takes to handle.
-fn ignore_alt_letters(edit app: App) {
-  ui.intercept_keys(event => {
-    now = ui.elapsed()
-    has_alt = app.escaped_at == now
-    app.escaped_at = if event is :key(:escape, _) { now } else { none }
-    has_alt and event is :key(:char('b' | 'f' | 'u' | 'x'), :plain)
-  })
 }
 
 fn top_bar(app: App) {
