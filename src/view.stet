@@ -3,16 +3,16 @@ import extra/term_ui as ui
 import extra/tui { Style }
 import ./app { App, Page }
 import ./carry { Carry, Outcome }
-import ./lanes
+import ./view/lanes
 import ./moves { Preview, signed }
 import ./school { SectionId }
 import ./view/alt_keys { AltFilter }
+import ./view/marks { Mark, muted }
 
 const rows_per_page = 10
 const list_keys = "↑↓ choose  Enter find on the board  p print  Tab next page  Esc board  q quit"
 const carry_keys = "←→ choose a lane  Enter drop  Esc put back"
 const cramped_keys = "Enlarge the window to see the whole trade  ←→ choose a lane  Esc put back"
-const muted = Style { dim: true }
 
 // The separator, the two rows of `drop_details`, and the keys.
 const rows_around_trades = 4
@@ -189,21 +189,19 @@ fn section_details(app: App, id: SectionId) {
   ui.label(section_summary(app, id), style: Style { bold: true })
   if app.board().lanes[id] is not none {
     size = "About {report.likely_sizes[id].with_noun("student")} for {app.school().seats(id).with_noun("seat")}"
-    pin: Text = if app.board().is_pinned[id] { "  {lanes.pin_mark} pinned" } else { "" }
-    if report.crowded.has(id) {
-      ui.label("* {size}{pin}", style: Style { color: :yellow })
+    pin: Text = if Mark.pinned.is_on(report, id) { "  {Mark.pinned.caption("pinned")}" } else { "" }
+    if Mark.crowded.is_on(report, id) {
+      ui.label(Mark.crowded.caption(size) + pin, style: Mark.crowded.style())
     } else {
       ui.label(size + pin)
     }
   }
 
-  course = app.school().sections[id].course
-  students = report.students_clashing_over(course)
-  if students > 0 {
-    example = report.worst_clash_title(course)
-    ui.label("! Clashes for {students.with_noun("student")}, as in {example}", style: Style {
-      color: :red,
-    })
+  if Mark.clash.is_on(report, id) {
+    course = app.school().sections[id].course
+    students = report.students_clashing_over(course).with_noun("student")
+    sentence = "Clashes for {students}, as in {report.worst_clash_title(course)}"
+    ui.label(Mark.clash.caption(sentence), style: Mark.clash.style())
   }
 }
 

@@ -1,25 +1,23 @@
 // Paints the lanes and their cards, scrolled so that the cursor is in view.
 import unicode
 import extra/tui { Frame, Style }
-import ./carry { Carry, Outcome }
-import ./closure { is_closed_to_teacher }
-import ./grid { Cell, Grid, lane_at }
-import ./moves { signed }
-import ./report { Report }
-import ./school { School, Section, SectionId }
+import ../carry { Carry, Outcome }
+import ../closure { is_closed_to_teacher }
+import ../grid { Cell, Grid, lane_at }
+import ../moves { signed }
+import ../report { Report }
+import ../school { School, Section, SectionId }
+import ./marks { muted }
 
 const unplaced_title = "Unplaced"
 const header_rows = 2
-const muted = Style { dim: true }
 
 // A longer name is cut short on the board, and shown whole below it.
 const max_name_width = 20
 
-// A lane also holds its border and two marks, and if there's room a size such as " 28/30".
+// A lane also holds its border and the two marks after a name, and if there's room a size such as
+// " 28/30".
 const card_trim_width = 3
-
-// This goes before a name. A lane keeps no room for it, so on a full card it covers the border.
-pub const pin_mark = "•"
 
 // Which part of the grid is on the screen, and how large its cells are.
 data Viewport {
@@ -210,33 +208,28 @@ fn empty_cell_text(viewport: Viewport, school: School, grid: Grid, cell: Cell) -
   (if is_closed { "░" } else { " " }).repeat(viewport.lane_width - 1)
 }
 
-data Card { text: Text, covers_border: Bool = false }
+data Card { text: Text, covers_border: Bool }
 
-// The marks repeat what the colors say, for a terminal that has none.
 fn card_of(viewport: Viewport, report: Report, id: SectionId, lanes: Int) -> Card {
   section = report.board.school.sections[id]
   has_size = viewport.shows_sizes and report.board.lanes[id] is not none
   size = if has_size { size_label(report, id) } else { "" }
   width = max(lanes * viewport.lane_width - 1 - size.size, 0)
+  (before, after) = (marks.symbols(report, id, :before), marks.symbols(report, id, :after))
 
-  var marks = ""
-  if report.students_clashing_over(section.course) > 0 { marks.add("!") }
-  if report.crowded.has(id) { marks.add("*") }
-  if not report.board.is_pinned[id] {
-    return Card { text: card_face(section, marks, width) + size }
-  }
-
-  is_full = tui.display_width(section.name) + marks.size >= width
-  face = card_face(section, marks, if is_full { width } else { width - 1 })
-  Card { text: pin_mark + face + size, covers_border: is_full }
+  // A lane keeps no room for a mark before the name, so on a full card that covers the border.
+  lead = before.char_count()
+  covers_border = lead > 0 and lead + tui.display_width(section.name) + after.size > width
+  face = card_face(section, after, width + Int(covers_border) - lead)
+  Card { text: before + face + size, covers_border }
 }
 
 fn size_label(report: Report, id: SectionId) -> Text {
   " {report.likely_sizes[id]}/{report.board.school.seats(id)}"
 }
 
-fn card_face(section: Section, marks: Str, width: Size) -> Text {
-  label = tui.truncate(section.name, max(width - marks.size, 0)) + marks
+fn card_face(section: Section, symbols: Str, width: Size) -> Text {
+  label = tui.truncate(section.name, max(width - symbols.size, 0)) + symbols
   unicode.pad_end(label, width, if section.length == 2 { '═' } else { ' ' })
 }
 
@@ -244,13 +237,10 @@ fn card_style(report: Report, id: SectionId, selected: SectionId?) -> Style {
   sections = report.board.school.sections
   course = sections[id].course
   is_same_course = selected is some(other) and sections[other].course == course
-  var style = Style {
+  Style {
+    color: marks.color_of(report, id),
     reverse: selected == id,
     bold: is_same_course,
     underline: is_same_course and selected != id,
   }
-
-  if report.crowded.has(id) { style.color = :yellow }
-  if report.students_clashing_over(course) > 0 { style.color = :red }
-  style
 }

@@ -1,4 +1,4 @@
-import ./model { draw_restricted_school, draw_school }
+import ../model { draw_restricted_school, draw_school }
 
 test "every card in view has its whole name and its marks, whatever the room and the window" (
   seed: Int,
