@@ -254,7 +254,7 @@ pub fn App.toggle_pin(edit self) {
 }
 
 pub fn App.undo(edit self) {
-  earlier = @history.last() else {
+  earlier = copy @history.last() else {
     @notice = :problem("There's no move to undo.")
     return
   }
