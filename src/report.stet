@@ -171,20 +171,25 @@ fn Report.clashes_part(self) -> Text {
 }
 
 fn Report.crowded_part(self) -> Text {
-  "LIKELY TO BE CROWDED\n\n" + indented_table(@crowded.map(id => @crowded_cells(id)))
+  "LIKELY TO BE CROWDED\n\n" + indented_table(@crowded.map(id => {
+    CrowdedCells { section, course, when, room, students } = take @crowded_cells(id)
+    [section, course, when, room, students]
+  }))
 }
 
-// The section, its course, its periods, its room and its size.
-pub fn Report.crowded_cells(self, id: SectionId) -> List<Text> {
+// What the printout and the Crowded page say about a section.
+pub data CrowdedCells { section: Text, course: Text, when: Text, room: Text, students: Text }
+
+pub fn Report.crowded_cells(self, id: SectionId) -> CrowdedCells {
   school = @board.school
   section = school.sections[id]
-  [
-    section.name,
-    school.courses[section.course].name,
-    @board.whereabouts(id),
-    school.rooms[section.room].name,
-    "about {@likely_sizes[id]} for {school.seats(id).with_noun("seat")}",
-  ]
+  CrowdedCells {
+    section: section.name,
+    course: school.courses[section.course].name,
+    when: @board.whereabouts(id),
+    room: school.rooms[section.room].name,
+    students: "about {@likely_sizes[id]} for {school.seats(id).with_noun("seat")}",
+  }
 }
 
 fn indented_table(rows: [List<Text>]) -> Text {

@@ -5,6 +5,7 @@ import ./app { App, Page }
 import ./carry { Carry, Outcome }
 import ./view/lanes
 import ./moves { Preview, signed }
+import ./report { CrowdedCells }
 import ./school { SectionId }
 import ./view/alt_keys { AltFilter }
 import ./view/marks { Mark, muted }
@@ -255,13 +256,22 @@ fn crowded_page(edit app: App) {
   status_line(app, list_keys)
 }
 
-// These are in the order of `Report.crowded_cells`.
 table CrowdedColumn | title: Str | gives_way: Bool {
   section           | "Section"  | false
   course            | "Course"   | true
   when              | "When"     | false
   room              | "Room"     | true
   students          | "Students" | false
+}
+
+fn CrowdedColumn.cell(self, row: CrowdedCells) -> Str {
+  match self {
+    :section => row.section
+    :course => row.course
+    :when => row.when
+    :room => row.room
+    :students => row.students
+  }
 }
 
 // The course and the room are cut short to fit, and then left out. The other three columns lose
@@ -289,15 +299,15 @@ fn crowded_table(edit app: App, width: Size) {
     rows.size,
     app.crowded_row,
     (row, at) => {
-      ui.label(rows[row][Int(shown[at])] + if is_roomy { " " } else { "" })
+      ui.label(shown[at].cell(rows[row]) + if is_roomy { " " } else { "" })
     },
   )
 }
 
-fn CrowdedColumn.widest_cell(self, rows: [List<Text>]) -> Size {
-  rows.map(cells => tui.display_width(cells[Int(self)])).max() else 0
+fn CrowdedColumn.widest_cell(self, rows: [CrowdedCells]) -> Size {
+  rows.map(row => tui.display_width(@cell(row))).max() else 0
 }
 
-fn CrowdedColumn.padded_width(self, rows: [List<Text>]) -> Size {
+fn CrowdedColumn.padded_width(self, rows: [CrowdedCells]) -> Size {
   max(@widest_cell(rows) + 1, @title.size)
 }

@@ -71,7 +71,8 @@ test "a crowded section's name, period and size are whole in any window that has
   var screen = Screen(draw_crowded_board(edit rng))
   report = screen.app.report
   rows = report.crowded.map(id => report.crowded_cells(id))
-  widths = [0, 2, 4].map(column => rows.map(row => tui.display_width(row[column])).max() else 0)
+  needed = rows.map(row => [row.section, row.when, row.students])
+  widths = [0, 1, 2].map(at => needed.map(cells => tui.display_width(cells[at])).max() else 0)
   narrowest = widths.sum() + 2  // with the two gaps
 
   _ = screen.press("\t\t")
@@ -80,8 +81,9 @@ test "a crowded section's name, period and size are whole in any window that has
       screen.session.resize((narrowest + spare, if scrolls { 9 } else { 24 }))
 
       // A list keeps its last column for a scroll bar, which can cut the word after the numbers.
-      size: Text = if spare == 0 { row[4].cut_text("seat").0 } else { row[4] }
-      whole = if spare == 200 { copy row } else { [row[0], row[2], size] }
+      size: Text = if spare == 0 { row.students.cut_text("seat").0 } else { row.students }
+      var whole: List<Text> = [row.section, row.when, size]
+      if spare == 200 { whole.append([row.course, row.room]) }
       expect screen.press("").text().lines().any(line => whole.all(cell => line.contains(cell)))
     }
 
