@@ -3,23 +3,22 @@ import extra/term_ui as ui
 import extra/tui { Style }
 import ./app { App, Page }
 import ./carry { Carry, Outcome }
-import ./view/lanes
 import ./moves { Preview, signed }
-import ./report { CrowdedCells }
 import ./school { SectionId }
 import ./view/alt_keys { AltFilter }
-import ./view/marks { Mark, muted }
+import ./view/clashes_page
+import ./view/crowded_page
+import ./view/lanes
+import ./view/marks { Mark }
+import ./view/status_line
+import ./view/warnings
 
 const rows_per_page = 10
-const list_keys = "↑↓ choose  Enter find on the board  p print  Tab next page  Esc board  q quit"
 const carry_keys = "←→ choose a lane  Enter drop  Esc put back"
 const cramped_keys = "Enlarge the window to see the whole trade  ←→ choose a lane  Esc put back"
 
 // The separator, the two rows of `drop_details`, and the keys.
 const rows_around_trades = 4
-
-// On the Crowded page: four gaps, the scroll bar, and a few letters of the course and the room.
-const min_spare_width = 13
 
 // This runs again after every key, so the state changes only inside a handler.
 pub fn show(edit app: App, edit alt_filter: AltFilter) {
@@ -32,8 +31,8 @@ pub fn show(edit app: App, edit alt_filter: AltFilter) {
   top_bar(app)
   match app.page {
     :board => board_page(edit app)
-    :clashes => clashes_page(edit app)
-    :crowded => crowded_page(edit app)
+    :clashes => clashes_page.show(edit app)
+    :crowded => crowded_page.show(edit app)
   }
 
   if app.carry is none {
@@ -44,7 +43,7 @@ pub fn show(edit app: App, edit alt_filter: AltFilter) {
   }
 
   if ui.is_pressed(:char('q')) { ui.quit() }
-  if not app.warnings.is_empty() { warnings_dialog(edit app) }
+  if not app.warnings.is_empty() { warnings.show(edit app) }
 }
 
 fn top_bar(app: App) {
@@ -62,26 +61,6 @@ fn top_bar(app: App) {
   })
 }
 
-fn warnings_dialog(edit app: App) {
-  ui.dialog("warnings", "Some sections no longer fit", width: :percent(90), () => {
-    ui.text("The saved timetable won't change until your next move or pin.")
-    ui.label("Enter go on  q quit", style: muted)
-    ui.separator()
-    for warning in app.warnings { ui.text("{warning.message}.") }
-    if ui.is_pressed(:enter) or ui.is_pressed(:escape) { app.warnings.clear() }
-    if ui.is_pressed(:char('q')) { ui.quit() }
-  })
-}
-
-// The last row has the latest notice, or else the keys.
-fn status_line(app: App, keys: Str) {
-  match app.notice {
-    some(:done(text)) => ui.label(text, style: Style { color: :green })
-    some(:problem(text)) => ui.text(text, style: Style { color: :red, bold: true })
-    none => ui.label(keys, style: muted)
-  }
-}
-
 fn board_page(edit app: App) {
   match copy app.carry {
     some(held) => ui.with_size((columns, rows) => carrying(edit app, held, columns, rows))
@@ -96,7 +75,10 @@ fn browsing(edit app: App) {
     if app.selected() is some(id) { section_details(app, id) }
   })
 
-  status_line(app, "Enter move  b best  x pin  n clash  f fill  u undo  p print  Tab lists  q quit")
+  status_line.show(
+    app,
+    "Enter move  b best  x pin  n clash  f fill  u undo  p print  Tab lists  q quit",
+  )
 
   if ui.is_pressed(:up) or ui.is_pressed(:char('k')) { app.move_cursor(-1, 0) }
   if ui.is_pressed(:down) or ui.is_pressed(:char('j')) { app.move_cursor(1, 0) }
@@ -124,7 +106,7 @@ fn carrying(edit app: App, held: Carry, columns: Size, rows: Size) {
     for row in trades { ui.label(row) }
   })
 
-  status_line(app, if shows_every_trade { carry_keys } else { cramped_keys })
+  status_line.show(app, if shows_every_trade { carry_keys } else { cramped_keys })
 
   if ui.is_pressed(:left) or ui.is_pressed(:char('h')) { app.slide(-1) }
   if ui.is_pressed(:right) or ui.is_pressed(:char('l')) { app.slide(1) }
@@ -204,110 +186,4 @@ fn section_details(app: App, id: SectionId) {
     sentence = "Clashes for {students}, as in {report.worst_clash_title(course)}"
     ui.label(Mark.clash.caption(sentence), style: Mark.clash.style())
   }
-}
-
-fn clashes_page(edit app: App) {
-  report = app.report
-  columns = [
-    ui.TableColumn { title: "Students", width: :fit, align: :right },
-    ui.TableColumn { title: "Courses that don't fit together, and their periods" },
-  ]
-  ui.separator()
-  app.clash_row = ui.table_list(
-    "clashes",
-    columns,
-    report.clashes.size,
-    app.clash_row,
-    (row, column) => {
-      clash = report.clashes[row]
-      if column == 0 {
-        ui.label("{clash.students.size}", align: :right)
-      } else {
-        ui.text(report.clash_title(clash))
-      }
-    },
-  )
-
-  ui.separator()
-  if report.clashes.get(app.clash_row) is some(clash) {
-    ui.column(height: :fixed(3), () => ui.text(report.student_names(clash)))
-
-    // The first course has the fewest sections, so it's the likeliest to need moving.
-    if ui.is_pressed(:enter) { app.select_course(clash.courses[0]) }
-  } else {
-    ui.label("No student has a clash.")
-  }
-
-  status_line(app, list_keys)
-}
-
-fn crowded_page(edit app: App) {
-  report = app.report
-  ui.separator()
-  ui.with_size((width, _) => crowded_table(edit app, width))
-  ui.separator()
-  if report.crowded.get(app.crowded_row) is some(id) {
-    ui.label("These sizes are estimates, from a trial seating of every student.")
-    if ui.is_pressed(:enter) { app.select(id) }
-  } else {
-    ui.label("No section is likely to be crowded.")
-  }
-
-  status_line(app, list_keys)
-}
-
-table CrowdedColumn | title: Str | gives_way: Bool {
-  section           | "Section"  | false
-  course            | "Course"   | true
-  when              | "When"     | false
-  room              | "Room"     | true
-  students          | "Students" | false
-}
-
-fn CrowdedColumn.cell(self, row: CrowdedCells) -> Str {
-  match self {
-    :section => row.section
-    :course => row.course
-    :when => row.when
-    :room => row.room
-    :students => row.students
-  }
-}
-
-// The course and the room are cut short to fit, and then left out. The other three columns lose
-// their padding with them, and are cut only if they still don't fit.
-fn crowded_table(edit app: App, width: Size) {
-  rows = app.report.crowded.map(id => app.report.crowded_cells(id))
-  needed = CrowdedColumn.all.filter(column => not column.gives_way)
-  is_roomy = needed.sum(column => column.padded_width(rows)) + min_spare_width <= width
-  can_be_whole = needed.sum(column => column.widest_cell(rows)) + needed.size - 1 <= width
-
-  shown = CrowdedColumn.all.filter(column => is_roomy or not column.gives_way)
-  columns = shown.map(column => ui.TableColumn {
-    title: column.title,
-    width: if column.gives_way or not can_be_whole {
-      :fit
-    } else {
-      :fixed(if is_roomy { column.padded_width(rows) } else { column.widest_cell(rows) })
-    },
-  })
-
-  // A table remembers its columns' widths, so each set of columns has its own name.
-  app.crowded_row = ui.table_list(
-    "crowded {shown.size}",
-    columns,
-    rows.size,
-    app.crowded_row,
-    (row, at) => {
-      ui.label(shown[at].cell(rows[row]) + if is_roomy { " " } else { "" })
-    },
-  )
-}
-
-fn CrowdedColumn.widest_cell(self, rows: [CrowdedCells]) -> Size {
-  rows.map(row => tui.display_width(@cell(row))).max() else 0
-}
-
-fn CrowdedColumn.padded_width(self, rows: [CrowdedCells]) -> Size {
-  max(@widest_cell(rows) + 1, @title.size)
 }
