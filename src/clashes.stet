@@ -1,6 +1,6 @@
 // Which students can't get every class that they asked for. Class sizes play no part here.
 import ./board { Board }
-import ./matching { Offer, find_schedule, has_no_schedule, is_schedule, one_at_each_time }
+import ./matching { Offer, Times, has_no_schedule, is_schedule }
 import ./school { CourseId, SectionId, StudentId }
 import ./span { Span }
 
@@ -78,6 +78,21 @@ pub fn offers_on(board: Board) -> List<List<Offer>> {
   offers
 }
 
+fn times_on(board: Board) -> Times {
+  claim every courses: List<CourseId> {
+    result.rules_out(courses) == no_choice_fits(board, courses)
+  }
+
+  offers = offers_on(board)
+  prove every courses: List<CourseId> {
+    has_no_schedule(offers, courses) == no_choice_fits(board, courses)
+  } by {
+    schedules_are_choices(board, offers, courses)
+  }
+
+  Times(offers)
+}
+
 pub fn clashing_students(board: Board) -> List<StudentId> {
   // A student is listed if no choice of sections fits their requests, and only then.
   claim every id, student in board.school.students {
@@ -88,13 +103,11 @@ pub fn clashing_students(board: Board) -> List<StudentId> {
   claim result.size == students_with_clashes(board)
   claim result.map(id => Int(id)) == ids_with_clashes(board)
 
-  offers = offers_on(board)
-  times = one_at_each_time(offers)
+  times = times_on(board)
   students = board.school.students
   var clashing = List<StudentId>()
   for id, student in students {
-    proof schedules_are_choices(board, offers, student.courses)
-    if find_schedule(times, student.courses) is none { clashing.push(id) }
+    if not times.can_fit(student.courses) { clashing.push(id) }
   }
 
   clashing
@@ -136,8 +149,7 @@ pub spec fn has_requested(board: Board, id: StudentId, courses: [CourseId]) -> B
 pub fn find_clashes(board: Board) -> List<Clash> {
   claim are_clashes_on(board, result)
 
-  offers = offers_on(board)
-  times = one_at_each_time(offers)
+  times = times_on(board)
   clashing = clashing_students(board)
   var groups = Map<List<CourseId>, List<StudentId>>()
   for at, id in clashing {
@@ -154,8 +166,6 @@ pub fn find_clashes(board: Board) -> List<Clash> {
     }
 
     courses = courses_at_fault(times, board.school.students[id].courses)
-    proof schedules_are_choices(board, offers, board.school.students[id].courses)
-    proof schedules_are_choices(board, offers, courses)
     groups.get_or_insert(courses, []).push(id)
   }
 
@@ -171,14 +181,14 @@ pub fn find_clashes(board: Board) -> List<Clash> {
 }
 
 // Narrows requests that don't fit to some that still don't, but would with any one of them gone.
-fn courses_at_fault(offers: [List<Offer>], requested: [CourseId]) -> List<CourseId> {
-  claim if has_no_schedule(offers, requested) { has_no_schedule(offers, result) }
+fn courses_at_fault(times: Times, requested: [CourseId]) -> List<CourseId> {
+  claim if times.rules_out(requested) { times.rules_out(result) }
   claim every course in result { requested.has(course) }
 
   var courses = copy requested
   for course in reverse requested {
     others = courses.filter(other => other != course)
-    if find_schedule(offers, others) is none { courses = others }
+    if not times.can_fit(others) { courses = others }
   }
 
   courses

@@ -1,4 +1,5 @@
 import ./helpers { TinyPeriod, TinySection, board_of, tiny_board, tiny_board_after, tiny_files }
+import ./matching { find_schedule }
 import ./model { Model, Pupil, draw_school }
 import ./school { Files }
 

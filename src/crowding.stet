@@ -5,7 +5,7 @@ import ./clashes {
   are_offers_on, choice_fits, is_placed_section_of, no_choice_fits, offers_on, placed_span,
   schedules_are_choices,
 }
-import ./matching { Offer, find_schedule, has_no_schedule, is_schedule, one_at_each_time }
+import ./matching { Offer, Times, find_schedule, has_no_schedule, is_schedule }
 import ./school { CourseId, School, SectionId }
 
 part proofs/crowding
@@ -63,7 +63,7 @@ pub fn trial_seating(board: Board) -> List<List<SectionId>> {
 
   school = board.school
   offers = offers_on(board)
-  times = one_at_each_time(offers)
+  times = Times(offers)
   wanted = school.students.map(student => courses_that_fit(times, student.courses))
   var spare_seats = school.section_ids().map(id => school.seats(id))
   var schedules = List.filled(wanted.size, List<Offer>())
@@ -96,16 +96,16 @@ pub fn crowded_sections(school: School, sizes: [Int]) -> List<SectionId> {
 }
 
 // A student with a clash still sits in their other classes. They keep their scarcest courses.
-fn courses_that_fit(offers: [List<Offer>], requested: [CourseId]) -> List<CourseId> {
+fn courses_that_fit(times: Times, requested: [CourseId]) -> List<CourseId> {
   claim every course in result { requested.has(course) }
-  claim has_no_schedule(offers, requested) or result == requested
+  claim times.rules_out(requested) or result == requested
 
-  if find_schedule(offers, requested) is not none { return copy requested }
+  if times.can_fit(requested) { return copy requested }
 
   var kept = List<CourseId>()
   for course in requested {
     kept.push(course)
-    if find_schedule(offers, kept) is none { _ = kept.pop() }
+    if not times.can_fit(kept) { _ = kept.pop() }
   }
 
   kept

@@ -1,8 +1,11 @@
 // Matches one student's courses to sections that meet in different periods.
 //
-// With double periods this is no longer a bipartite matching, so it's a search that backtracks. The
-// search remembers its dead ends, so it tries each set of busy periods at most once for a course.
-// It also gives up wherever the courses that remain have a bottleneck.
+// With double periods this is no longer a bipartite matching. So `find_schedule` tries three things
+// in turn, and most students need only the first two:
+// 1. It gives each course its earliest offer that's still free, which often fits.
+// 2. It looks for a bottleneck, which shows that nothing can fit.
+// 3. It searches, and backtracks. The search remembers its dead ends, so it tries each set of busy
+//    periods at most once for a course. After many of those, it looks for bottlenecks as it goes.
 import ./bottleneck { has_bottleneck, is_one_of_each }
 import ./span { Span }
 
@@ -25,11 +28,14 @@ pub spec fn has_no_schedule(offers: [List<Offer>], courses: [Size]) -> Bool {
   every schedule: List<Offer> { not is_schedule(offers, courses, schedule) }
 }
 
-// Keeps one of each course's offers at each time. A large school has dozens that meet together, and
-// a search that fails would try them all.
-pub fn one_at_each_time(offers: [List<Offer>]) -> List<List<Offer>> {
+// When each course meets, which is all that decides whether some courses fit together. A large
+// school has dozens of sections that meet at once, and a search that fails would try them all. So
+// ask this whether courses fit, and call `find_schedule` only to choose their sections.
+pub type Times { one_at_each_time: List<List<Offer>> }
+
+pub fn Times.new(offers: [List<Offer>]) -> Times {
   claim every courses: List<Size> {
-    has_no_schedule(result, courses) == has_no_schedule(offers, courses)
+    result.rules_out(courses) == has_no_schedule(offers, courses)
   }
 
   kept = offers.map(listed => first_at_each_time(listed))
@@ -40,7 +46,17 @@ pub fn one_at_each_time(offers: [List<Offer>]) -> List<List<Offer>> {
     only_times_matter(kept, offers, courses)
   }
 
-  kept
+  Times { one_at_each_time: kept }
+}
+
+pub spec fn Times.rules_out(self, courses: [Size]) -> Bool {
+  has_no_schedule(@one_at_each_time, courses)
+}
+
+pub fn Times.can_fit(self, courses: [Size]) -> Bool {
+  claim result == not @rules_out(courses)
+
+  find_schedule(@one_at_each_time, courses) is not none
 }
 
 fn first_at_each_time(offers: [Offer]) -> List<Offer> {
@@ -60,7 +76,6 @@ pub fn find_schedule(offers: [List<Offer>], courses: [Size]) -> List<Offer>? {
   claim if result is some(schedule) { is_schedule(offers, courses, schedule) }
   claim (result is none) == has_no_schedule(offers, courses)
 
-  // Most students need no search: either their first choices fit, or they have a bottleneck.
   if first_fit(offers, courses) is some(schedule) { return schedule }
   start = Progress { matched: 0, busy: [] }
   if is_hemmed_in(offers, courses, start) { return none }

@@ -62,7 +62,7 @@ test "keeping one section at each time changes no schedule" (courses: FewCourses
     if is_double { double(first) } else { single(first) }
   }))
 
-  kept = one_at_each_time(offers.map(sections => sections + sections))
+  kept = Times(offers.map(sections => sections + sections)).one_at_each_time
   expect kept.all(sections => Set.of(sections).size == sections.size)
   expect match_all(kept) == match_all(offers)
 }
