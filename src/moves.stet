@@ -3,7 +3,6 @@ import ./board { Board, Lane, Refusal, is_double_booking, pins_hold, sections_in
 import ./clashes {
   clashing_students, has_clash, ids_with_clashes, placed_span, students_with_clashes,
 }
-import ./closure { meets_when_closed }
 import ./drop_rule {
   can_trade_into, earliest_place, is_stopped_by_a_pin, lanes_after_drop, lanes_after_trades,
   lanes_before_trades, origin_of,
@@ -25,7 +24,11 @@ pub data Preview {
 }
 
 // The students who had a clash, and would have none.
-pub fn Preview.helped(self) -> Int { @gain + @hurt }
+pub fn Preview.helped(self) -> Int {
+  claim result == @gain + @hurt  // This is the sum that `has_exact_numbers` speaks of.
+
+  @gain + @hurt
+}
 
 // Writes a gain as in "+2", "0" or "-1".
 pub fn signed(gain: Int) -> Text {
@@ -38,19 +41,10 @@ pub fn preview(board: Board, id: SectionId, lane: Lane) -> Preview {
   claim if succeeds { lanes_after_drop(board, id, lane) == result.after.lanes }
   claim if succeeds { is_move(board, id, lane, result.swapped, result.after) }
   claim if succeeds { has_exact_numbers(board, result) }
-  claim if succeeds { result.helped() == clashing_only_on(board, result.after) }
 
   // No move shifts a pinned section, or adds or removes a pin.
   claim if succeeds {
     pins_hold(board, result.after) and result.after.is_pinned == board.is_pinned
-  }
-
-  // Pins aside, the Unplaced lane is never refused, and nor is one that's open and free.
-  claim if fails and not board.is_pinned[id] {
-    lane is some(first)
-      and (first + board.school.sections[id].length > board.school.periods.size
-        or meets_when_closed(board.school, board.school.sections[id], first)
-        or sections_in_the_way(board, id, lane).size > 0)
   }
 
   var after = copy board

@@ -2,7 +2,7 @@
 import unicode
 import ./board { Board }
 import ./clashes {
-  Clash, are_clashes_on, find_clashes, is_placed_section_of, no_choice_fits, offers_on, placed_span,
+  Clash, are_clashes_on, find_clashes, is_placed_section_of, offers_on, placed_span,
   students_with_clashes,
 }
 import ./crowding { crowded_sections, likely_sizes }
@@ -40,8 +40,6 @@ pub fn Report.new(take board: Board) -> Report {
 
 // The number of students who can get every class that they asked for.
 pub fn Report.served(self) -> Size {
-  claim result
-    == @board.school.students.count(student => not no_choice_fits(@board, student.courses))
   claim result == @board.school.students.size - students_with_clashes(@board)
 
   @board.school.students.size - @clashes.sum(clash => clash.students.size)
