@@ -7,7 +7,7 @@ import ../grid { Cell, Grid, lane_at }
 import ../moves { signed }
 import ../report { Report }
 import ../school { School, Section, SectionId }
-import ./marks { muted }
+import ./marks { Marking, muted }
 
 const unplaced_title = "Unplaced"
 const header_rows = 2
@@ -36,15 +36,16 @@ fn window_around(focus: Size, room: Int, total: Size) -> Window {
   Window { start, end: start + count }
 }
 
-fn widest(names: [Text]) -> Int {
-  min(names.map(name => tui.display_width(name)).max() else 0, max_name_width)
-}
+fn name_width(name: Str) -> Int { min(tui.display_width(name), max_name_width) }
+
+fn widest(names: [Text]) -> Int { names.map(name => name_width(name)).max() else 0 }
 
 fn Viewport.new(frame: Frame, report: Report, grid: Grid, focus: Cell) -> Viewport {
   school = report.board.school
   teacher_width = widest(school.teachers) + 1
   room = frame.columns - teacher_width
-  card_width = widest(school.sections.map(section => section.name)) + card_trim_width
+  card_width =
+    (school.sections.map(section => name_width(section.name)).max() else 0) + card_trim_width
   size_width = school.section_ids().map(id => size_label(report, id).size).max() else 0
   title_width = max(widest(school.periods), unplaced_title.size) + 1
   lane_width = max(max(card_width, title_width), room / grid.columns)
@@ -197,7 +198,8 @@ fn paint_row(
     // At the edge of the screen, only half of a double may be in view.
     lanes = content.cells[column..viewport.columns.end].count(cell => cell == id)
     card = card_of(viewport, report, id, lanes)
-    frame.put(x - Int(card.covers_border), y, card.text, card_style(report, id, selected))
+    style = Style { ..selection_style(school, id, selected), color: card.color }
+    frame.put(x - Int(card.covers_border), y, card.text, style)
     column += lanes
   }
 }
@@ -208,20 +210,20 @@ fn empty_cell_text(viewport: Viewport, school: School, grid: Grid, cell: Cell) -
   (if is_closed { "░" } else { " " }).repeat(viewport.lane_width - 1)
 }
 
-data Card { text: Text, covers_border: Bool }
+data Card { text: Text, color: tui.Color, covers_border: Bool }
 
 fn card_of(viewport: Viewport, report: Report, id: SectionId, lanes: Int) -> Card {
   section = report.board.school.sections[id]
   has_size = viewport.shows_sizes and report.board.lanes[id] is not none
   size = if has_size { size_label(report, id) } else { "" }
   width = max(lanes * viewport.lane_width - 1 - size.size, 0)
-  (before, after) = (marks.symbols(report, id, :before), marks.symbols(report, id, :after))
+  Marking { before, after, color } = take Marking(report, id)
 
   // A lane keeps no room for a mark before the name, so on a full card that covers the border.
   lead = before.char_count()
   covers_border = lead > 0 and lead + tui.display_width(section.name) + after.size > width
   face = card_face(section, after, width + Int(covers_border) - lead)
-  Card { text: before + face + size, covers_border }
+  Card { text: before + face + size, color, covers_border }
 }
 
 fn size_label(report: Report, id: SectionId) -> Text {
@@ -233,12 +235,11 @@ fn card_face(section: Section, symbols: Str, width: Size) -> Text {
   unicode.pad_end(label, width, if section.length == 2 { '═' } else { ' ' })
 }
 
-fn card_style(report: Report, id: SectionId, selected: SectionId?) -> Style {
-  sections = report.board.school.sections
+fn selection_style(school: School, id: SectionId, selected: SectionId?) -> Style {
+  sections = school.sections
   course = sections[id].course
   is_same_course = selected is some(other) and sections[other].course == course
   Style {
-    color: marks.color_of(report, id),
     reverse: selected == id,
     bold: is_same_course,
     underline: is_same_course and selected != id,

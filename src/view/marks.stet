@@ -27,17 +27,19 @@ pub fn Mark.style(self) -> Style { Style { color: @color } }
 
 pub fn Mark.caption(self, text: Str) -> Text { "{@symbol} {text}" }
 
-// The symbols that go on one side of a section's name.
-pub fn symbols(report: Report, id: SectionId, side: Side) -> Text {
-  var found = ""
+// The symbols on each side of a section's name, and the color of its first mark that has one.
+pub data Marking { before: Text = "", after: Text = "", color: tui.Color = :usual }
+
+pub fn Marking.new(report: Report, id: SectionId) -> Marking {
+  var marking = Marking {}
   for mark in Mark.all {
-    if mark.side == side and mark.is_on(report, id) { found.add(mark.symbol) }
+    if not mark.is_on(report, id) { continue }
+    if marking.color is :usual { marking.color = mark.color }
+    match mark.side {
+      :before => marking.before.add(mark.symbol)
+      :after => marking.after.add(mark.symbol)
+    }
   }
 
-  found
-}
-
-// A section takes the color of its first mark that has one.
-pub fn color_of(report: Report, id: SectionId) -> tui.Color {
-  Mark.all.first_where(mark => mark.color != :usual and mark.is_on(report, id))?.color else :usual
+  marking
 }
