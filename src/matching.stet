@@ -137,7 +137,11 @@ spec fn is_dead_end(offers: [List<Offer>], courses: [Size], progress: Progress) 
   every rest: List<Offer> { not finishes(offers, courses, progress, rest) }
 }
 
-// The number of dead ends after which a search starts to look for bottlenecks.
+// The number of dead ends after which a search starts to look for bottlenecks. Looking costs more
+// than a step of the search, so it's kept for searches that are going badly. The number changes no
+// answer, and 20 is only a round one: from 0 to 100, most schools take about as long. With 1,000, a
+// long day of singles is slower, but a day that's packed with doubles, where looking is in vain, is
+// quicker.
 const patience = 20
 
 fn is_hemmed_in(offers: [List<Offer>], courses: [Size], progress: Progress) -> Bool {
@@ -172,7 +176,6 @@ fn finish(
   if progress.matched == courses.size { return List<Offer>() }
   if dead_ends.has(progress) { return none }
 
-  // Most searches need little backtracking, and would only be slowed by this test.
   if dead_ends.size > patience and is_hemmed_in(offers, courses, progress) { return none }
 
   choices = offers[courses[progress.matched]]
