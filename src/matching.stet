@@ -43,7 +43,7 @@ pub fn Times.new(offers: [List<Offer>]) -> Times {
     has_no_schedule(kept, courses) == has_no_schedule(offers, courses)
   } by {
     only_times_matter(offers, kept, courses)
-    only_times_matter(kept, offers, courses)
+    only_times_matter(kept, offers, courses)  // The same holds the other way round.
   }
 
   Times { one_at_each_time: kept }
